@@ -1,0 +1,130 @@
+// The market is a rhombus of six-sided stalls, as in the game of Hex. A stall's number is
+// `row * width + column`. Red's boats lie along row 0 and Blue's along column 0, and each side's
+// street is on the edge opposite.
+import json { Json }
+
+pub table Side | title: Str {
+  red          | "Red"
+  blue         | "Blue"
+}
+
+pub Side is Json
+
+pub fn Side.rival(self) -> Side {
+  if self == :red { :blue } else { :red }
+}
+
+pub type Width = Int where 2 <= it <= 4
+pub type Stall = Int where 0 <= it < 16
+
+// A set of stalls has one bit for each.
+pub type Stalls = u16
+
+pub fn only(stall: Stall) -> Stalls { u16(1) << stall }
+
+// No stall has two owners.
+pub data Board { width: Width, red: Stalls = 0, blue: Stalls = 0 } where red & blue == 0
+
+pub fn Board.stall_count(self) -> Int {
+  claim 4 <= result <= 16
+
+  @width * @width
+}
+
+pub fn Board.taken_count(self) -> Int { (@red | @blue).count_ones() }
+
+pub fn Board.stalls_of(self, side: Side) -> Stalls {
+  if side == :red { @red } else { @blue }
+}
+
+pub fn Board.owner(self, stall: Stall) -> Side? {
+  if @red & only(stall) != 0 { return :red }
+  if @blue & only(stall) != 0 { return :blue }
+  none
+}
+
+pub fn Board.is_free(self, stall: Stall) -> Bool {
+  stall < @stall_count() and (@red | @blue) & only(stall) == 0
+}
+
+pub fn Board.free_stalls(self) -> List<Stall> {
+  var free = List<Stall>()
+  for stall in 0..@stall_count() {
+    if @is_free(stall) { free.push(stall) }
+  }
+
+  free
+}
+
+pub fn Board.with_stall(self, side: Side, stall: Stall) -> Board {
+  require @is_free(stall)
+
+  match side {
+    :red => Board { ..self, red: @red | only(stall) }
+    :blue => Board { ..self, blue: @blue | only(stall) }
+  }
+}
+
+// Taking a stall gives it to the taker, and changes no other.
+pub proof fn takes_one_stall(board: Board, side: Side, stall: Stall, other: Stall) {
+  require board.is_free(stall)
+  claim board.owner(stall) is none and board.with_stall(side, stall).owner(stall) == side
+  claim other == stall or board.with_stall(side, stall).owner(other) == board.owner(other)
+}
+
+pub fn Board.winner(self) -> Side? {
+  if is_linked(@width, :red, @red) { return :red }
+  if is_linked(@width, :blue, @blue) { return :blue }
+  none
+}
+
+// Whether these stalls hold an unbroken row from a side's boats to its street.
+pub fn is_linked(width: Width, side: Side, stalls: Stalls) -> Bool {
+  var reached = stalls & line(width, side, 0)
+  for _ in 0..width * width { reached = stalls & with_neighbors(width, reached) }
+  reached & line(width, side, width - 1) != 0
+}
+
+// The stalls that are this many steps from a side's boats.
+fn line(width: Width, side: Side, steps: Int) -> Stalls {
+  require 0 <= steps < width
+
+  match side {
+    :red => (only(width) - 1) <<% (steps * width)
+    :blue => first_column(width) <<% steps
+  }
+}
+
+table first_column(width: Width) -> Stalls {
+  2    => 0b01_01
+  3    => 0b001_001_001
+  else => 0b0001_0001_0001_0001
+}
+
+// A stall touches those beside it in its row and its column, and two more on one diagonal.
+fn with_neighbors(width: Width, stalls: Stalls) -> Stalls {
+  next_column = (stalls & ~line(width, :blue, width - 1)) <<% 1
+  previous_column = (stalls & ~line(width, :blue, 0)) >> 1
+  next_row = (stalls | previous_column) <<% width
+  previous_row = (stalls | next_column) >> width
+  stalls | next_column | previous_column | next_row | previous_row
+}
+
+// The winner's row in order from the boats to the street, without any stall that it doesn't need.
+// It's empty if nobody has won.
+pub fn Board.winning_row(self) -> List<Stall> {
+  side = @winner() else return []
+  var needed = @stalls_of(side)
+  for stall in 0..@stall_count() {
+    if is_linked(@width, side, needed & ~only(stall)) { needed &= ~only(stall) }
+  }
+
+  var row = List<Stall>(), next = needed & line(@width, side, 0)
+  while next != 0 {
+    row.push(next.trailing_zeros())
+    needed &= ~next
+    next = needed & with_neighbors(@width, next)
+  }
+
+  row
+}
