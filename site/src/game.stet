@@ -1,0 +1,113 @@
+// The rules of the auction. Each lot is the right to place one stall.
+import json { Json }
+import ./board { Board, Side, Stall, Width }
+
+pub const total_coins = 24
+
+pub type Coins = Int where 0 <= it <= total_coins
+
+pub type Stage = offered(price: Coins) | placing | won
+
+pub type Move = buy | wait | place(stall: Stall)
+pub Move is Json
+
+// `turn` is the side that has to act, or once the game is won, the winner.
+pub type Game {
+  pub readonly board: Board,
+  pub readonly red_coins: Coins,
+  pub readonly blue_coins: Coins,
+  pub readonly turn: Side,
+  pub readonly stage: Stage,
+}
+  // The total number of coins never changes.
+  claim @red_coins + @blue_coins == total_coins
+
+pub fn Game.new(width: Width, red_coins: Coins) -> Game { open_lot(Board { width }, red_coins) }
+
+// The price starts at every coin in the market, so nobody could want to pay more.
+pub fn open_lot(board: Board, red_coins: Coins) -> Game {
+  blue_coins = total_coins - red_coins
+  match board.winner() {
+    some(side) => Game { board, red_coins, blue_coins, turn: side, stage: :won }
+    none => Game { board, red_coins, blue_coins, turn: opener(board), stage: :offered(total_coins) }
+  }
+}
+
+// The sides take turns to hear a lot's first price, and Red hears the first lot's.
+pub fn opener(board: Board) -> Side {
+  if board.taken_count() % 2 == 0 { :red } else { :blue }
+}
+
+pub fn Game.purse(self, side: Side) -> Coins {
+  if side == :red { @red_coins } else { @blue_coins }
+}
+
+pub fn Game.winner(self) -> Side? {
+  if @stage == :won { @turn } else { none }
+}
+
+pub fn Game.allows(self, move: Move) -> Bool {
+  match (@stage, move) {
+    (:offered(price), :buy) => price <= @purse(@turn)
+    (:offered(price), :wait) => price > 0
+    (:placing, :place(stall)) => @board.is_free(stall)
+    else => false
+  }
+}
+
+pub fn Game.after(self, move: Move) -> Game {
+  require @allows(move)
+
+  match (@stage, move) {
+    (:offered(price), :buy) => {
+      paid_by_red = if @turn == :red { price } else { -price }
+      (red_coins, blue_coins) = (@red_coins - paid_by_red, @blue_coins + paid_by_red)
+      Game { ..self, red_coins, blue_coins, stage: :placing }
+    }
+    (:offered(price), :wait) => Game { ..self, turn: @turn.rival(), stage: :offered(price - 1) }
+    (_, :place(stall)) => open_lot(@board.with_stall(@turn, stall), @red_coins)
+    else => never
+  }
+}
+
+// What the side to act has to do when the auction leaves it no choice.
+pub fn Game.forced_move(self) -> Move? {
+  claim (result is none) == (@allows(:buy) == @allows(:wait))
+  claim if result is some(move) { @allows(move) }
+
+  :offered(price) = @stage else return none
+  if price == 0 { return :buy }
+  if price > @purse(@turn) { return :wait }
+  none
+}
+
+// The buyer pays the price to the rival, never more than they hold, and gets the placement.
+pub proof fn buyer_pays_rival(game: Game, price: Coins) {
+  require game.stage == :offered(price) and game.allows(:buy)
+
+  spec sold = game.after(:buy)
+  claim price <= game.purse(game.turn)
+  claim sold.purse(game.turn) == game.purse(game.turn) - price
+  claim sold.purse(game.turn.rival()) == game.purse(game.turn.rival()) + price
+  claim sold.turn == game.turn and sold.stage == :placing and sold.board == game.board
+}
+
+// Waiting offers the lot to the rival for one coin less.
+pub proof fn waiting_drops_one_coin(game: Game, price: Coins) {
+  require game.stage == :offered(price) and price > 0
+  claim game.allows(:wait)
+  claim game.after(:wait).stage == :offered(price - 1)
+  claim game.after(:wait).turn != game.turn and game.after(:wait).board == game.board
+}
+
+// At zero, the side to act can take the placement even with an empty purse, and can't do otherwise.
+pub proof fn zero_must_be_taken(game: Game, move: Move) {
+  require game.stage == :offered(0)
+  claim game.allows(move) == (move == :buy)
+}
+
+// Nobody ever loses a coin, except by a purchase of their own.
+pub proof fn only_buying_costs(game: Game, move: Move, side: Side) {
+  require game.allows(move)
+  claim game.after(move).purse(side) >= game.purse(side) or (move == :buy and game.turn == side)
+}
