@@ -80,6 +80,8 @@ pub fn Board.winner(self) -> Side? {
 
 // Whether these stalls hold an unbroken row from a side's boats to its street.
 pub fn is_linked(width: Width, side: Side, stalls: Stalls) -> Bool {
+  claim never panics
+
   var reached = stalls & line(width, side, 0)
   for _ in 0..width * width { reached = stalls & with_neighbors(width, reached) }
   reached & line(width, side, width - 1) != 0

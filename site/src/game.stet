@@ -57,6 +57,7 @@ pub fn Game.allows(self, move: Move) -> Bool {
 
 pub fn Game.after(self, move: Move) -> Game {
   require @allows(move)
+  claim never panics
 
   match (@stage, move) {
     (:offered(price), :buy) => {
