@@ -8,8 +8,16 @@ pub spec fn best_play_winner(game: Game) -> Side {
   decreases (room_left(game), offers_left(game))
 
   if game.stage == :won { return game.turn }
-  prove every move: Move { if game.allows(move) { is_nearer_end(game.after(move), game) } } by { moves_toward_end(game, move) }
-  can_win = any move: Move { game.allows(move) and best_play_winner(game.after(move)) == game.turn }
+  prove every move: Move {
+    if game.allows(move) { is_nearer_end(game.after(move), game) }
+  } by {
+    moves_toward_end(game, move)
+  }
+
+  can_win = any move: Move {
+    game.allows(move) and best_play_winner(game.after(move)) == game.turn
+  }
+
   if can_win { game.turn } else { game.turn.rival() }
 }
 
@@ -26,7 +34,8 @@ spec fn offers_left(game: Game) -> Int {
 }
 
 spec fn is_nearer_end(later: Game, game: Game) -> Bool {
-  room_left(later) < room_left(game) or (later.board == game.board and offers_left(later) < offers_left(game))
+  room_left(later) < room_left(game)
+    or (later.board == game.board and offers_left(later) < offers_left(game))
 }
 
 proof fn moves_toward_end(game: Game, move: Move) {

@@ -1,0 +1,84 @@
+// The price book says how many coins any position needs, at any point in its auction.
+import ./best_play { best_play_winner, is_winning_move }
+import ./board { Board, Side, Width }
+import ./game { Game, Move }
+import ./needs { Need, Stakes, are_stakes, favorite, is_need, need_of, need_when_won }
+import ./numbering
+import ./solver
+
+pub type Book { pub readonly width: Width, entries: List<u8> }
+  claim solver.are_right(@width, @entries)
+
+pub fn Book.new(width: Width) -> Book { Book { width, entries: solver.solve(width) } }
+
+// The fewest coins with which this side could force a win from here.
+pub fn Book.need(self, game: Game, side: Side) -> Need {
+  claim (game.purse(side) >= result) == (best_play_winner(game) == side)
+
+  need_of(side, @red_need(game))
+}
+
+// The coins that a side holds beyond its need. It's negative if the side is short.
+pub fn Book.spare_coins(self, game: Game, side: Side) -> Int {
+  claim (result >= 0) == (best_play_winner(game) == side)
+
+  game.purse(side) - @need(game, side)
+}
+
+// The spare coins that a move would leave to the side that makes it.
+pub fn Book.spare_after(self, game: Game, move: Move) -> Int {
+  require game.allows(move)
+  claim (result >= 0) == is_winning_move(game, move)
+
+  @spare_coins(game.after(move), game.turn)
+}
+
+pub fn Book.wins_with(self, game: Game, move: Move) -> Bool {
+  claim result == is_winning_move(game, move)
+
+  game.allows(move) and @spare_after(game, move) >= 0
+}
+
+fn Book.red_need(self, game: Game) -> Need {
+  claim best_play_winner(game) == favorite(result, game.red_coins)
+
+  if game.stage == :won { return need_when_won(game.turn) }
+  stakes = @stakes(game.board)
+  if game.stage is :offered(price) {
+    proof needs.offer_is_decided(game, stakes, price)
+    stakes.need_if_offered(game.turn, price)
+  } else {
+    proof needs.placing_is_decided(game, stakes)
+    stakes.need_if_sold(game.turn, 0)
+  }
+}
+
+fn Book.stakes(self, board: Board) -> Stakes {
+  claim are_stakes(board, 0, result)
+
+  var stakes = Stakes {}
+  proof needs.stakes_start(board)
+  for stall in reverse 0..board.stall_count() {
+    invariant are_stakes(board, stall, stakes)
+
+    if board.is_free(stall) {
+      as_red = @entry(board.with_stall(:red, stall))
+      as_blue = @entry(board.with_stall(:blue, stall))
+      proof needs.stakes_grow(board, stall, stakes, as_red, as_blue)
+      stakes = stakes.with_choice(as_red, as_blue)
+    } else {
+      proof needs.stakes_skip(board, stall, stakes)
+    }
+  }
+
+  stakes
+}
+
+fn Book.entry(self, board: Board) -> Need {
+  require board.width == @width
+  claim is_need(board, result)
+
+  entry = @entries[numbering.number_of(board)]
+  if entry == solver.blank { panic("no game can reach this board") }
+  entry
+}
