@@ -107,8 +107,8 @@ table first_column(width: Width) -> Stalls {
 fn with_neighbors(width: Width, stalls: Stalls) -> Stalls {
   next_column = (stalls & ~line(width, :blue, width - 1)) <<% 1
   previous_column = (stalls & ~line(width, :blue, 0)) >> 1
-  next_row = (stalls | previous_column) <<% width
-  previous_row = (stalls | next_column) >> width
+  next_row = (stalls | next_column) <<% width
+  previous_row = (stalls | previous_column) >> width
   stalls | next_column | previous_column | next_row | previous_row
 }
 

@@ -6,7 +6,7 @@ fn set_of(stalls: [Stall]) -> Stalls {
 
 fn are_touching(width: Width, a: Int, b: Int) -> Bool {
   step = (a / width - b / width, a % width - b % width)
-  step is (0, 1) | (0, -1) | (1, 0) | (-1, 0) | (1, -1) | (-1, 1)
+  step is (0, 1) | (0, -1) | (1, 0) | (-1, 0) | (1, 1) | (-1, -1)
 }
 
 fn steps_from_boats(width: Width, side: Side, stall: Int) -> Int {
@@ -32,8 +32,8 @@ test "a row wins only if it runs from its owner's boats to its owner's street" {
   expect Board { width: 3, red: set_of([1, 4, 7]) }.winner() == :red
   expect Board { width: 3, blue: set_of([1, 4, 7]) }.winner() is none
   expect Board { width: 3, blue: set_of([3, 4, 5]) }.winner() == :blue
-  expect Board { width: 3, red: set_of([2, 4, 6]) }.winner() == :red
-  expect Board { width: 3, red: set_of([0, 4, 8]) }.winner() is none
+  expect Board { width: 3, red: set_of([0, 4, 8]) }.winner() == :red
+  expect Board { width: 3, red: set_of([2, 4, 6]) }.winner() is none
 }
 
 test "every set of stalls is linked just when a plain walk finds a row" {
