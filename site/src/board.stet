@@ -31,6 +31,11 @@ pub fn Board.stall_count(self) -> Int {
   @width * @width
 }
 
+// A stall is named by its column's letter and its row's number, as in B3.
+pub fn Board.name_of(self, stall: Stall) -> Text {
+  "{Char("ABCD"[stall % @width])}{stall / @width + 1}"
+}
+
 pub fn Board.taken_count(self) -> Int { (@red | @blue).count_ones() }
 
 pub fn Board.stalls_of(self, side: Side) -> Stalls {
