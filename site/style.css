@@ -34,3 +34,10 @@ body {
   --side-dark: #173f73;
   --side-pale: #b7d4f3;
 }
+
+.panel {
+  border: 1px solid var(--rule);
+  border-radius: 1rem;
+  background: var(--cream);
+  box-shadow: 0 2px 10px rgb(90 70 30 / 0.08);
+}

@@ -1,10 +1,76 @@
-import test_tabs { css, open_tab }
+import test_tabs { css, open_blank_tab, open_tab, wait }
+import ./page_helpers { drop_to, friends, headline, open_game, price, purses }
+import ./record { Setup }
 
 with test_tabs
 
-test "the market draws each stall in its owner's color, and lights a winning row" {
-  tab = open_tab("/")
-  for name in ["B1", "A1", "B2", "A2", "C3", "A3", "C4"] { tab.click("{name}, free") }
-  expect tab.is_visible("B1, Red") and tab.is_visible("A1, Blue")
-  expect tab.count(css(".in-row.side-red")) == 4 and tab.count(css(".in-row")) == 4
+test "the clock falls by itself to the first price that its side can pay" {
+  tab = open_game(Setup { ..friends, red_coins: 8 })
+  expect price(tab) == "15" and headline(tab) == "Blue’s call"
+  expect tab.texts(css(".lamp.side-red:not(.dim)")) == ["8", "6", "4", "2", "0"]
+  tab.click(css(".side-blue .wait"))
+  wait(1s)
+  expect price(tab) == "13"
+}
+
+test "the buyer pays the rival and picks a stall, and the other side opens the next lot" {
+  tab = open_game(friends)
+  drop_to(tab, 3)
+  tab.click("Buy for 3")
+  expect purses(tab) == ["15 coins", "9 coins"] and headline(tab) == "Blue, pick a stall"
+  expect tab.count(css(".coin.side-red")) == 15 and tab.count(css(".coin.side-blue")) == 9
+  tab.click("B2, free")
+  wait(2s)
+  expect tab.is_visible("B2, Blue") and tab.is_visible("Lot 2")
+  expect price(tab) == "15" and headline(tab) == "Red’s call"
+}
+
+test "at zero the placement has to be taken" {
+  tab = open_game(friends)
+  drop_to(tab, 0)
+  expect tab.count(css(".wait[aria-disabled=true]")) == 2
+  tab.click("Take it")
+  expect purses(tab) == ["12 coins", "12 coins"] and headline(tab) == "Red, pick a stall"
+}
+
+test "a double click doesn't answer for the other side" {
+  tab = open_game(friends)
+  tab.double_click(css(".side-red .wait"))
+  expect price(tab) == "11"
+}
+
+test "a stall can't be placed before it's bought, or on another" {
+  tab = open_game(friends, [(0, 4)])
+  tab.press_in("A1, free", "enter")
+  tab.click("Buy for 12")
+  tab.press_in("B2, Red", "enter")
+  expect tab.count(css(".taken")) == 1 and headline(tab) == "Blue, pick a stall"
+  tab.press_in("A1, free", "enter")
+  expect tab.is_visible("A1, Blue")
+}
+
+test "the winning row lights up, and the auction stops" {
+  tab = open_game(friends, [(2, 4), (1, 6), (2, 1), (1, 8)])
+  expect headline(tab) == "Red wins!" and tab.count(css(".buy")) == 0
+  expect tab.count(css(".in-row")) == 3 and tab.count(css(".in-row[aria-label^=A3]")) == 0
+}
+
+test "a game outlasts a reload, and two tabs run one clock between them" {
+  tab = open_game(friends)
+  other = open_tab("/")
+  tab.click("Buy for 12")
+  other.click("B2, free")
+  wait(2s)
+  tab.click(css(".side-blue .wait"))
+  wait(2s)
+  tab.reload()
+  expect price(tab) == "22" and price(other) == "22"
+  expect purses(tab) == ["0 coins", "24 coins"] and tab.is_visible("B2, Red")
+}
+
+test "a saved game that breaks the rules gives way to a new one" {
+  tab = open_blank_tab()
+  tab.store(:local, "game", `{"moves": ["buy"]}`)
+  tab.visit("/")
+  expect purses(tab) == ["12 coins", "12 coins"] and tab.is_visible("Lot 1")
 }

@@ -82,6 +82,18 @@ pub fn Game.forced_move(self) -> Move? {
   none
 }
 
+// Each price that's still to come in this lot if both sides wait, and the position at it.
+pub fn Game.offers(self) -> List<(Coins, Game)> {
+  var offers = List<(Coins, Game)>(), game = self
+  while game.stage is :offered(price) {
+    offers.push((price, game))
+    if price == 0 { break }
+    game = game.after(:wait)
+  }
+
+  offers
+}
+
 // The buyer pays the price to the rival, never more than they hold, and gets the placement.
 pub proof fn buyer_pays_rival(game: Game, price: Coins) {
   require game.stage == :offered(price) and game.allows(:buy)

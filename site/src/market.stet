@@ -25,6 +25,7 @@ pub view Market(board: Board, placer: Side?, on.pick: Stall) {
 
 view Pitch(board: Board, stall: Stall, placer: Side?, is_in_row: Bool, on.pick) {
   owner = board.owner(stall)
+
   <g
     class="pitch"
     class.side-red={(owner else placer) == :red}
@@ -58,7 +59,10 @@ view Booth() {
     <rect class="ice" x="-31" y="9" width="62" height="7" rx="3"/>
     <path class="fish" d="M-17 3Q-5 -8 8 1L16 -4V9L8 5Q-5 13 -17 3Z"/>
     <circle class="ice" cx="-10" cy="2" r="1.3"/>
-    <path class="awning" d="M-25 -36H25L35 -15a7 7 0 0 1 -14 0a7 7 0 0 1 -14 0a7 7 0 0 1 -14 0a7 7 0 0 1 -14 0a7 7 0 0 1 -14 0Z"/>
+    <path
+      class="awning"
+      d="M-25 -36H25L35 -15a7 7 0 0 1 -14 0a7 7 0 0 1 -14 0a7 7 0 0 1 -14 0a7 7 0 0 1 -14 0a7 7 0 0 1 -14 0Z"
+    />
     <path class="stripes" d="M-15 -36H-5L-7 -15a7 7 0 0 1 -14 0ZM5 -36H15L21 -15a7 7 0 0 1 -14 0Z"/>
     <path class="band" d="M-29 -28H29L31.5 -22H-31.5Z"/>
   </g>

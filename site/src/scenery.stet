@@ -5,7 +5,9 @@ import ./board { Side }
 // The quays and the streets rise by this much for each unit across, as the market's edges do.
 const slope = 0.578
 
-const waves = [(-390, 96), (-372, 262), (-300, 288), (-80, 294), (40, 292), (250, 286), (336, 254), (350, 100)]
+const waves = [
+  (-390, 96), (-372, 262), (-300, 288), (-80, 294), (40, 292), (250, 286), (336, 254), (350, 100),
+]
 
 pub view Scenery() {
   <g aria-hidden="true">
@@ -24,8 +26,12 @@ pub view Scenery() {
     <Lighthouse/>
     <path class="edge side-red" d="M0 0L-392 0L0 227ZM0 0L392 0L0 -227Z"/>
     <path class="edge side-blue" d="M0 0L392 0L0 227ZM0 0L-392 0L0 -227Z"/>
-    <text class="sign side-red" transform="translate(203 -132) rotate(30)">"RED HERRING STREET"</text>
-    <text class="sign side-blue" transform="translate(-203 -132) rotate(-30)">"BLUEFIN STREET"</text>
+    <text class="sign side-red" transform="translate(203 -132) rotate(30)">
+      "RED HERRING STREET"
+    </text>
+    <text class="sign side-blue" transform="translate(-203 -132) rotate(-30)">
+      "BLUEFIN STREET"
+    </text>
   </g>
 }
 
@@ -37,7 +43,10 @@ view Sky() {
   <rect x="-400" y="-360" width="800" height="380" fill="url(#dawn)"/>
   <circle class="sun" cx="322" cy="-268" r="36"/>
   <path class="cloud" d="M-352 -290h84M-326 -307h38M246 -250h70"/>
-  <path class="gull" d="M-236 -322q9 -9 17 1q8 -10 17 -1M-372 -226q7 -7 13 1q6 -8 13 -1M212 -322q7 -7 13 1q6 -8 13 -1"/>
+  <path
+    class="gull"
+    d="M-236 -322q9 -9 17 1q8 -10 17 -1M-372 -226q7 -7 13 1q6 -8 13 -1M212 -322q7 -7 13 1q6 -8 13 -1"
+  />
 }
 
 view Sea() {
@@ -49,9 +58,14 @@ view Sea() {
 
 view Houses(side: Side) {
   heights = if side == :red { [46, 62, 50, 70, 54, 66] } else { [50, 56, 72, 52, 68, 58] }
+
   for i, height in heights key i {
     x = 74.0 + 60.0 * F64(i)
-    <g class="house" class.pale={i % 2 == 0} transform="translate({x} {x * slope - 276.0 - F64(height)})">
+    <g
+      class="house"
+      class.pale={i % 2 == 0}
+      transform="translate({x} {x * slope - 276.0 - F64(height)})"
+    >
       <path class="roof" d="M-32 1L0 -26L12 -16V-27H20V-9L32 1Z"/>
       <rect class="front" x="-28" width="56" height={height + 14}/>
       <path class="window" d="M-19 10h12v14h-12ZM7 10h12v14h-12Z"/>

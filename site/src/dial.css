@@ -1,0 +1,22 @@
+.dial {
+  display: block;
+  width: min(100%, var(--dial-size, 21rem));
+  margin-inline: auto;
+  text-anchor: middle;
+  user-select: none;
+}
+
+.case { fill: var(--ink); stroke: var(--brass); stroke-width: 5 }
+.face, .hand { fill: var(--cream) }
+.price { fill: var(--ink); font: 700 96px var(--font-heading); font-variant-numeric: lining-nums }
+.caption { fill: #55676b; font-size: 13px; letter-spacing: 1.5px; text-transform: uppercase }
+
+.lamp circle { fill: color-mix(in srgb, var(--side) 94%, white); transition: fill 0.2s }
+.lamp text { fill: white; font-size: 13px; font-weight: 700 }
+.dim:not(.lit) circle { fill: color-mix(in srgb, var(--side) 20%, var(--ink)) }
+.dim:not(.lit) text { fill: #8fa2a8; font-weight: 400 }
+.lit circle { stroke: var(--cream); stroke-width: 3 }
+
+@media (prefers-reduced-motion: no-preference) {
+  .hand { transition: rotate 0.16s ease-out }
+}

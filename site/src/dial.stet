@@ -1,0 +1,38 @@
+// The auction clock. It has a lamp for each price, in the color of the side that gets to hear it.
+import math { tau }
+import ./game { Coins, Game, total_coins }
+
+const lamp_distance = 131.0
+const degrees_a_coin = 13.5
+
+// The prices run counterclockwise, from the highest at the bottom right to zero at the bottom left.
+fn degrees(price: Coins) -> F64 { F64(price - total_coins / 2) * degrees_a_coin }
+
+// `opening` is the position in which the lot was opened, and the hand points at `price`.
+pub view Dial(opening: Game, price: Coins, above: Str, below: Str) {
+  <svg class="dial" viewBox="-156 -156 312 312" role="group" aria-label="The auction clock">
+    <circle class="case" r="153"/>
+    <circle class="face" r="98"/>
+    for (at, offer) in opening.offers() key at {
+      <Lamp offer={offer} price={at} is_lit={at == price} is_past={at > price}/>
+    }
+    <path class="hand" d="M-11 -95L0 -115L11 -95Z" style.rotate="{degrees(price)}deg"/>
+    <text class="caption" y="-50">{above}</text>
+    <text class="price" y="32">"{price}"</text>
+    <text class="caption" y="62">{below}</text>
+  </svg>
+}
+
+view Lamp(offer: Game, price: Coins, is_lit: Bool, is_past: Bool) {
+  angle = degrees(price) * tau / 360.0
+
+  <g
+    class="lamp side-{offer.turn.name}"
+    class.lit={is_lit}
+    class.dim={is_past or not offer.allows(:buy)}
+    transform="translate({lamp_distance * angle.sin()} {-lamp_distance * angle.cos()})"
+  >
+    <circle r="13.5"/>
+    <text y="4.5">"{price}"</text>
+  </g>
+}

@@ -1,0 +1,41 @@
+import json
+import test_tabs { BrowserTab, css, open_blank_tab, wait }
+import ./board { Stall }
+import ./game { Coins }
+import ./record { Record, Setup }
+
+pub const friends = Setup { hall: :small }
+
+// A game in which each lot sold at the given price, and its buyer took the given stall.
+pub fn record_of(setup: Setup, sales: [(Coins, Stall)]) -> Record {
+  var record = Record { setup }
+  for (price, stall) in sales {
+    while record.latest().stage != :offered(price) { record = record.with_move(:wait) }
+    record = record.with_move(:buy).with_move(:place(stall))
+  }
+
+  record
+}
+
+// Opens the page on a saved game, and waits for its clock to reach someone's decision.
+pub fn open_game(setup: Setup, sales: [(Coins, Stall)] = []) -> BrowserTab {
+  tab = open_blank_tab()
+  tab.store(:local, "game", json.encode(record_of(setup, sales)))
+  tab.visit("/")
+  wait(3s)
+  tab
+}
+
+pub fn price(tab: BrowserTab) -> Text { tab.texts(css(".price")).join("") }
+
+pub fn headline(tab: BrowserTab) -> Text { tab.texts(css(".call h2")).join("") }
+
+pub fn purses(tab: BrowserTab) -> List<Text> { tab.texts(css(".held")) }
+
+// Two friends let the price fall.
+pub fn drop_to(tab: BrowserTab, wanted: Coins) {
+  while price(tab) != "{wanted}" {
+    tab.click(css(".wait[aria-disabled=false]"))
+    wait(200ms)
+  }
+}
