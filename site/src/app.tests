@@ -1,5 +1,5 @@
 import test_tabs { css, open_blank_tab, open_tab, wait }
-import ./page_helpers { drop_to, friends, headline, open_game, price, purses }
+import ./page_helpers { against_gannet, drop_to, friends, headline, open_game, price, purses }
 import ./record { Setup }
 
 with test_tabs
@@ -73,4 +73,18 @@ test "a saved game that breaks the rules gives way to a new one" {
   tab.store(:local, "game", `{"moves": ["buy"]}`)
   tab.visit("/")
   expect purses(tab) == ["12 coins", "12 coins"] and tab.is_visible("Lot 1")
+}
+
+test "the rival buys a lot that's left too long, and picks its own stall" {
+  tab = open_game(against_gannet)
+  while headline(tab) != "Old Gannet buys!" {
+    tab.click("Let it drop")
+    wait(500ms)
+  }
+
+  expect price(tab) == "3" and purses(tab) == ["15 coins", "9 coins"]
+  tab.press_in("A3, free", "enter")
+  expect tab.count(css(".taken")) == 0
+  wait(2s)
+  expect tab.count(css(".taken.side-blue")) == 1
 }

@@ -2,45 +2,51 @@
 import ./board { Side }
 import ./dial { Dial }
 import ./game { Coins, Game, Move }
+import ./record { Setup }
 import ./session
 
 pub view Auction() {
   live lot = session.lots[session.lots.size - 1]
-  game = session.game
+  (setup, game) = (session.setup, session.game)
 
   <Dial
     opening={@lot.opening}
     price={@lot.price}
     above="Lot {@lot.number()}"
-    below={if game.stage is :offered(_) { "Going down" } else { "Sold to {game.turn.title}" }}
+    below={if game.stage is :offered(_) { "Going down" } else { "To {setup.whom(game.turn)}" }}
   />
   <div class="call side-{game.turn.name}" role="status">
-    <h2>{headline(game)}</h2>
-    <p>{advice(game, @lot.price)}</p>
+    <h2>{headline(setup, game)}</h2>
+    <p>{advice(setup, game, @lot.price)}</p>
   </div>
   if game.stage != :won {
-    for side in Side.all { <Paddle side={side} price={@lot.price}/> }
+    for side in Side.all {
+      if setup.is_person(side) { <Paddle side={side} price={@lot.price}/> }
+    }
   }
 }
 
-fn headline(game: Game) -> Text {
+fn headline(setup: Setup, game: Game) -> Text {
+  (name, is_you) = (setup.name(game.turn), setup.is_you(game.turn))
   match game.stage {
     :offered(_) if game.forced_move() == :wait => "Going down…"
-    :offered(_) => "{game.turn.title}’s call"
-    :placing => "{game.turn.title}, pick a stall"
-    :won => "{game.turn.title} wins!"
+    :offered(_) => if is_you { "Your call" } else { "{name}’s call" }
+    :placing if not setup.is_person(game.turn) => "{name} buys!"
+    :placing => if is_you { "Pick your stall" } else { "{name}, pick a stall" }
+    :won => if is_you { "You win!" } else { "{name} wins!" }
   }
 }
 
-fn advice(game: Game, price: Coins) -> Text {
-  (side, rival) = (game.turn.title, game.turn.rival().title)
+fn advice(setup: Setup, game: Game, price: Coins) -> Text {
+  (name, rival) = (setup.name(game.turn), setup.whom(game.turn.rival()))
   match game.stage {
-    :offered(_) if game.forced_move() == :wait => "The clock skips a price that its side can’t pay."
-    :offered(0) => "The price is down to nothing, so {side} must take the placement."
+    :offered(_) if game.forced_move() == :wait => "Nobody can pay more than they hold."
+    :offered(0) => "The price is down to nothing. {name} must take the placement."
     :offered(_) =>
-      "Pay {rival} {price} to place a stall, or let {rival} have the choice at {price - 1}."
-    :placing => "{side} paid {rival} {price.with_noun("coin", "coins")}, and takes any free stall."
-    :won => "{side}’s stalls run unbroken from the boats to the street."
+      "{name} can pay {rival} {price} for a stall, or give {rival} the choice at {price - 1}."
+    :placing =>
+      "{name} paid {rival} {price.with_noun("coin", "coins")}, and can take any free stall."
+    :won => "The {game.turn.name} stalls run unbroken from the boats to the street."
   }
 }
 

@@ -1,5 +1,6 @@
 import ./game { Coins }
 import ./helpers { allowed_moves, random_moves }
+import ./record { Hall }
 
 // Searches the game itself, move by move, and knows nothing of needs.
 fn searched_winner(edit known: Map<Game, Side>, game: Game) -> Side {
@@ -35,7 +36,9 @@ test "the small books agree with a plain search, all through a game" {
 test "the large book answers all through a game, and agrees with a plain search near its end" {
   set_time_limit(180s)
   book = Book(4)
-  expect book.need(Game(4, 12), :red) == 12 and book.need(Game(4, 12), :blue) == 13
+  expect book.need(Game(4, 12), :red) == Hall.large.red_need and book.need(Game(4, 12), :blue) == 13
   var known = Map<Game, Side>()
   for seed in 0..50 { expect_agreement(book, edit known, u16(seed), 6) }
 }
+
+expect Book(3).need(Game(3, 12), :red) == Hall.small.red_need

@@ -4,7 +4,8 @@ import ./board { Stall }
 import ./game { Coins }
 import ./record { Record, Setup }
 
-pub const friends = Setup { hall: :small }
+pub const friends = Setup { hall: :small, rival: none }
+pub const against_gannet = Setup { hall: :small, rival: :gannet }
 
 // A game in which each lot sold at the given price, and its buyer took the given stall.
 pub fn record_of(setup: Setup, sales: [(Coins, Stall)]) -> Record {

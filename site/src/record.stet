@@ -1,16 +1,33 @@
 // A game is kept as how it began and the moves since, from which every position is replayed.
 import json { Json }
-import ./board { Width }
+import ./board { Side, Width }
 import ./game { Coins, Game, Move, total_coins }
+import ./rival { Rival }
 
-pub table Hall | title: Str | width: Width {
-  small        | "3 × 3"    | 3
-  large        | "4 × 4"    | 4
+// `red_need` is the book's answer for the empty market, to show before the book is worked out.
+pub table Hall | title: Str | width: Width | red_need: Coins {
+  small        | "3 × 3"    | 3            | 13
+  large        | "4 × 4"    | 4            | 12
 }
 
-pub data Setup { hall: Hall = :large, red_coins: Coins = total_coins / 2 }
+// The computer plays Blue, unless `rival` is none.
+pub data Setup { hall: Hall = :large, red_coins: Coins = total_coins / 2, rival: Rival? }
 
-pub data Record { setup: Setup = Setup {}, moves: List<Move> = [] }
+pub fn Setup.is_person(self, side: Side) -> Bool { side == :red or @rival is none }
+
+pub fn Setup.is_you(self, side: Side) -> Bool { side == :red and @rival is not none }
+
+pub fn Setup.name(self, side: Side) -> Text {
+  if @is_you(side) { "You" } else { @rival?.title else side.title }
+}
+
+// A side's name for the middle of a sentence.
+pub fn Setup.whom(self, side: Side) -> Text {
+  if @is_you(side) { "you" } else { @name(side) }
+}
+
+// `seed` decides the computer's whims.
+pub data Record { setup: Setup = Setup { rival: :pip }, seed: u16 = 0, moves: List<Move> = [] }
   where replay(setup, moves).size == moves.size + 1
 
 pub Hall is Json

@@ -1,0 +1,70 @@
+import widgets/dialog
+import ./game { total_coins }
+import ./record { Hall, Setup }
+import ./rival { Rival }
+
+pub view NewGame(current: Setup, on.start: Setup, on.close) {
+  var draft = current
+
+  <dialog.Dialog aria-label="Set up a game" on.close={on.close()}>
+    <form on.submit={on.start(@draft)}>
+      <h2>"A new morning at the quay"</h2>
+      <fieldset>
+        <legend>"Your rival"</legend>
+        for rival in Rival.all {
+          <Choice
+            group="rival"
+            title={rival.title}
+            detail={rival.manner}
+            is_chosen={@draft.rival == rival}
+            on.choose={@draft.rival = rival}
+          />
+        }
+        <Choice
+          group="rival"
+          title="A friend"
+          detail="Red and Blue share this screen."
+          is_chosen={@draft.rival is none}
+          on.choose={@draft.rival = none}
+        />
+      </fieldset>
+      <fieldset>
+        <legend>"The market"</legend>
+        for hall in Hall.all {
+          <Choice
+            group="hall"
+            title={hall.title}
+            detail="Red needs {hall.red_need} coins to force a win."
+            is_chosen={@draft.hall == hall}
+            on.choose={@draft.hall = hall}
+          />
+        }
+      </fieldset>
+      <label>
+        "How the {total_coins} coins are shared"
+        <input type="range" min="4" max={total_coins - 4} value={edit @draft.red_coins}/>
+      </label>
+      <p class="shares">
+        <span class="side-red">"{@draft.name(:red)}: {@draft.red_coins}"</span>
+        <span class="side-blue">"{@draft.name(:blue)}: {total_coins - @draft.red_coins}"</span>
+      </p>
+      <footer>
+        <button type="button" on.click={on.close()}>"Cancel"</button>
+        <button class="primary">"Open the market"</button>
+      </footer>
+    </form>
+  </dialog.Dialog>
+}
+
+view Choice(group: Literal, title: Str, detail: Str, is_chosen: Bool, on.choose) {
+  <label class="choice">
+    <input
+      type="radio"
+      name={group}
+      aria-label={title}
+      checked={is_chosen}
+      on.change={on.choose()}
+    />
+    <span><strong>{title}</strong><small>{detail}</small></span>
+  </label>
+}

@@ -1,0 +1,41 @@
+import test_tabs { css, open_tab, wait }
+import ./page_helpers { friends, headline, open_game, price, purses }
+
+with test_tabs
+
+test "a new game has the rival, the market and the coins that were chosen" {
+  tab = open_game(friends, [(2, 4)])
+  tab.click("New game")
+  tab.click(css("input[aria-label=Morag]"))
+  tab.type(css("input[type=range]"), "16")
+  expect tab.texts(css(".shares span")) == ["You: 16", "Morag: 8"]
+  tab.click("Open the market")
+  wait(2s)
+  expect tab.texts(css(".purse strong")) == ["You", "Morag"]
+  expect purses(tab) == ["16 coins", "8 coins"] and tab.count(css(".taken")) == 0
+}
+
+test "canceling keeps the game, and forgets the choices" {
+  tab = open_game(friends, [(2, 4)])
+  tab.click("New game")
+  tab.type(css("input[type=range]"), "16")
+  tab.click("Cancel")
+  expect purses(tab) == ["10 coins", "14 coins"]
+  tab.click("New game")
+  expect tab.texts(css(".shares span")) == ["Red: 12", "Blue: 12"]
+}
+
+test "the first game is on the large market, and the rival plays on after a change of market" {
+  set_time_limit(180s)
+  tab = open_tab("/")
+  wait(2s)
+  expect tab.count(css(".pitch")) == 16 and headline(tab) == "Your call" and price(tab) == "12"
+  tab.click("New game")
+  tab.click(css("input[aria-label='3 × 3']"))
+  tab.click(css("input[aria-label='Old Gannet']"))
+  tab.click("Open the market")
+  wait(2s)
+  tab.click("Let it drop")
+  wait(1s)
+  expect tab.count(css(".pitch")) == 9 and price(tab) == "10"
+}
