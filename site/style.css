@@ -17,7 +17,9 @@
   --foreground: var(--ink);
 }
 
-body {
+h2, h3 { font-family: var(--font-heading) }
+
+html, body {
   background: var(--paper);
   color: var(--ink);
 }

@@ -11,7 +11,6 @@ h1 { margin: 0; font-size: 1.9rem; line-height: 1.1 }
 hgroup p { margin: 0; color: #55676b }
 
 main { display: grid; grid-template-columns: minmax(0, 1fr) 24rem; gap: 1rem }
-.harbor { align-self: start; overflow: hidden }
 .corner { display: flex; flex-direction: column; gap: 0.75rem; padding: 1.1rem }
 
 @media (max-width: 52rem) {

@@ -2,8 +2,8 @@ import icons { Icon }
 import site
 import ./new_game { NewGame }
 import ./auction { Auction }
-import ./market { Market }
-import ./purses { Purses }
+import ./harbor { Harbor }
+import ./settings
 import ./session
 
 const config = site.Config { base: "./", wasm: ["site/src/solver"] }
@@ -12,6 +12,7 @@ var is_setting_up = false
 
 view Page() {
   game = session.game
+  is_picking = game.stage == :placing and session.setup.is_person(game.turn)
 
   <div class="page light">
     <header>
@@ -29,20 +30,12 @@ view Page() {
       </p>
     }
     <main>
-      <div class="panel harbor">
-        <Market
-          board={game.board}
-          placer={
-            if game.stage == :placing and session.setup.is_person(game.turn) {
-              game.turn
-            } else {
-              none
-            }
-          }
-          on.pick={session.play(:place(value))}
-        />
-        <Purses setup={session.setup} game={game}/>
-      </div>
+      <Harbor
+        game={game}
+        placer={if is_picking { game.turn } else { none }}
+        shows_hints={settings.shows_hints}
+        on.pick={session.play(:place(value))}
+      />
       <div class="panel corner"><Auction/></div>
     </main>
     if @is_setting_up {

@@ -1,5 +1,8 @@
 // The auctioneer's corner: the clock, what's happening, and the buttons to buy or wait.
 import ./board { Side }
+import ./book_notes { BookNotes }
+import ./hints
+import ./settings
 import ./dial { Dial }
 import ./game { Coins, Game, Move }
 import ./record { Setup }
@@ -7,11 +10,18 @@ import ./session
 
 pub view Auction() {
   live lot = session.lots[session.lots.size - 1]
+  live starred: List<Coins> = if settings.shows_hints and session.book is some(book) {
+    hints.winning_prices(book, session.game)
+  } else {
+    []
+  }
+
   (setup, game) = (session.setup, session.game)
 
   <Dial
     opening={@lot.opening}
     price={@lot.price}
+    starred={@starred}
     above="Lot {@lot.number()}"
     below={if game.stage is :offered(_) { "Going down" } else { "To {setup.whom(game.turn)}" }}
   />
@@ -23,6 +33,7 @@ pub view Auction() {
     for side in Side.all {
       if setup.is_person(side) { <Paddle side={side} price={@lot.price}/> }
     }
+    <BookNotes/>
   }
 }
 

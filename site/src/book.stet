@@ -39,6 +39,13 @@ pub fn Book.wins_with(self, game: Game, move: Move) -> Bool {
   game.allows(move) and @spare_after(game, move) >= 0
 }
 
+// A rough guide to a lot's price. Paying both costs the buyer and funds the rival, so a placement
+// is worth half of the difference that it makes to the need.
+pub fn Book.worth(self, board: Board) -> Int {
+  stakes = @stakes(board)
+  max(stakes.if_blue_places - stakes.if_red_places, 0) / 2
+}
+
 fn Book.red_need(self, game: Game) -> Need {
   claim best_play_winner(game) == favorite(result, game.red_coins)
 

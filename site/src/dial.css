@@ -16,6 +16,7 @@
 .dim:not(.lit) circle { fill: color-mix(in srgb, var(--side) 20%, var(--ink)) }
 .dim:not(.lit) text { fill: #8fa2a8; font-weight: 400 }
 .lit circle { stroke: var(--cream); stroke-width: 3 }
+.starred { fill: #ffd970; stroke: var(--ink); stroke-width: 1 }
 
 @media (prefers-reduced-motion: no-preference) {
   .hand { transition: rotate 0.16s ease-out }

@@ -9,12 +9,18 @@ const degrees_a_coin = 13.5
 fn degrees(price: Coins) -> F64 { F64(price - total_coins / 2) * degrees_a_coin }
 
 // `opening` is the position in which the lot was opened, and the hand points at `price`.
-pub view Dial(opening: Game, price: Coins, above: Str, below: Str) {
+pub view Dial(opening: Game, price: Coins, starred: List<Coins>, above: Str, below: Str) {
   <svg class="dial" viewBox="-156 -156 312 312" role="group" aria-label="The auction clock">
     <circle class="case" r="153"/>
     <circle class="face" r="98"/>
     for (at, offer) in opening.offers() key at {
-      <Lamp offer={offer} price={at} is_lit={at == price} is_past={at > price}/>
+      <Lamp
+        offer={offer}
+        price={at}
+        is_lit={at == price}
+        is_past={at > price}
+        is_starred={starred.has(at)}
+      />
     }
     <path class="hand" d="M-11 -95L0 -115L11 -95Z" style.rotate="{degrees(price)}deg"/>
     <text class="caption" y="-50">{above}</text>
@@ -23,7 +29,7 @@ pub view Dial(opening: Game, price: Coins, above: Str, below: Str) {
   </svg>
 }
 
-view Lamp(offer: Game, price: Coins, is_lit: Bool, is_past: Bool) {
+view Lamp(offer: Game, price: Coins, is_lit: Bool, is_past: Bool, is_starred: Bool) {
   angle = degrees(price) * tau / 360.0
 
   <g
@@ -34,5 +40,12 @@ view Lamp(offer: Game, price: Coins, is_lit: Bool, is_past: Bool) {
   >
     <circle r="13.5"/>
     <text y="4.5">"{price}"</text>
+    if is_starred {
+      <path
+        class="starred"
+        transform="translate(9 -11)"
+        d="M0 -7L2.1 -2.7L6.7 -2.2L3.3 1.1L4.1 5.7L0 3.5L-4.1 5.7L-3.3 1.1L-6.7 -2.2L-2.1 -2.7Z"
+      />
+    }
   </g>
 }

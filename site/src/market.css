@@ -34,3 +34,8 @@
 @keyframes cheer {
   to { transform: translateY(-8px) }
 }
+
+.tag { font-size: 17px; font-weight: 700; text-anchor: middle; fill: #55676b }
+.tag rect { fill: #e9ddc4 }
+.tag.wins { fill: white }
+.tag.wins rect { fill: var(--kelp) }

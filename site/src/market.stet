@@ -1,12 +1,14 @@
 // The picture of the market, in which a buyer picks a stall.
 import ./board { Board, Side, Stall }
+import ./hints { StallHint }
+import ./needs { hopeless }
 import ./layout { stall_center, stall_scale }
 import ./scenery { Scenery }
 
 const hexagon = "60,0 30,52 -30,52 -60,0 -30,-52 30,-52"
 
 // `placer` is the side that may pick a stall now, if any may.
-pub view Market(board: Board, placer: Side?, on.pick: Stall) {
+pub view Market(board: Board, placer: Side?, tags: Map<Stall, StallHint>, on.pick: Stall) {
   live row = board.winning_row()
 
   <svg class="market" viewBox="-400 -360 800 670" role="group" aria-label="The market">
@@ -16,6 +18,7 @@ pub view Market(board: Board, placer: Side?, on.pick: Stall) {
         board={board}
         stall={stall}
         placer={if board.is_free(stall) { placer } else { none }}
+        hint={tags.get(stall)}
         is_in_row={@row.has(stall)}
         on.pick={on.pick(stall)}
       />
@@ -23,7 +26,7 @@ pub view Market(board: Board, placer: Side?, on.pick: Stall) {
   </svg>
 }
 
-view Pitch(board: Board, stall: Stall, placer: Side?, is_in_row: Bool, on.pick) {
+view Pitch(board: Board, stall: Stall, placer: Side?, hint: StallHint?, is_in_row: Bool, on.pick) {
   owner = board.owner(stall)
 
   <g
@@ -45,10 +48,22 @@ view Pitch(board: Board, stall: Stall, placer: Side?, is_in_row: Bool, on.pick) 
     <polygon class="floor" points={hexagon}/>
     <polygon class="rim" points={hexagon} transform="scale(0.88)"/>
     if owner is none {
-      <text class="name" y="6">{board.name_of(stall)}</text>
+      <text class="name" y={if hint is none { 6 } else { -12 }}>
+        {board.name_of(stall)}
+      </text>
+      if hint is some(known) { <Tag hint={known}/> }
     } else {
       <Booth/>
     }
+  </g>
+}
+
+view Tag(hint: StallHint) {
+  <g class="tag" class.wins={hint.wins}>
+    <rect x="-42" y="-4" width="84" height="26" rx="13"/>
+    <text y="15">
+      if hint.need == hopeless { "loses" } else { "needs {hint.need}" }
+    </text>
   </g>
 }
 

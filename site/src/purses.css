@@ -19,3 +19,25 @@
   .coin { transition: transform 0.7s ease-out }
   .coin.side-blue { transform: rotateY(540deg) }
 }
+
+.need { color: #55676b }
+.need.met { color: var(--kelp); font-weight: 700 }
+
+/* This frames the deciding coin. Whoever holds it can force a win. */
+.mark {
+  position: absolute;
+  inset-block: -0.2rem;
+  width: calc(100% / 24);
+  translate: -100%;
+  border: 2px solid var(--ink);
+  border-radius: 0.5rem;
+}
+
+@media (prefers-reduced-motion: no-preference) {
+  .mark { transition: left 0.5s }
+}
+
+@media (max-width: 70rem) {
+  .need { flex-basis: 100%; font-size: 0.8rem }
+  .side-blue .need { text-align: end }
+}

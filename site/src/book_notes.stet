@@ -1,0 +1,40 @@
+// The price book's notes on the game that's being played.
+import ./book { Book }
+import ./game { Game }
+import ./hints
+import ./session
+import ./settings
+
+pub view BookNotes() {
+  <section class="notes" aria-label="The price book">
+    <header>
+      <h3>"The price book"</h3>
+      <label>
+        <input
+          type="checkbox"
+          role="switch"
+          checked={settings.shows_hints}
+          on.change={settings.toggle_hints()}
+        />
+        "Hints"
+      </label>
+    </header>
+    if session.book is some(book) {
+      <p class="worth">
+        "This lot is worth about {book.worth(session.game.board).with_noun("coin", "coins")}."
+      </p>
+      if settings.shows_hints { <p class="hint">{hint(book, session.game)}</p> }
+    } else if not session.has_solver_failed {
+      <p><span class="spinner"></span>" Working out every position…"</p>
+    }
+  </section>
+}
+
+fn hint(book: Book, game: Game) -> Text {
+  if game.stage == :placing {
+    return "Each stall shows the coins that its buyer would then need."
+  }
+
+  if session.setup.is_person(game.turn) and game.allows(:buy) { return hints.for_bid(book, game) }
+  "A star marks a price at which the buyer can force a win."
+}

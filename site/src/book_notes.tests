@@ -1,0 +1,37 @@
+import test_tabs { css, wait }
+import ./board { Stall }
+import ./game { Coins }
+import ./record { Setup }
+import ./page_helpers { drop_to, friends, open_game }
+
+with test_tabs
+
+// Red has B1 and B2, and Blue has A3 and B3. Whoever takes C3 wins, and each holds 12 coins.
+const showdown: List<(Coins, Stall)> = [(0, 1), (0, 6), (0, 4), (0, 7)]
+
+test "the purses say what each side needs, and that follows the bidding" {
+  tab = open_game(friends, showdown)
+  expect tab.texts(css(".need")) == ["needs 12 to force a win", "needs 13"]
+  expect tab.is_visible("This lot is worth about 12 coins.")
+  drop_to(tab, 11)
+  expect tab.texts(css(".need")) == ["needs 14", "needs 11 to force a win"]
+  expect (tab.attribute(css(".mark"), "style") else "").contains("58.3")
+}
+
+test "hints are off until they're asked for, and then mark the winning prices and stalls" {
+  tab = open_game(friends, showdown)
+  expect tab.count(css(".hint, .starred")) == 0
+  tab.click("Hints")
+  expect tab.is_visible("Buy now to keep a forced win.") and tab.count(css(".starred")) == 13
+  tab.click("Buy for 12")
+  expect tab.texts(css("[aria-label^=C3] .tag.wins")) == ["needs 0"]
+  expect tab.texts(css(".tag:not(.wins)")) == ["needs 13", "needs 13", "needs 13", "needs 13"]
+}
+
+test "hints warn against spending everything on the first stall" {
+  tab = open_game(Setup { ..friends, red_coins: 14 })
+  tab.click("Hints")
+  tab.reload()
+  wait(1s)
+  expect tab.is_visible("Wait. Buying here gives up a forced win.")
+}

@@ -1,0 +1,20 @@
+// One position, as the market with the purses under it.
+import ./board { Side, Stall }
+import ./game { Game }
+import ./hints
+import ./market { Market }
+import ./purses { Purses }
+import ./session
+
+pub view Harbor(game: Game, placer: Side?, shows_hints: Bool, on.pick: Stall) {
+  live stall_hints: Map<Stall, hints.StallHint> = if shows_hints and session.book is some(book) {
+    hints.for_stalls(book, game)
+  } else {
+    Map()
+  }
+
+  <div class="panel" style.align-self="start" style.overflow="hidden">
+    <Market board={game.board} placer={placer} tags={@stall_hints} on.pick={on.pick(value)}/>
+    <Purses setup={session.setup} game={game} red_need={session.book?.need(game, :red)}/>
+  </div>
+}
