@@ -9,6 +9,7 @@
 header { display: flex; gap: 0.5rem 1rem; align-items: center; justify-content: space-between; margin-bottom: 0.7rem }
 h1 { margin: 0; font-size: 1.9rem; line-height: 1.1 }
 hgroup p { margin: 0; color: #55676b }
+nav { display: flex }
 
 main { display: grid; grid-template-columns: minmax(0, 1fr) 24rem; gap: 1rem }
 .corner { display: flex; flex-direction: column; gap: 0.75rem; padding: 1.1rem }
@@ -16,7 +17,7 @@ main { display: grid; grid-template-columns: minmax(0, 1fr) 24rem; gap: 1rem }
 @media (max-width: 52rem) {
   .page { max-width: 34rem; padding: 0.5rem }
   h1 { font-size: 1.3rem }
-  hgroup p { display: none }
+  hgroup p, .words { display: none }
   main { grid-template-columns: minmax(0, 1fr); gap: 0.5rem }
   .corner { --dial-size: 16rem; gap: 0.5rem; padding: 0.75rem }
 }

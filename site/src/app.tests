@@ -42,6 +42,7 @@ test "a double click doesn't answer for the other side" {
 test "a stall can't be placed before it's bought, or on another" {
   tab = open_game(friends, [(0, 4)])
   tab.press_in("A1, free", "enter")
+  expect tab.is_visible("Buy the lot at the auction first, and then pick its stall.")
   tab.click("Buy for 12")
   tab.press_in("B2, Red", "enter")
   expect tab.count(css(".taken")) == 1 and headline(tab) == "Blue, pick a stall"

@@ -18,3 +18,5 @@
 .buy[aria-disabled="false"]:hover { background: var(--side-dark) }
 .wait[aria-disabled="false"]:hover { background: color-mix(in srgb, var(--side-pale) 35%, white) }
 .paddle [aria-disabled="true"] { opacity: 0.35 }
+
+.left-bid { min-height: 1.4rem; margin: -0.25rem 0; color: #55676b; font-size: 0.85rem; text-align: center }

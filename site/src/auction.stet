@@ -9,30 +9,33 @@ import ./record { Setup }
 import ./session
 
 pub view Auction() {
-  live lot = session.lots[session.lots.size - 1]
   live starred: List<Coins> = if settings.shows_hints and session.book is some(book) {
     hints.winning_prices(book, session.game)
   } else {
     []
   }
 
-  (setup, game) = (session.setup, session.game)
+  (setup, game, lot) = (session.setup, session.game, session.lot)
 
   <Dial
-    opening={@lot.opening}
-    price={@lot.price}
+    opening={lot.opening}
+    price={lot.price}
     starred={@starred}
-    above="Lot {@lot.number()}"
+    biddable={session.biddable}
+    bid={session.left_bid}
+    on.bid={session.toggle_bid(value)}
+    above="Lot {lot.number()}"
     below={if game.stage is :offered(_) { "Going down" } else { "To {setup.whom(game.turn)}" }}
   />
   <div class="call side-{game.turn.name}" role="status">
     <h2>{headline(setup, game)}</h2>
-    <p>{advice(setup, game, @lot.price)}</p>
+    <p>{advice(setup, game, lot.price)}</p>
   </div>
   if game.stage != :won {
     for side in Side.all {
-      if setup.is_person(side) { <Paddle side={side} price={@lot.price}/> }
+      if setup.is_person(side) { <Paddle side={side} price={lot.price}/> }
     }
+    if setup.rival is not none { <LeftBid/> }
     <BookNotes/>
   }
 }
@@ -84,4 +87,15 @@ view Paddle(side: Side, price: Coins) {
       "Let it drop"
     </button>
   </div>
+}
+
+view LeftBid() {
+  <p class="left-bid">
+    if session.left_bid is some(price) {
+      "You’ll buy at {price}, if it gets there. "
+      <button class="link" on.click={session.toggle_bid(price)}>"Withdraw"</button>
+    } else if not session.biddable.is_empty() {
+      "Or press a red price on the clock to wait for it and buy."
+    }
+  </p>
 }

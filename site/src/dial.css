@@ -16,6 +16,8 @@
 .dim:not(.lit) circle { fill: color-mix(in srgb, var(--side) 20%, var(--ink)) }
 .dim:not(.lit) text { fill: #8fa2a8; font-weight: 400 }
 .lit circle { stroke: var(--cream); stroke-width: 3 }
+.lamp[role="button"] { cursor: pointer; outline: none }
+.lamp[role="button"]:is(:hover, :focus-visible) circle, .lamp.bid circle { stroke: var(--brass); stroke-width: 4 }
 .starred { fill: #ffd970; stroke: var(--ink); stroke-width: 1 }
 
 @media (prefers-reduced-motion: no-preference) {

@@ -9,7 +9,16 @@ const degrees_a_coin = 13.5
 fn degrees(price: Coins) -> F64 { F64(price - total_coins / 2) * degrees_a_coin }
 
 // `opening` is the position in which the lot was opened, and the hand points at `price`.
-pub view Dial(opening: Game, price: Coins, starred: List<Coins>, above: Str, below: Str) {
+pub view Dial(
+  opening: Game,
+  price: Coins,
+  starred: List<Coins>,
+  above: Str,
+  below: Str,
+  biddable: List<Coins> = [],
+  bid: Coins? = none,
+  on.bid: Coins,
+) {
   <svg class="dial" viewBox="-156 -156 312 312" role="group" aria-label="The auction clock">
     <circle class="case" r="153"/>
     <circle class="face" r="98"/>
@@ -20,6 +29,9 @@ pub view Dial(opening: Game, price: Coins, starred: List<Coins>, above: Str, bel
         is_lit={at == price}
         is_past={at > price}
         is_starred={starred.has(at)}
+        is_biddable={biddable.has(at)}
+        is_bid={bid == at}
+        on.press={if biddable.has(at) { on.bid(at) }}
       />
     }
     <path class="hand" d="M-11 -95L0 -115L11 -95Z" style.rotate="{degrees(price)}deg"/>
@@ -29,7 +41,16 @@ pub view Dial(opening: Game, price: Coins, starred: List<Coins>, above: Str, bel
   </svg>
 }
 
-view Lamp(offer: Game, price: Coins, is_lit: Bool, is_past: Bool, is_starred: Bool) {
+view Lamp(
+  offer: Game,
+  price: Coins,
+  is_lit: Bool,
+  is_past: Bool,
+  is_starred: Bool,
+  is_biddable: Bool,
+  is_bid: Bool,
+  on.press,
+) {
   angle = degrees(price) * tau / 360.0
 
   <g
@@ -37,6 +58,13 @@ view Lamp(offer: Game, price: Coins, is_lit: Bool, is_past: Bool, is_starred: Bo
     class.lit={is_lit}
     class.dim={is_past or not offer.allows(:buy)}
     transform="translate({lamp_distance * angle.sin()} {-lamp_distance * angle.cos()})"
+    role={if is_biddable { "button" } else { "img" }}
+    aria-label="{if is_biddable { "Leave a bid of" } else { "Price" }} {price}{if is_starred { ", starred" } else { "" }}"
+    tabindex={if is_biddable { 0 } else { none }}
+    class.bid={is_bid}
+    on.click={on.press()}
+    on.keydown.enter={on.press()}
+    on.keydown.space.prevent={on.press()}
   >
     <circle r="13.5"/>
     <text y="4.5">"{price}"</text>

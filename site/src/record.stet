@@ -53,6 +53,16 @@ pub fn Record.latest(self) -> Game { @positions()[@moves.size] }
 
 pub fn Record.with_move(self, move: Move) -> Record { Record { ..self, moves: @moves + [move] } }
 
+pub fn Record.rewound(self, move_count: Size) -> Record {
+  Record { ..self, moves: @moves[..move_count] }
+}
+
+// How many moves came before the last one that a person had a say in.
+pub fn Record.last_choice(self) -> Size? {
+  @positions()[..@moves.size]
+    .find_last_where(game => @setup.is_person(game.turn) and game.forced_move() is none)
+}
+
 test "a record that breaks the rules can't be read" {
   fair = json.encode(Record { moves: [:wait, :wait] })
   expect json.decode<Record>(fair).latest().stage == :offered(22)

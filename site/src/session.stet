@@ -2,11 +2,12 @@
 import storage
 import worker
 import ./book { Book }
-import ./game { Move }
+import ./game { Coins, Game, Move }
 import ./lots { lots_of }
 import ./record { Record, Setup }
 
 const forced_drop_time = 70ms
+const left_bid_time = 120ms
 const rival_bid_time = 450ms
 const rival_placing_time = 1200ms
 
@@ -16,6 +17,7 @@ pub live record = @saved.value
 pub live setup = @record.setup
 pub live game = @record.latest()
 pub live lots = lots_of(@record)
+pub live lot = @lots[@lots.size - 1]
 
 var solved: Frozen<Book>? = none
 pub var has_solver_failed = false
@@ -34,7 +36,43 @@ task work_out_book {
   }
 }
 
+// A person who plays the computer can leave a bid, and the clock then waits and buys for them. It
+// names its game and its lot, so that it can never buy a different one.
+data LeftBid { seed: u16, opening: Game, price: Coins }
+
+var last_left_bid: LeftBid? = none
+
+pub live left_bid: Coins? = match @last_left_bid {
+  some(bid)
+    if bid.seed == @record.seed and bid.opening == @lot.opening and @biddable.has(bid.price) =>
+      bid.price
+  else => none
+}
+
+pub live biddable: List<Coins> = @game.offers()
+  .filter(((_, offer)) => @setup.is_you(offer.turn) and offer.allows(:buy))
+  .map(((price, _)) => price)
+
+pub fn toggle_bid(price: Coins) {
+  @last_left_bid = if @left_bid == price {
+    none
+  } else {
+    LeftBid { seed: @record.seed, opening: @lot.opening, price }
+  }
+}
+
+// Goes back to the position after this many moves.
+pub fn rewind(move_count: Size) {
+  @last_left_bid = none
+  @saved.set(@record.rewound(move_count))
+}
+
+pub fn take_back() {
+  if @record.last_choice() is some(move_count) { rewind(move_count) }
+}
+
 pub fn start(chosen: Setup) {
+  @last_left_bid = none
   @saved.set(Record { setup: chosen, seed: u16(Random.below(65_536)) })
 }
 
@@ -51,7 +89,7 @@ fn make(move: Move) {
 }
 
 task run_clock {
-  restart on @record, @book is none
+  restart on @record, @left_bid, @book is none
 
   (move, delay) = automatic_move() else return
   await sleep(delay)
@@ -61,7 +99,11 @@ task run_clock {
 // The next move if no person has to choose it, and how long it should seem to take.
 fn automatic_move() -> (Move, Duration)? {
   if @game.forced_move() == :wait { return (:wait, forced_drop_time) }
-  if @game.stage == :won or @setup.is_person(@game.turn) { return none }
+  if @game.stage == :won { return none }
+  if @setup.is_person(@game.turn) {
+    return (if @lot.price == (try @left_bid) { :buy } else { :wait }, left_bid_time)
+  }
+
   move = (try @setup.rival).choose(try @book, @game, @record.seed)
   (move, if @game.stage == :placing { rival_placing_time } else { rival_bid_time })
 }

@@ -1,0 +1,58 @@
+import test_tabs { css, wait }
+import ./page_helpers { against_gannet, friends, headline, open_game, price, purses }
+
+with test_tabs
+
+test "a bid that's left buys at its price, and only once" {
+  tab = open_game(against_gannet)
+  tab.click("Leave a bid of 4")
+  wait(5s)
+  expect purses(tab) == ["8 coins", "16 coins"] and headline(tab) == "Pick your stall"
+  tab.click("B2, free")
+  wait(20s)
+  expect price(tab) == "7" and headline(tab) == "Your call"
+}
+
+test "a bid lapses when the rival buys first" {
+  tab = open_game(against_gannet)
+  tab.click("Leave a bid of 0")
+  wait(30s)
+  expect tab.is_visible("Lot 2") and price(tab) == "15" and headline(tab) == "Your call"
+}
+
+test "withdrawing a bid, or taking a move back, stops the clock" {
+  tab = open_game(against_gannet)
+  tab.click("Leave a bid of 4")
+  wait(300ms)
+  (button, stops_at) = each(("Withdraw", "10"), ("Take back", "12"))
+  tab.click(button)
+  wait(10s)
+  expect price(tab) == stops_at and purses(tab) == ["12 coins", "12 coins"]
+}
+
+test "a bid can only be left at your own prices, within your purse, and not in front of a friend" {
+  tab = open_game(Setup { ..against_gannet, red_coins: 5 })
+  expect tab.texts(css(".lamp[role=button]")) == ["4", "2", "0"]
+  expect open_game(friends).count(css(".lamp[role=button]")) == 0
+}
+
+test "taking back undoes a stall and then its purchase, and nothing before the first choice" {
+  tab = open_game(against_gannet)
+  expect tab.is_disabled("Take back")
+  tab.click("Buy for 12")
+  tab.click("B2, free")
+  wait(1s)
+  tab.click("Take back")
+  expect headline(tab) == "Pick your stall" and tab.count(css(".taken")) == 0
+  tab.click("Take back")
+  wait(5s)
+  expect purses(tab) == ["12 coins", "12 coins"] and tab.is_disabled("Take back")
+}
+
+test "the game goes on when the browser can't save it" {
+  tab = open_game(friends)
+  tab.set_storage_full(true)
+  tab.click("Buy for 12")
+  tab.click("B2, free")
+  expect tab.is_visible("B2, Red")
+}
