@@ -1,0 +1,69 @@
+// What the review says about each lot.
+import ./board { Side, Stall }
+import ./book { Book }
+import ./game { Coins, Game }
+import ./lots { Lot, lots_of }
+import ./mistakes { Mistake, mistakes_of }
+import ./needs
+import ./record { Record, Setup }
+
+// A lot that has been sold and placed. `offer` is the position in which it was bought.
+pub data Sale { lot: Lot, offer: Game, stall: Stall, mistakes: List<Mistake> }
+
+pub fn sales_of(book: Book, record: Record) -> List<Sale> {
+  all_mistakes = mistakes_of(book, record)
+  lots_of(record).filter_map(lot => {
+    (_, offer) = try lot.opening.offers().first_where(((price, _)) => price == lot.price)
+    own_mistakes = all_mistakes.filter(mistake => mistake.lot_number() == lot.number())
+    Sale { lot, offer, stall: try lot.stall, mistakes: own_mistakes }
+  })
+}
+
+pub fn Sale.buyer(self) -> Side { @offer.turn }
+pub fn Sale.once_paid(self) -> Game { @offer.after(:buy) }
+pub fn Sale.once_placed(self) -> Game { @once_paid().after(:place(@stall)) }
+
+pub fn summary(setup: Setup, sale: Sale) -> Text {
+  paid = sale.lot.price.with_noun("coin", "coins")
+  "{setup.name(sale.buyer())} paid {paid} for {sale.offer.board.name_of(sale.stall)}"
+}
+
+pub fn title(setup: Setup, mistake: Mistake) -> Text {
+  name = setup.name(mistake.game.turn)
+  match (mistake.game.stage, mistake.move) {
+    (:offered(price), :buy) => "{name} overpaid at {price}"
+    (:offered(price), _) => "{name} waited too long at {price}"
+    else => "{name} took the wrong stall"
+  }
+}
+
+pub fn reason(book: Book, mistake: Mistake) -> Text {
+  game = mistake.game
+  match mistake.move {
+    :buy => "Buying left {funds(book, game.after(:buy), game.turn)}. Waiting would have kept a forced win."
+    :wait => "Buying would have forced a win, leaving {funds(book, game.after(:buy), game.turn)}."
+    :place(_) => {
+      better = game.board.free_stalls().filter(stall => book.wins_with(game, :place(stall)))
+      names = better.map(stall => game.board.name_of(stall)).join(" or ")
+      "It left {funds(book, game.after(mistake.move), game.turn)}. {names} would have kept a forced win."
+    }
+  }
+}
+
+// Why a purchase that isn't among the mistakes doesn't count as one.
+pub fn defense(book: Book, sale: Sale) -> Text {
+  left = funds(book, sale.once_paid(), sale.buyer())
+  if sale.lot.price == 0 { return "At zero, the placement had to be taken." }
+  if sale.once_placed().stage == :won { return "It finished the row, which is worth any price." }
+  if book.wins_with(sale.offer, :buy) { return "Buying left {left}, enough to force a win." }
+  "Buying left {left}, but waiting couldn’t have forced a win either."
+}
+
+fn funds(book: Book, game: Game, side: Side) -> Text {
+  (held, need) = (game.purse(side).with_noun("coin", "coins"), book.need(game, side))
+  if need == needs.hopeless {
+    "{held} where no purse was enough"
+  } else {
+    "{held} against a need of {need}"
+  }
+}

@@ -1,0 +1,67 @@
+import ./game { open_lot }
+import ./board { Board }
+import ./helpers { random_moves }
+import ./mistakes { judge }
+import ./page_helpers { friends, record_of }
+
+fn first_sale(red_coins: Coins, price: Coins, stall: Stall) -> Sale {
+  sales_of(Book(3), record_of(Setup { ..friends, red_coins }, [(price, stall)]))[0]
+}
+
+fn titles(sale: Sale) -> List<Text> { sale.mistakes.map(mistake => title(friends, mistake)) }
+
+// On the small market, Red needs 13 coins at first, and 9 once it has the middle stall.
+test "a purchase that gives up a forced win is a mistake" {
+  sale = first_sale(14, 6, 4)
+  expect titles(sale) == ["Red overpaid at 6"]
+  expect reason(Book(3), sale.mistakes[0])
+    == "Buying left 8 coins against a need of 9. Waiting would have kept a forced win."
+}
+
+test "the same price is no mistake with one more coin to pay it from" {
+  sale = first_sale(15, 6, 4)
+  expect titles(sale) == []
+  expect defense(Book(3), sale) == "Buying left 9 coins against a need of 9, enough to force a win."
+}
+
+test "even the whole purse is no mistake if waiting would have lost too" {
+  sale = first_sale(12, 12, 4)
+  expect titles(sale) == []
+  expect defense(Book(3), sale)
+    == "Buying left 0 coins against a need of 9, but waiting couldn’t have forced a win either."
+}
+
+test "each side that passes up a bargain waited too long, and taking it at zero is no mistake" {
+  expect titles(first_sale(12, 0, 4))
+    == ["Blue waited too long at 3", "Red waited too long at 2", "Blue waited too long at 1"]
+}
+
+test "a good price and a bad stall blames the stall" {
+  expect titles(first_sale(13, 4, 2)) == ["Red took the wrong stall"]
+
+  // Only C3 finishes Red's row, and Blue will finish its own there if Red doesn't.
+  paid = open_lot(Board { width: 3, red: 0b000_010_010, blue: 0b011_000_000 }, 24).after(:buy)
+  mistake = judge(Book(3), paid, :place(0), 0) else panic("that's a mistake")
+  expect reason(Book(3), mistake)
+    == "It left 0 coins against a need of 13. C3 would have kept a forced win."
+}
+
+test "the mistakes account for each change of fortune, from the favorite to the winner" {
+  book = Book(3)
+  for seed in 0..200 {
+    setup = Setup { ..friends, red_coins: seed % 25 }
+    record = Record { setup, moves: random_moves(3, setup.red_coins, u16(seed)) }
+    var ahead = needs.favorite(13, setup.red_coins), position = record.positions()[0]
+    for sale in sales_of(book, record) {
+      expect sale.lot.opening == position
+      position = sale.once_placed()
+      for mistake in sale.mistakes {
+        expect mistake.game.turn == ahead and mistake.game.board == sale.offer.board
+        expect record.rewound(mistake.move_count).latest() == mistake.game
+        ahead = ahead.rival()
+      }
+    }
+
+    expect position == record.latest() and position.winner() == ahead
+  }
+}
