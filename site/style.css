@@ -43,3 +43,10 @@ html, body {
   background: var(--cream);
   box-shadow: 0 2px 10px rgb(90 70 30 / 0.08);
 }
+
+/* This is the panel beside the market. */
+.corner { display: flex; flex-direction: column; gap: 0.75rem; padding: 1.1rem }
+
+@media (max-width: 52rem), (max-height: 46rem) {
+  .corner { --dial-size: 16rem; gap: 0.5rem; padding: 0.75rem }
+}

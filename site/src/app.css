@@ -12,12 +12,10 @@ hgroup p { margin: 0; color: #55676b }
 nav { display: flex }
 
 main { display: grid; grid-template-columns: minmax(0, 1fr) 24rem; gap: 1rem }
-.corner { display: flex; flex-direction: column; gap: 0.75rem; padding: 1.1rem }
 
 @media (max-width: 52rem) {
   .page { max-width: 34rem; padding: 0.5rem }
   h1 { font-size: 1.3rem }
   hgroup p, .words { display: none }
   main { grid-template-columns: minmax(0, 1fr); gap: 0.5rem }
-  .corner { --dial-size: 16rem; gap: 0.5rem; padding: 0.75rem }
 }

@@ -1,32 +1,15 @@
 import icons { Icon }
 import site
 import widgets/toasts
-import ./board { Stall }
 import ./new_game { NewGame }
-import ./auction { Auction }
-import ./harbor { Harbor }
-import ./settings
+import ./quay { Quay }
 import ./session
 
 const config = site.Config { base: "./", wasm: ["site/src/solver"] }
 
 var is_setting_up = false
 
-fn pick(stall: Stall) {
-  if session.game.stage is :offered(_) { explain_auction() } else { session.play(:place(stall)) }
-}
-
-action explain_auction() {
-  skip if running
-
-  toasts.show("Buy the lot at the auction first, and then pick its stall.", duration: 4s)
-  await sleep(4s)
-}
-
 view Page() {
-  game = session.game
-  is_picking = game.stage == :placing and session.setup.is_person(game.turn)
-
   <div class="page light">
     <header>
       <hgroup>
@@ -50,15 +33,7 @@ view Page() {
         "The price book couldn’t be loaded. Reload the page to try again."
       </p>
     }
-    <main>
-      <Harbor
-        game={game}
-        placer={if is_picking { game.turn } else { none }}
-        shows_hints={settings.shows_hints}
-        on.pick={pick(value)}
-      />
-      <div class="panel corner"><Auction/></div>
-    </main>
+    <main><Quay/></main>
     <toasts.ToastList/>
     if @is_setting_up {
       <NewGame

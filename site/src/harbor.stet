@@ -6,7 +6,13 @@ import ./market { Market }
 import ./purses { Purses }
 import ./session
 
-pub view Harbor(game: Game, placer: Side?, shows_hints: Bool, on.pick: Stall) {
+pub view Harbor(
+  game: Game,
+  placer: Side?,
+  shows_hints: Bool,
+  chosen: (Side, Stall)? = none,
+  on.pick: Stall,
+) {
   live stall_hints: Map<Stall, hints.StallHint> = if shows_hints and session.book is some(book) {
     hints.for_stalls(book, game)
   } else {
@@ -14,7 +20,13 @@ pub view Harbor(game: Game, placer: Side?, shows_hints: Bool, on.pick: Stall) {
   }
 
   <div class="panel" style.align-self="start" style.overflow="hidden">
-    <Market board={game.board} placer={placer} tags={@stall_hints} on.pick={on.pick(value)}/>
+    <Market
+      board={game.board}
+      placer={placer}
+      chosen={chosen}
+      tags={@stall_hints}
+      on.pick={on.pick(value)}
+    />
     <Purses setup={session.setup} game={game} red_need={session.book?.need(game, :red)}/>
   </div>
 }

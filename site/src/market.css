@@ -7,10 +7,10 @@
 
 .open { cursor: pointer }
 .open .rim { stroke: var(--side); stroke-dasharray: 5 6 }
-.open:hover .floor, .taken .floor { fill: var(--side-pale) }
+.open:hover .floor, .taken .floor, .chosen .floor { fill: var(--side-pale) }
 .open:focus-visible .rim { stroke: var(--ink); stroke-width: 5; stroke-dasharray: none }
 .in-row .floor { fill: #ffd970 }
-.in-row .rim { stroke: var(--side); stroke-width: 4 }
+.in-row .rim, .chosen .rim { stroke: var(--side); stroke-width: 4 }
 
 .shadow { fill: rgb(0 0 0 / 0.14) }
 .timber { fill: #8b5e3a }

@@ -7,8 +7,15 @@ import ./scenery { Scenery }
 
 const hexagon = "60,0 30,52 -30,52 -60,0 -30,-52 30,-52"
 
-// `placer` is the side that may pick a stall now, if any may.
-pub view Market(board: Board, placer: Side?, tags: Map<Stall, StallHint>, on.pick: Stall) {
+// `placer` is the side that may pick a stall now, if any may. `chosen` is a pick that's being
+// reviewed.
+pub view Market(
+  board: Board,
+  placer: Side?,
+  tags: Map<Stall, StallHint>,
+  chosen: (Side, Stall)?,
+  on.pick: Stall,
+) {
   live row = board.winning_row()
 
   <svg class="market" viewBox="-400 -360 800 670" role="group" aria-label="The market">
@@ -18,6 +25,7 @@ pub view Market(board: Board, placer: Side?, tags: Map<Stall, StallHint>, on.pic
         board={board}
         stall={stall}
         placer={if board.is_free(stall) { placer } else { none }}
+        chooser={if chosen is some((side, picked)) and picked == stall { side } else { none }}
         hint={tags.get(stall)}
         is_in_row={@row.has(stall)}
         on.pick={on.pick(stall)}
@@ -26,14 +34,24 @@ pub view Market(board: Board, placer: Side?, tags: Map<Stall, StallHint>, on.pic
   </svg>
 }
 
-view Pitch(board: Board, stall: Stall, placer: Side?, hint: StallHint?, is_in_row: Bool, on.pick) {
+view Pitch(
+  board: Board,
+  stall: Stall,
+  placer: Side?,
+  chooser: Side?,
+  hint: StallHint?,
+  is_in_row: Bool,
+  on.pick,
+) {
   owner = board.owner(stall)
+  color = owner else placer else chooser
 
   <g
     class="pitch"
-    class.side-red={(owner else placer) == :red}
-    class.side-blue={(owner else placer) == :blue}
+    class.side-red={color == :red}
+    class.side-blue={color == :blue}
     class.open={placer is not none}
+    class.chosen={chooser is not none}
     class.taken={owner is not none}
     class.in-row={is_in_row}
     transform="translate({stall_center(board.width, stall).text()}) scale({stall_scale(board.width)})"

@@ -1,4 +1,5 @@
-// A mistake is a move that turned a forced win into one for the rival. The review has no other kind.
+// A mistake is a move that turned a forced win into one for the rival. The review has no other
+// kind.
 import ./best_play { best_play_winner, is_winning_move }
 import ./book { Book }
 import ./game { Game, Move }
@@ -15,7 +16,8 @@ pub type Mistake { pub readonly game: Game, pub readonly move: Move, pub readonl
 
 pub fn judge(book: Book, game: Game, move: Move, move_count: Size) -> Mistake? {
   require game.allows(move)
-  claim (result is not none) == (best_play_winner(game) == game.turn and not is_winning_move(game, move))
+  claim (result is not none)
+    == (best_play_winner(game) == game.turn and not is_winning_move(game, move))
   claim if result is some(mistake) { mistake.game == game and mistake.move == move }
 
   if book.spare_coins(game, game.turn) < 0 or book.wins_with(game, move) { return none }

@@ -40,3 +40,11 @@ pub fn drop_to(tab: BrowserTab, wanted: Coins) {
     wait(200ms)
   }
 }
+
+// Blue lets the first lot go too cheaply, and wins because Red overpays for the third. A separate
+// search gave Red's needs along the way as 13, 9, 13, 5, 10 and 19.
+pub fn open_review() -> BrowserTab {
+  tab = open_game(friends, [(2, 4), (4, 7), (10, 8), (4, 1), (9, 0), (6, 2)])
+  tab.click("Review the game")
+  tab
+}

@@ -5,6 +5,7 @@ import ./book { Book }
 import ./game { Coins, Game, Move }
 import ./lots { lots_of }
 import ./record { Record, Setup }
+import ./remarks { Sale, sales_of }
 
 const forced_drop_time = 70ms
 const left_bid_time = 120ms
@@ -24,6 +25,13 @@ pub var has_solver_failed = false
 
 // This is none until the book for this game's market has been worked out.
 pub live book: Frozen<Book>? = if @solved?.width == @game.board.width { @solved } else { none }
+
+// The lots of a finished game, as the review sees them.
+pub live sales: List<Sale> = if @game.stage == :won and @book is some(known) {
+  sales_of(known, @record)
+} else {
+  []
+}
 
 task work_out_book {
   restart on @setup.hall

@@ -1,0 +1,81 @@
+// The review of a finished game, a lot at a time.
+import icons { Icon }
+import widgets/tabs
+import ./book { Book }
+import ./dial { Dial }
+import ./harbor { Harbor }
+import ./hints
+import ./mistakes { Mistake }
+import ./remarks { Sale }
+import ./session
+
+pub view Review(book: Frozen<Book>, sales: List<Sale>, on.close) {
+  var shown: Int = sales.find_where(has_own_mistake) else 0
+  sale = sales.get(@shown) else return
+
+  <Harbor
+    game={sale.once_paid()}
+    placer={none}
+    shows_hints={true}
+    chosen={(sale.buyer(), sale.stall)}
+  />
+  <section class="panel corner review" id="review" tabindex="-1" autofocus aria-label="Review">
+    <tabs.Tabs
+      id="lots"
+      aria-label="Lots"
+      items={List.filled_by(sales.size, index => Int(index))}
+      selected={@shown}
+      on.select={@shown = value}
+    >
+      view label(index) {
+        <span class="sr-only">"Lot "</span>
+        "{index + 1}"
+        if not sales[index].mistakes.is_empty() {
+          <span class="flag" role="img" aria-label="with a mistake"></span>
+        }
+      }
+    </tabs.Tabs>
+    <tabs.Panel id="lots"><SaleReport book={book} sale={sale}/></tabs.Panel>
+    <button class="ghost" on.click={on.close()}>"Back to the result"</button>
+  </section>
+}
+
+fn has_own_mistake(sale: Sale) -> Bool {
+  sale.mistakes.any(mistake => session.setup.is_person(mistake.game.turn))
+}
+
+view SaleReport(book: Frozen<Book>, sale: Sale) {
+  <div class="report">
+    <Dial
+      opening={sale.lot.opening}
+      price={sale.lot.price}
+      starred={hints.winning_prices(book, sale.lot.opening)}
+      above="Lot {sale.lot.number()} sold at"
+      below="Worth about {book.worth(sale.offer.board)}"
+    />
+    <p class="key">"★ marks a price at which the buyer could force a win."</p>
+    <h2>{remarks.summary(session.setup, sale)}</h2>
+    <ul>
+      for mistake in sale.mistakes key mistake.move_count {
+        <Finding book={book} mistake={mistake}/>
+      }
+      if not sale.mistakes.any(mistake => mistake.move == :buy) {
+        <li>
+          <strong>"The purchase wasn’t a mistake"</strong><p>{remarks.defense(book, sale)}</p>
+        </li>
+      }
+    </ul>
+  </div>
+}
+
+view Finding(book: Frozen<Book>, mistake: Mistake) {
+  <li class="mistake side-{mistake.game.turn.name}">
+    <strong>{remarks.title(session.setup, mistake)}</strong>
+    if session.setup.is_person(mistake.game.turn) {
+      <button class="small" on.click={session.rewind(mistake.move_count)}>
+        <Icon name={icons.rotate_ccw}/>"Replay"
+      </button>
+    }
+    <p>{remarks.reason(book, mistake)}</p>
+  </li>
+}

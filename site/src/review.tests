@@ -1,0 +1,47 @@
+import test_tabs { css, open_tab, wait }
+import ./page_helpers { against_gannet, headline, open_game, open_review, price, purses }
+
+with test_tabs
+
+test "the review opens at the first mistake, and tells each lot's story" {
+  tab = open_review()
+  expect tab.is_visible("Red paid 2 coins for B2")
+  expect tab.texts(css(".report strong"))
+    == ["Blue waited too long at 3", "The purchase wasn’t a mistake"]
+  expect tab.texts(css(".lamp:has(.starred)")) == ["3", "2", "1", "0"]
+
+  tab.click(css("[role=tab]", text: "Lot 3"))
+  expect tab.texts(css(".report strong")) == ["Red overpaid at 10"]
+  expect price(tab) == "10" and purses(tab) == ["4 coins", "20 coins"]
+  expect tab.count(css(".taken")) == 2 and tab.texts(css(".chosen.side-red .name")) == ["C3"]
+  expect tab.texts(css("[role=tab]:has(.flag)")) == ["Lot 1", "Lot 3"]
+}
+
+test "replaying a mistake goes back to just before it" {
+  tab = open_review()
+  tab.click(css("[role=tab]", text: "Lot 3"))
+  tab.click("Replay")
+  wait(2s)
+  expect headline(tab) == "Red’s call" and price(tab) == "10"
+  expect purses(tab) == ["14 coins", "10 coins"]
+}
+
+test "the result counts each side's mistakes, and the computer's can't be replayed" {
+  tab = open_game(against_gannet, [(2, 4), (4, 7), (10, 8), (4, 1), (8, 0)])
+  expect tab.texts(css(".tally"))
+    == ["You gave up 1 forced win.", "Old Gannet gave up 2 forced wins."]
+  tab.click("Review the game")
+  expect tab.is_visible("You overpaid at 10") and tab.is_visible("Replay")
+  tab.click(css("[role=tab]", text: "Lot 5"))
+  expect tab.is_visible("Old Gannet waited too long at 9") and not tab.is_visible("Replay")
+  tab.click("Back to the result")
+  tab.click("Play again")
+  expect tab.count(css(".taken")) == 0 and purses(tab) == ["12 coins", "12 coins"]
+}
+
+test "the review closes when another tab starts a new game" {
+  tab = open_review()
+  open_tab("/").click("Play again")
+  wait(2s)
+  expect headline(tab) == "Red’s call" and tab.count(css(".report")) == 0
+}
