@@ -5,6 +5,7 @@ import ./book { Book }
 import ./dial { Dial }
 import ./harbor { Harbor }
 import ./hints
+import ./ledger { Ledger }
 import ./mistakes { Mistake }
 import ./remarks { Sale }
 import ./session
@@ -38,6 +39,16 @@ pub view Review(book: Frozen<Book>, sales: List<Sale>, on.close) {
     <tabs.Panel id="lots"><SaleReport book={book} sale={sale}/></tabs.Panel>
     <button class="ghost" on.click={on.close()}>"Back to the result"</button>
   </section>
+  <Ledger
+    book={book}
+    setup={session.setup}
+    sales={sales}
+    shown={sale.lot.number()}
+    on.show={
+      @shown = value - 1
+      Window.scroll_into_view("review")
+    }
+  />
 }
 
 fn has_own_mistake(sale: Sale) -> Bool {
