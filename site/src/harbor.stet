@@ -19,7 +19,7 @@ pub view Harbor(
     Map()
   }
 
-  <div class="panel" style.align-self="start" style.overflow="hidden">
+  <div class="panel harbor">
     <Market
       board={game.board}
       placer={placer}

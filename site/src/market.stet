@@ -78,7 +78,7 @@ view Pitch(
 
 view Tag(hint: StallHint) {
   <g class="tag" class.wins={hint.wins}>
-    <rect x="-42" y="-4" width="84" height="26" rx="13"/>
+    <rect x="-27" y="-4" width="54" height="34" rx="17"/>
     <text y="15">
       if hint.need == hopeless { "loses" } else { "needs {hint.need}" }
     </text>

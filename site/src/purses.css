@@ -1,4 +1,4 @@
-.purses { display: grid; grid-template-columns: 1fr 1fr; gap: 0.4rem 1rem; padding: 0.7rem 1rem }
+.purses { display: grid; grid-template-columns: 1fr 1fr; align-content: center; gap: 0.4rem 1rem; padding: 0.7rem 1rem }
 
 .purse { display: flex; flex-wrap: wrap; gap: 0 0.6rem; align-items: baseline; margin: 0 }
 .purse.side-blue { justify-content: end }

@@ -12,7 +12,11 @@ pub view Purses(setup: Setup, game: Game, red_need: Need?) {
         <strong>{setup.name(side)}</strong>
         <span class="held">{game.purse(side).with_noun("coin", "coins")}</span>
         if game.stage != :won and red_need is some(need) {
-          <NeedNote need={need_of(side, need)} held={game.purse(side)}/>
+          <NeedNote
+            need={need_of(side, need)}
+            held={game.purse(side)}
+            verb={if setup.is_you(side) { "need" } else { "needs" }}
+          />
         }
       </p>
     }
@@ -31,14 +35,14 @@ pub view Purses(setup: Setup, game: Game, red_need: Need?) {
   </section>
 }
 
-view NeedNote(need: Need, held: Coins) {
+view NeedNote(need: Need, held: Coins, verb: Str) {
   <span class="need" class.met={held >= need}>
     if held >= need {
-      "needs {need} to force a win"
+      "{verb} {need} to force a win"
     } else if need == hopeless {
       "no purse is enough"
     } else {
-      "needs {need}"
+      "{verb} {need}"
     }
   </span>
 }

@@ -1,5 +1,5 @@
 .stack { --gap: 0.5rem }
 .tally { margin: 0; text-align: center }
 strong { color: var(--side) }
-button { height: 3rem; font-size: 1.05rem }
+button { width: 100%; height: 3rem; font-size: 1.05rem }
 .primary { margin-top: 0.5rem }

@@ -9,11 +9,7 @@ pub view Result(on.review) {
         count = session.sales.sum(sale => sale.mistakes.count(mistake => mistake.game.turn == side))
         <p class="tally side-{side.name}">
           <strong>{session.setup.name(side)}</strong>
-          if count == 0 {
-            " never gave up a forced win."
-          } else {
-            " gave up {count.with_noun("forced win", "forced wins")}."
-          }
+          " {tally(count, session.game.winner() == side)}"
         </p>
       }
     }
@@ -22,4 +18,12 @@ pub view Result(on.review) {
     </button>
     <button on.click={session.start(session.setup)}>"Play again"</button>
   </div>
+}
+
+fn tally(mistake_count: Int, has_won: Bool) -> Text {
+  if mistake_count > 0 {
+    return "gave up {mistake_count.with_noun("forced win", "forced wins")}."
+  }
+
+  if has_won { "never let a forced win slip." } else { "never had a forced win." }
 }
