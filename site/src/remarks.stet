@@ -59,6 +59,13 @@ pub fn defense(book: Book, sale: Sale) -> Text {
   "Buying left {left}, but waiting couldn’t have forced a win either."
 }
 
+// How many more spare coins the buyer would have had by waiting. That alone never makes a purchase
+// a mistake, since the same side may win either way.
+pub fn coins_wasted(book: Book, sale: Sale) -> Int {
+  if sale.lot.price == 0 or sale.once_placed().stage == :won { return 0 }
+  max(book.spare_after(sale.offer, :wait) - book.spare_after(sale.offer, :buy), 0)
+}
+
 fn funds(book: Book, game: Game, side: Side) -> Text {
   (held, need) = (game.purse(side).with_noun("coin", "coins"), book.need(game, side))
   if need == needs.hopeless {

@@ -1,6 +1,7 @@
 // The review of a finished game, a lot at a time.
 import icons { Icon }
 import widgets/tabs
+import widgets/toasts
 import ./book { Book }
 import ./dial { Dial }
 import ./harbor { Harbor }
@@ -71,22 +72,47 @@ view SaleReport(book: Frozen<Book>, sale: Sale) {
         <Finding book={book} mistake={mistake}/>
       }
       if not sale.mistakes.any(mistake => mistake.move == :buy) {
-        <li>
-          <strong>"The purchase wasn’t a mistake"</strong><p>{remarks.defense(book, sale)}</p>
-        </li>
+        <FairPurchase book={book} sale={sale}/>
       }
     </ul>
   </div>
+}
+
+view FairPurchase(book: Frozen<Book>, sale: Sale) {
+  wasted = remarks.coins_wasted(book, sale)
+
+  <li>
+    <strong>
+      if wasted > 0 { "A high price, but not a mistake" } else { "The purchase wasn’t a mistake" }
+    </strong>
+    <p>
+      {remarks.defense(book, sale)}
+      if wasted > 0 {
+        " Against the need, waiting would have saved {wasted.with_noun("coin", "coins")}."
+      }
+    </p>
+  </li>
 }
 
 view Finding(book: Frozen<Book>, mistake: Mistake) {
   <li class="mistake side-{mistake.game.turn.name}">
     <strong>{remarks.title(session.setup, mistake)}</strong>
     if session.setup.is_person(mistake.game.turn) {
-      <button class="small" on.click={session.rewind(mistake.move_count)}>
+      <button class="small" on.click={replay(mistake)}>
         <Icon name={icons.rotate_ccw}/>"Replay"
       </button>
     }
     <p>{remarks.reason(book, mistake)}</p>
   </li>
+}
+
+// A replay throws away the end of the game, so it can be undone for a while.
+action replay(mistake: Mistake) {
+  restart if running
+
+  finished = copy session.record
+  session.rewind(mistake.move_count)
+  if await toasts.show_with_button("You’re back in lot {mistake.lot_number()}.", "Undo") {
+    session.switch_to(finished)
+  }
 }

@@ -17,13 +17,15 @@ test "the review opens at the first mistake, and tells each lot's story" {
   expect tab.texts(css("[role=tab]:has(.flag)")) == ["Lot 1", "Lot 3"]
 }
 
-test "replaying a mistake goes back to just before it" {
+test "replaying a mistake goes back to just before it, and can be undone" {
   tab = open_review()
   tab.click(css("[role=tab]", text: "Lot 3"))
   tab.click("Replay")
   wait(2s)
   expect headline(tab) == "Red’s call" and price(tab) == "10"
   expect purses(tab) == ["14 coins", "10 coins"]
+  tab.click("Undo")
+  expect tab.count(css("[role=tab]")) == 6
 }
 
 test "the result counts each side's mistakes, and the computer's can't be replayed" {
@@ -44,4 +46,11 @@ test "the review closes when another tab starts a new game" {
   open_tab("/").click("Play again")
   wait(2s)
   expect headline(tab) == "Red’s call" and tab.count(css(".report")) == 0
+}
+
+test "spending everything isn't called a mistake when waiting would have lost too" {
+  tab = open_game(against_gannet, [(12, 4), (0, 0), (1, 1), (2, 2)])
+  tab.click("Review the game")
+  expect tab.texts(css(".report strong")) == ["A high price, but not a mistake"]
+  expect tab.has_text(css(".report li"), "waiting would have saved 8 coins.")
 }

@@ -69,19 +69,20 @@ pub fn toggle_bid(price: Coins) {
   }
 }
 
-// Goes back to the position after this many moves.
-pub fn rewind(move_count: Size) {
+pub fn switch_to(other: Record) {
   @last_left_bid = none
-  @saved.set(@record.rewound(move_count))
+  @saved.set(other)
 }
+
+// Goes back to the position after this many moves.
+pub fn rewind(move_count: Size) { switch_to(@record.rewound(move_count)) }
 
 pub fn take_back() {
   if @record.last_choice() is some(move_count) { rewind(move_count) }
 }
 
 pub fn start(chosen: Setup) {
-  @last_left_bid = none
-  @saved.set(Record { setup: chosen, seed: u16(Random.below(65_536)) })
+  switch_to(Record { setup: chosen, seed: u16(Random.below(65_536)) })
 }
 
 // Makes a person's move, unless it's the computer's turn.
