@@ -1,5 +1,7 @@
 import test_tabs { css, open_blank_tab, open_tab, wait }
-import ./page_helpers { against_gannet, drop_to, friends, headline, open_game, price, purses }
+import ./page_helpers {
+  against_gannet, drop_to, friends, headline, open_game, open_review, price, purses,
+}
 import ./record { Setup }
 
 with test_tabs
@@ -88,4 +90,15 @@ test "the rival buys a lot that's left too long, and picks its own stall" {
   expect tab.count(css(".taken")) == 0
   wait(2s)
   expect tab.count(css(".taken.side-blue")) == 1
+}
+
+test "on a phone, the market and the buttons share the first screen, and the review fits" {
+  tab = open_game(against_gannet)
+  tab.resize(375, 667)
+  button = tab.bounding_box("Let it drop")
+  expect button.y + button.height < 667.0 and not tab.overflows_horizontally(css("html"))
+
+  review = open_review()
+  review.resize(375, 667)
+  expect not review.overflows_horizontally(css("html"))
 }

@@ -25,7 +25,7 @@ pub view Auction() {
     bid={session.left_bid}
     on.bid={session.toggle_bid(value)}
     above="Lot {lot.number()}"
-    below={if game.stage is :offered(_) { "Going down" } else { "To {setup.whom(game.turn)}" }}
+    below={if game.stage is :offered(_) { "Going down" } else { "Sold" }}
   />
   <div class="call side-{game.turn.name}" role="status">
     <h2>{headline(setup, game)}</h2>

@@ -31,10 +31,8 @@ pub view BookNotes() {
 }
 
 fn hint(book: Book, game: Game) -> Text {
-  if game.stage == :placing {
-    return "Each stall shows the coins that its buyer would then need."
-  }
+  if game.stage == :placing { return "Each stall shows what its buyer would need." }
 
   if session.setup.is_person(game.turn) and game.allows(:buy) { return hints.for_bid(book, game) }
-  "A star marks a price at which the buyer can force a win."
+  "Buying at a starred price forces a win."
 }

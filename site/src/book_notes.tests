@@ -24,8 +24,8 @@ test "hints are off until they're asked for, and then mark the winning prices an
   tab.click("Hints")
   expect tab.is_visible("Buy now to keep a forced win.") and tab.count(css(".starred")) == 13
   tab.click("Buy for 12")
-  expect tab.texts(css("[aria-label^=C3] .tag.wins")) == ["needs 0"]
-  expect tab.texts(css(".tag:not(.wins)")) == ["needs 13", "needs 13", "needs 13", "needs 13"]
+  expect tab.texts(css("[aria-label^=C3] .tag.wins")) == ["0"]
+  expect tab.texts(css(".tag:not(.wins)")) == ["13", "13", "13", "13"]
 }
 
 test "hints warn against spending everything on the first stall" {

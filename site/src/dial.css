@@ -1,6 +1,6 @@
 .dial {
   display: block;
-  width: min(100%, var(--dial-size, 21rem));
+  width: min(100%, var(--dial-size, 19.5rem));
   margin-inline: auto;
   text-anchor: middle;
   user-select: none;

@@ -59,7 +59,7 @@ pub view Ledger(book: Frozen<Book>, setup: Setup, sales: List<Sale>, shown: Int,
   <section class="panel ledger" aria-label="The ledger">
     <div class="tide">
       <div>
-        <h2>"How the tide turned"</h2>
+        <h2>"Keeping your head above water"</h2>
         <p>
           "The red line is the coins that {setup.whom(:red)} held, and the water is the coins that the position needed. "
           "At or above the water, {setup.whom(:red)} could force a win. Below it, {setup.name(:blue)} could."

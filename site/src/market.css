@@ -1,4 +1,4 @@
-.market { display: block; width: 100%; user-select: none }
+.market { display: block; width: 100%; outline: none; user-select: none }
 
 .pitch { opacity: 1; cursor: default; outline: none; -webkit-tap-highlight-color: transparent }
 .floor { fill: #fbf4e3; stroke: #b5a684; stroke-width: 2; transition: fill 0.2s }
@@ -35,7 +35,7 @@
   to { transform: translateY(-8px) }
 }
 
-.tag { font-size: 17px; font-weight: 700; text-anchor: middle; fill: #55676b }
+.tag { font-size: 25px; font-weight: 700; text-anchor: middle; fill: #55676b }
 .tag rect { fill: #e9ddc4 }
 .tag.wins { fill: white }
 .tag.wins rect { fill: var(--kelp) }

@@ -18,7 +18,14 @@ pub view Market(
 ) {
   live row = board.winning_row()
 
-  <svg class="market" viewBox="-400 -360 800 670" role="group" aria-label="The market">
+  <svg
+    class="market"
+    viewBox="-400 -360 800 670"
+    role="group"
+    aria-label="The market"
+    tabindex="-1"
+    autofocus={placer is not none}
+  >
     <Scenery/>
     for stall in 0..board.stall_count() {
       <Pitch
@@ -56,7 +63,7 @@ view Pitch(
     class.in-row={is_in_row}
     transform="translate({stall_center(board.width, stall).text()}) scale({stall_scale(board.width)})"
     role="button"
-    aria-label="{board.name_of(stall)}, {owner?.title else "free"}"
+    aria-label="{board.name_of(stall)}, {owner?.title else "free"}{spoken(hint)}"
     aria-disabled={placer is none}
     tabindex={if placer is none { -1 } else { 0 }}
     on.click={on.pick()}
@@ -76,11 +83,16 @@ view Pitch(
   </g>
 }
 
+fn spoken(hint: StallHint?) -> Text {
+  need = hint?.need else return ""
+  if need == hopeless { ", no purse is enough" } else { ", needs {need}" }
+}
+
 view Tag(hint: StallHint) {
   <g class="tag" class.wins={hint.wins}>
     <rect x="-27" y="-4" width="54" height="34" rx="17"/>
-    <text y="15">
-      if hint.need == hopeless { "loses" } else { "needs {hint.need}" }
+    <text y="22">
+      if hint.need == hopeless { "✕" } else { "{hint.need}" }
     </text>
   </g>
 }

@@ -65,7 +65,9 @@ view SaleReport(book: Frozen<Book>, sale: Sale) {
       above="Lot {sale.lot.number()} sold at"
       below="Worth about {book.worth(sale.offer.board)}"
     />
-    <p class="key">"★ marks a price at which the buyer could force a win."</p>
+    <p class="key">
+      "Buying at a starred price would force a win. Each free stall shows the coins that its buyer would then need."
+    </p>
     <h2>{remarks.summary(session.setup, sale)}</h2>
     <ul>
       for mistake in sale.mistakes key mistake.move_count {

@@ -1,5 +1,6 @@
 import test_tabs { css, open_tab, wait }
 import ./page_helpers { against_gannet, headline, open_game, open_review, price, purses }
+import ./record { Setup }
 
 with test_tabs
 
@@ -53,4 +54,12 @@ test "spending everything isn't called a mistake when waiting would have lost to
   tab.click("Review the game")
   expect tab.texts(css(".report strong")) == ["A high price, but not a mistake"]
   expect tab.has_text(css(".report li"), "waiting would have saved 8 coins.")
+}
+
+test "a game with no mistakes says so" {
+  tab = open_game(Setup { ..against_gannet, red_coins: 22 }, [(2, 4), (5, 0), (10, 8)])
+  expect tab.texts(css(".tally"))
+    == ["You never let a forced win slip.", "Old Gannet never had a forced win."]
+  tab.click("Review the game")
+  expect tab.is_visible("You paid 2 coins for B2") and tab.count(css(".flag")) == 0
 }
