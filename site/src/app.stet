@@ -1,6 +1,9 @@
 import icons { Icon }
 import site
+import widgets/shortcuts
 import widgets/toasts
+import ./commands
+import ./help { Help }
 import ./new_game { NewGame }
 import ./quay { Quay }
 import ./session
@@ -8,14 +11,19 @@ import ./session
 const config = site.Config { base: "./", wasm: ["site/src/solver"] }
 
 var is_setting_up = false
+var shows_help = false
+var listener = shortcuts.Listener()
 
 view Page() {
-  <div class="page light">
+  <div
+    class="page light"
+    on.keydown={if @listener.press(event, commands.all) is some(chosen) { commands.run(chosen) }}
+  >
     <header>
       <hgroup>
         <h1>"Going Down at the Quay"</h1>
         <p>
-          "Link your boats to your street. Every stall is sold by a falling price, and the buyer pays the rival."
+          "Link your boats to your street. Each stall is auctioned, and the buyer pays the rival."
         </p>
       </hgroup>
       <nav aria-label="Game">
@@ -25,7 +33,8 @@ view Page() {
           disabled={session.record.last_choice() is none}
           on.click={session.take_back()}
         />
-        <Tool icon={icons.fish} label="New game" on.click={@is_setting_up = true}/>
+        <Tool icon={icons.info} label="How to play" on.click={@shows_help = true}/>
+        <Tool icon={icons.circle_plus} label="New game" on.click={@is_setting_up = true}/>
       </nav>
     </header>
     if session.has_solver_failed {
@@ -35,6 +44,7 @@ view Page() {
     }
     <main><Quay/></main>
     <toasts.ToastList/>
+    if @shows_help { <Help on.close={@shows_help = false}/> }
     if @is_setting_up {
       <NewGame
         current={session.setup}

@@ -102,3 +102,9 @@ test "on a phone, the market and the buttons share the first screen, and the rev
   review.resize(375, 667)
   expect not review.overflows_horizontally(css("html"))
 }
+
+test "nothing that someone presses makes the page panic" {
+  set_time_limit(300s)
+  tab = if each(true, false) { open_review() } else { open_game(against_gannet) }
+  tab.run_random_steps(120)
+}

@@ -1,12 +1,12 @@
 // The auctioneer's corner: the clock, what's happening, and the buttons to buy or wait.
 import ./board { Side }
 import ./book_notes { BookNotes }
-import ./hints
-import ./settings
 import ./dial { Dial }
-import ./game { Coins, Game, Move }
+import ./game { Coins, Game }
+import ./hints
 import ./record { Setup }
 import ./session
+import ./settings
 
 pub view Auction() {
   live starred: List<Coins> = if settings.shows_hints and session.book is some(book) {
@@ -67,23 +67,13 @@ fn advice(setup: Setup, game: Game, price: Coins) -> Text {
 // Each side has its own buttons, so that a double click can't answer for the other. They're never
 // really disabled, since they would lose the keyboard's focus at every turn.
 view Paddle(side: Side, price: Coins) {
-  fn may(move: Move) -> Bool {
-    session.game.turn == side and session.game.allows(move) and session.game.allows(:buy)
-  }
+  (may_buy, may_wait) = (session.may_bid(side, :buy), session.may_bid(side, :wait))
 
   <div class="paddle side-{side.name}" role="group" aria-label="{side.title}’s bid">
-    <button
-      class="buy"
-      aria-disabled={not may(:buy)}
-      on.click={if may(:buy) { session.play(:buy) }}
-    >
-      if not may(:buy) { "Buy" } else if price == 0 { "Take it" } else { "Buy for {price}" }
+    <button class="buy" aria-disabled={not may_buy} on.click={session.bid(side, :buy)}>
+      if not may_buy { "Buy" } else if price == 0 { "Take it" } else { "Buy for {price}" }
     </button>
-    <button
-      class="wait"
-      aria-disabled={not may(:wait)}
-      on.click={if may(:wait) { session.play(:wait) }}
-    >
+    <button class="wait" aria-disabled={not may_wait} on.click={session.bid(side, :wait)}>
       "Let it drop"
     </button>
   </div>

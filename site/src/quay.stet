@@ -22,11 +22,10 @@ pub view Quay() {
 
 view Play(on.review) {
   game = session.game
-  is_picking = game.stage == :placing and session.setup.is_person(game.turn)
 
   <Harbor
     game={game}
-    placer={if is_picking { game.turn } else { none }}
+    placer={session.placer}
     shows_hints={settings.shows_hints}
     on.pick={pick(value)}
   />
@@ -37,7 +36,7 @@ view Play(on.review) {
 }
 
 fn pick(stall: Stall) {
-  if session.game.stage is :offered(_) { explain_auction() } else { session.play(:place(stall)) }
+  if session.game.stage is :offered(_) { explain_auction() } else { session.place(stall) }
 }
 
 action explain_auction() {

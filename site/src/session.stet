@@ -1,6 +1,7 @@
 // The game that's being played. It's saved at each move, so it outlasts a reload.
 import storage
 import worker
+import ./board { Side, Stall }
 import ./book { Book }
 import ./game { Coins, Game, Move }
 import ./lots { lots_of }
@@ -50,11 +51,10 @@ data LeftBid { seed: u16, opening: Game, price: Coins }
 
 var last_left_bid: LeftBid? = none
 
-pub live left_bid: Coins? = match @last_left_bid {
-  some(bid)
-    if bid.seed == @record.seed and bid.opening == @lot.opening and @biddable.has(bid.price) =>
-      bid.price
-  else => none
+pub live left_bid: Coins? = @biddable.first_where(price => @last_left_bid == bid_on_this_lot(price))
+
+fn bid_on_this_lot(price: Coins) -> LeftBid {
+  LeftBid { seed: @record.seed, opening: @lot.opening, price }
 }
 
 pub live biddable: List<Coins> = @game.offers()
@@ -62,11 +62,7 @@ pub live biddable: List<Coins> = @game.offers()
   .map(((price, _)) => price)
 
 pub fn toggle_bid(price: Coins) {
-  @last_left_bid = if @left_bid == price {
-    none
-  } else {
-    LeftBid { seed: @record.seed, opening: @lot.opening, price }
-  }
+  @last_left_bid = if @left_bid == price { none } else { bid_on_this_lot(price) }
 }
 
 pub fn switch_to(other: Record) {
@@ -85,9 +81,24 @@ pub fn start(chosen: Setup) {
   switch_to(Record { setup: chosen, seed: u16(Random.below(65_536)) })
 }
 
-// Makes a person's move, unless it's the computer's turn.
-pub fn play(move: Move) {
-  if @setup.is_person(@game.turn) { make(move) }
+// A person is only asked about a price that they can pay, since the clock skips the rest.
+pub fn may_bid(side: Side, move: Move) -> Bool {
+  @game.turn == side and @setup.is_person(side) and @game.allows(:buy) and @game.allows(move)
+}
+
+pub fn bid(side: Side, move: Move) {
+  if may_bid(side, move) { make(move) }
+}
+
+// The person who has to pick a stall now, if any.
+pub live placer: Side? = if @game.stage == :placing and @setup.is_person(@game.turn) {
+  @game.turn
+} else {
+  none
+}
+
+pub fn place(stall: Stall) {
+  if @placer is not none { make(:place(stall)) }
 }
 
 // A move is dropped if it's against the rules, or if another tab has moved in the meantime.

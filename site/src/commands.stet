@@ -1,0 +1,31 @@
+// The keyboard's shortcuts.
+import widgets/shortcuts { Command }
+import ./board { Side }
+import ./game { Move }
+import ./session
+import ./settings
+
+pub type Action = bid(Side, Move) | take_back | toggle_hints
+
+const usual: List<Command<Action>> = [
+  Command { id: :bid(:red, :buy), label: "Buy", keys: "b" },
+  Command { id: :bid(:red, :wait), label: "Let it drop", keys: "d" },
+  Command { id: :take_back, label: "Take back", keys: "u" },
+  Command { id: :toggle_hints, label: "Hints", keys: "h" },
+]
+
+// A friend has other keys, so that a key that's held down can't answer for both sides.
+const for_friend: List<Command<Action>> = [
+  Command { id: :bid(:blue, :buy), label: "Buy, as Blue", keys: "k" },
+  Command { id: :bid(:blue, :wait), label: "Let it drop, as Blue", keys: "l" },
+]
+
+pub live all = if session.setup.is_person(:blue) { usual + for_friend } else { usual }
+
+pub fn run(chosen: Action) {
+  match chosen {
+    :bid(side, move) => session.bid(side, move)
+    :take_back => session.take_back()
+    :toggle_hints => settings.toggle_hints()
+  }
+}

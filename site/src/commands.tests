@@ -1,0 +1,33 @@
+import test_tabs { css, wait }
+import ./page_helpers { against_gannet, friends, headline, open_game, price, purses }
+
+with test_tabs
+
+test "each friend's keys answer only for their own side" {
+  tab = open_game(friends)
+  for pressed in ["k", "l", "d", "d", "b"] { tab.press(pressed) }
+  expect price(tab) == "11" and headline(tab) == "Blue’s call"
+  tab.press("k")
+  expect purses(tab) == ["23 coins", "1 coin"]
+  tab.press("u")
+  tab.press("h")
+  expect purses(tab) == ["12 coins", "12 coins"] and tab.is_checked("Hints")
+}
+
+test "a purchase takes the focus to the market, so the keyboard can pick a stall" {
+  tab = open_game(against_gannet)
+  for pressed in ["b", "tab", "tab", "enter"] { tab.press(pressed) }
+  expect tab.is_visible("B1, Red")
+}
+
+test "no key bids for the computer, or from behind the rules" {
+  tab = open_game(against_gannet)
+  tab.press("d")
+  tab.press("k")
+  wait(1s)
+  tab.click("How to play")
+  tab.press("b")
+  tab.click("To the quay")
+  expect price(tab) == "10" and purses(tab) == ["12 coins", "12 coins"]
+  expect tab.count(css("dialog")) == 0
+}
