@@ -7,6 +7,7 @@
   --radius: 0.7rem;
 
   --ink: #16323a;
+  --faded-ink: #55676b;
   --paper: #f6eedd;
   --cream: #fffaf0;
   --rule: #dfd2b8;

@@ -8,7 +8,7 @@
 
 header { display: flex; gap: 0.5rem 1rem; align-items: center; justify-content: space-between; margin-bottom: 0.7rem }
 h1 { margin: 0; font-size: 1.9rem; line-height: 1.1 }
-hgroup p { margin: 0; color: #55676b }
+hgroup p { margin: 0; color: var(--faded-ink) }
 nav { display: flex }
 
 main { display: grid; grid-template-columns: minmax(0, 1fr) 24rem; gap: 1rem }

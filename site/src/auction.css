@@ -19,7 +19,7 @@
 .wait[aria-disabled="false"]:hover { background: color-mix(in srgb, var(--side-pale) 35%, white) }
 .paddle [aria-disabled="true"] { opacity: 0.35 }
 
-.left-bid { min-height: 1.4rem; margin: -0.25rem 0; color: #55676b; font-size: 0.85rem; text-align: center }
+.left-bid { min-height: 1.4rem; margin: -0.25rem 0; color: var(--faded-ink); font-size: 0.85rem; text-align: center }
 
 /* On a phone, the buttons have to share the screen with the market, so they go above the clock. */
 @media (max-width: 52rem) {

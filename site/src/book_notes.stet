@@ -25,7 +25,7 @@ pub view BookNotes() {
       </p>
       if settings.shows_hints { <p class="hint">{hint(book, session.game)}</p> }
     } else if not session.has_solver_failed {
-      <p><span class="spinner"></span>" Working out every position…"</p>
+      <p class="row"><span class="spinner"></span>"Working out every position…"</p>
     }
   </section>
 }

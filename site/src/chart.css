@@ -1,5 +1,5 @@
 svg { display: block; width: 100% }
-text { fill: #55676b; font-size: 12px; text-anchor: middle }
+text { fill: var(--faded-ink); font-size: 12px; text-anchor: middle }
 polyline { fill: none; stroke-linejoin: round }
 circle { fill: var(--side); stroke: white; stroke-width: 2 }
 

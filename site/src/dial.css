@@ -9,7 +9,7 @@
 .case { fill: var(--ink); stroke: var(--brass); stroke-width: 5 }
 .face, .hand { fill: var(--cream) }
 .price { fill: var(--ink); font: 700 96px var(--font-heading); font-variant-numeric: lining-nums }
-.caption { fill: #55676b; font-size: 13px; letter-spacing: 1.5px; text-transform: uppercase }
+.caption { fill: var(--faded-ink); font-size: 13px; letter-spacing: 1.5px; text-transform: uppercase }
 
 .lamp circle { fill: color-mix(in srgb, var(--side) 94%, white); transition: fill 0.2s }
 .lamp text { fill: white; font-size: 13px; font-weight: 700 }

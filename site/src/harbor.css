@@ -1,1 +1,1 @@
-.harbor { display: grid; grid-template-rows: auto 1fr; overflow: hidden }
+.harbor { display: grid; grid-template-rows: auto 1fr; overflow: hidden; container-type: inline-size }

@@ -35,7 +35,7 @@
   to { transform: translateY(-8px) }
 }
 
-.tag { font-size: 25px; font-weight: 700; text-anchor: middle; fill: #55676b }
+.tag { font-size: 25px; font-weight: 700; text-anchor: middle; fill: var(--faded-ink) }
 .tag rect { fill: #e9ddc4 }
 .tag.wins { fill: white }
 .tag.wins rect { fill: var(--kelp) }

@@ -1,4 +1,4 @@
-.purses { display: grid; grid-template-columns: 1fr 1fr; align-content: center; gap: 0.4rem 1rem; padding: 0.7rem 1rem }
+.purses { display: grid; grid-template-columns: auto auto; align-content: center; gap: 0.4rem 1rem; padding: 0.7rem 1rem }
 
 .purse { display: flex; flex-wrap: wrap; gap: 0 0.6rem; align-items: baseline; margin: 0 }
 .purse.side-blue { justify-content: end }
@@ -20,7 +20,7 @@
   .coin.side-blue { transform: rotateY(540deg) }
 }
 
-.need { color: #55676b }
+.need { color: var(--faded-ink) }
 .need.met { color: var(--kelp); font-weight: 700 }
 
 /* This frames the deciding coin. Whoever holds it can force a win. */
@@ -37,7 +37,7 @@
   .mark { transition: left 0.5s }
 }
 
-@media (max-width: 70rem) {
+@container (max-width: 38rem) {
   .need { flex-basis: 100%; font-size: 0.8rem }
   .side-blue .need { text-align: end }
 }

@@ -14,7 +14,7 @@
 }
 
 .report { display: grid; gap: 0.5rem }
-.key { margin: 0; color: #55676b; font-size: 0.8rem; text-align: center }
+.key { margin: 0; color: var(--faded-ink); font-size: 0.8rem; text-align: center }
 h2 { margin: 0; font-size: 1.3rem; text-align: center }
 
 ul { display: grid; gap: 0.4rem; margin: 0; padding: 0; list-style: none }
