@@ -2,7 +2,7 @@ import test_tabs { css, wait }
 import ./board { Stall }
 import ./game { Coins }
 import ./record { Setup }
-import ./page_helpers { drop_to, friends, open_game }
+import ./page_helpers { against_gannet, drop_to, friends, headline, open_game }
 
 with test_tabs
 
@@ -34,4 +34,20 @@ test "hints warn against spending everything on the first stall" {
   tab.reload()
   wait(1s)
   expect tab.is_visible("Wait. Buying here gives up a forced win.")
+}
+
+test "following the hints beats Old Gannet, with just the coins that the book asks for" {
+  tab = open_game(Setup { ..against_gannet, red_coins: 13 })
+  tab.click("Hints")
+  while not tab.is_visible("Review the game") {
+    if headline(tab) == "Your call" {
+      tab.press(if tab.is_visible("Buy now to keep a forced win.") { "b" } else { "d" })
+    } else if headline(tab) == "Pick your stall" {
+      tab.click(css("[aria-label^={tab.texts(css(".pitch:has(.wins) .name"))[0]}]"))
+    }
+
+    wait(500ms)
+  }
+
+  expect headline(tab) == "You win!" and tab.is_visible("You never let a forced win slip.")
 }

@@ -94,6 +94,11 @@ pub fn Game.offers(self) -> List<(Coins, Game)> {
   offers
 }
 
+pub proof fn buying_needs_the_price(game: Game, price: Coins) {
+  require game.stage == :offered(price)
+  claim game.allows(:buy) == (price <= game.purse(game.turn))
+}
+
 // The buyer pays the price to the rival, never more than they hold, and gets the placement.
 pub proof fn buyer_pays_rival(game: Game, price: Coins) {
   require game.stage == :offered(price) and game.allows(:buy)
@@ -111,6 +116,16 @@ pub proof fn waiting_drops_one_coin(game: Game, price: Coins) {
   claim game.allows(:wait)
   claim game.after(:wait).stage == :offered(price - 1)
   claim game.after(:wait).turn != game.turn and game.after(:wait).board == game.board
+}
+
+// The stall goes to the buyer. That ends the game if it makes a row, and otherwise opens a new lot.
+pub proof fn placing_ends_lot(game: Game, stall: Stall) {
+  require game.allows(:place(stall))
+
+  spec next = game.after(:place(stall))
+  claim game.stage == :placing and next.board == game.board.with_stall(game.turn, stall)
+  claim next.winner() == next.board.winner()
+  claim next.stage == :won or next.stage == :offered(total_coins)
 }
 
 // At zero, the side to act can take the placement even with an empty purse, and can't do otherwise.
