@@ -41,10 +41,4 @@ spec fn is_nearer_end(later: Game, game: Game) -> Bool {
 proof fn moves_toward_end(game: Game, move: Move) {
   require game.allows(move)
   claim is_nearer_end(game.after(move), game)
-
-  if move is :place(stall) {
-    (before, after) = (game.board, game.board.with_stall(game.turn, stall))
-    prove (after.red | after.blue) > (before.red | before.blue)
-    prove game.after(move).board == after
-  }
 }

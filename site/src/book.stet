@@ -66,6 +66,7 @@ fn Book.stakes(self, board: Board) -> Stakes {
   var stakes = Stakes {}
   proof needs.stakes_start(board)
   for stall in reverse 0..board.stall_count() {
+    // The stakes are right for the stalls that have been tried so far.
     invariant are_stakes(board, stall, stakes)
 
     if board.is_free(stall) {
@@ -73,8 +74,6 @@ fn Book.stakes(self, board: Board) -> Stakes {
       as_blue = @entry(board.with_stall(:blue, stall))
       proof needs.stakes_grow(board, stall, stakes, as_red, as_blue)
       stakes = stakes.with_choice(as_red, as_blue)
-    } else {
-      proof needs.stakes_skip(board, stall, stakes)
     }
   }
 

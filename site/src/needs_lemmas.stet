@@ -1,17 +1,7 @@
-// These lemmas carry a need backward, from a won board through a placement and then its auction.
+// These lemmas carry a need backward, through a placement and then its auction.
 part of needs
 
-pub proof fn won_board_has_need(board: Board, winner: Side) {
-  require board.winner() == winner
-  claim is_need(board, need_when_won(winner))
-}
-
 pub proof fn stakes_start(board: Board) { claim are_stakes(board, board.stall_count(), Stakes {}) }
-
-pub proof fn stakes_skip(board: Board, stall: Stall, stakes: Stakes) {
-  require are_stakes(board, stall + 1, stakes), not board.is_free(stall)
-  claim are_stakes(board, stall, stakes)
-}
 
 pub proof fn stakes_grow(board: Board, stall: Stall, stakes: Stakes, as_red: Need, as_blue: Need) {
   require are_stakes(board, stall + 1, stakes), board.is_free(stall)

@@ -43,16 +43,13 @@ fn work_out(edit entries: List<u8>, tables: Tables, board: Board) -> Need {
   proved require board.width == tables.width, are_right(tables.width, entries)
   claim is_need(board, result) and are_right(tables.width, entries)
 
-  if tables.winner(board) is some(side) {
-    proof needs.won_board_has_need(board, side)
-    return need_when_won(side)
-  }
+  if tables.winner(board) is some(side) { return need_when_won(side) }
 
   var stakes = Stakes {}
-  proof needs.stakes_start(board)
 
   // Starting from the last stall keeps the search among nearby entries, which the cache likes.
   for stall in reverse 0..board.stall_count() {
+    // The stakes are right for the stalls that have been tried so far.
     invariant are_stakes(board, stall, stakes) and are_right(tables.width, entries)
 
     if board.is_free(stall) {
@@ -60,8 +57,6 @@ fn work_out(edit entries: List<u8>, tables: Tables, board: Board) -> Need {
       as_blue = look_up(edit entries, tables, board.with_stall(:blue, stall))
       proof needs.stakes_grow(board, stall, stakes, as_red, as_blue)
       stakes = stakes.with_choice(as_red, as_blue)
-    } else {
-      proof needs.stakes_skip(board, stall, stakes)
     }
   }
 
