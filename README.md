@@ -40,7 +40,7 @@ Those cover every answer that's given. That the book and the rivals always have 
 - Going through a game's moves for the review, and filing each mistake under its lot.
 - All that the page draws, says and saves, including the hints, the chart, the ledger, left bids and taking back. The page tests read the figures back, mostly on the 3 × 3 market.
 
-The book is also compared with a plain search of the game. The notice for a solver that fails to load isn't tested.
+The book is also compared with a plain search of the game. No test covers a solver that fails to load, or a tab that moves just before it hears of another tab's move.
 
 ## The code
 It's all in site/src.

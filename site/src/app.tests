@@ -108,3 +108,10 @@ test "nothing that someone presses makes the page panic" {
   tab = if each(true, false) { open_review() } else { open_game(against_gannet) }
   tab.run_random_steps(120)
 }
+
+test "the clock's hand points at the price, which is 13.5 degrees a coin from 12 at the top" {
+  tab = open_game(friends)
+  drop_to(tab, 10)
+  expect tab.texts(css(".lamp.lit")) == ["10"]
+  expect (tab.attribute(css(".hand"), "style") else "").contains("-27deg")
+}

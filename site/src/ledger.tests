@@ -1,5 +1,5 @@
 import test_tabs { css }
-import ./page_helpers { open_review }
+import ./page_helpers { friends, open_game, open_review }
 
 with test_tabs
 
@@ -31,4 +31,11 @@ test "a line of the ledger opens its lot, even after sorting" {
   tab.click(css("th button", text: "Paid"))
   tab.click(css(".row-link", text: "Lot 5"))
   expect tab.is_visible("Blue paid 9 coins for A1")
+}
+
+test "the need is that of the stall that was taken, and not of the best one" {
+  tab = open_game(friends, [(2, 4), (4, 7), (8, 1), (6, 6), (11, 8)])
+  tab.click("Review the game")
+  expect tab.texts(css("tbody tr > :nth-child(7)")) == ["9", "13", "9", "12", "lost"]
+  expect tab.is_visible("Red took the wrong stall.")
 }
