@@ -36,6 +36,17 @@ test "hints warn against spending everything on the first stall" {
   expect tab.is_visible("Wait. Buying here gives up a forced win.")
 }
 
+test "the hint offers no win to a side that's a coin short, and either bid to a rich one" {
+  (red_coins, offer, words): (Coins, Coins, Str) = each(
+    (12, 12, "There’s no forced win from here. Hope for a slip."),
+    (20, 10, "Buying and waiting both keep a forced win."),
+  )
+  tab = open_game(Setup { ..friends, red_coins })
+  tab.click("Hints")
+  drop_to(tab, offer)
+  expect tab.texts(css(".hint")) == [words]
+}
+
 test "following the hints beats Old Gannet, with just the coins that the book asks for" {
   tab = open_game(Setup { ..against_gannet, red_coins: 13 })
   tab.click("Hints")

@@ -36,6 +36,33 @@ test "each side that passes up a bargain waited too long, and taking it at zero 
     == ["Blue waited too long at 3", "Red waited too long at 2", "Blue waited too long at 1"]
 }
 
+test "waiting too long quotes the purse and the need that buying would have left" {
+  book = Book(3)
+  expect first_sale(12, 0, 4).mistakes.map(mistake => reason(book, mistake)) == [
+    "Buying would have forced a win, leaving 9 coins against a need of 8.",
+    "Buying would have forced a win, leaving 10 coins against a need of 9.",
+    "Buying would have forced a win, leaving 11 coins against a need of 8.",
+  ]
+}
+
+test "a high price wastes coins, and neither a bargain nor a free placement does" {
+  (price, wasted): (Coins, Int) = each((8, 4), (2, 0), (0, 0))
+  expect coins_wasted(Book(3), first_sale(20, price, 4)) == wasted
+}
+
+expect defense(Book(3), first_sale(12, 0, 4)) == "At zero, the placement had to be taken."
+
+test "a purchase that finishes the row wastes no coins, though the same price otherwise would" {
+  (stall, wasted, words): (Stall, Int, Str) = each(
+    (8, 0, "It finished the row, which is worth any price."),
+    (2, 14, "Buying left 1 coin against a need of 0, enough to force a win."),
+  )
+  book = Book(3)
+  record = record_of(Setup { ..friends, red_coins: 22 }, [(2, 4), (1, 0), (18, stall)])
+  sale = sales_of(book, record)[2]
+  expect coins_wasted(book, sale) == wasted and defense(book, sale) == words
+}
+
 test "a good price and a bad stall blames the stall" {
   expect titles(first_sale(13, 4, 2)) == ["Red took the wrong stall"]
 

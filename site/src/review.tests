@@ -1,5 +1,5 @@
 import test_tabs { css, open_tab, wait }
-import ./page_helpers { against_gannet, headline, open_game, open_review, price, purses }
+import ./page_helpers { against_gannet, friends, headline, open_game, open_review, price, purses }
 import ./record { Setup }
 
 with test_tabs
@@ -62,4 +62,42 @@ test "a game with no mistakes says so" {
     == ["You never let a forced win slip.", "Old Gannet never had a forced win."]
   tab.click("Review the game")
   expect tab.is_visible("You paid 2 coins for B2") and tab.count(css(".flag")) == 0
+}
+
+// The mistakes and their figures come from a separate search, which shares no code with the book.
+test "a long game on the large market has each mistake under its own lot" {
+  set_time_limit(180s)
+  tab = open_game(Setup { ..friends, hall: :large }, [
+    (5, 13), (4, 10), (1, 6), (5, 12), (6, 1), (7, 8), (7, 14), (5, 4), (4, 2), (0, 5), (3, 0),
+    (4, 11),
+  ])
+  expect tab.texts(css(".tally")) == ["Red gave up 3 forced wins.", "Blue gave up 2 forced wins."]
+  tab.click("Review the game")
+  expect tab.count(css("[role=tab]")) == 12
+  expect tab.texts(css("[role=tab]:has(.flag)")) == ["Lot 5", "Lot 7", "Lot 9", "Lot 10"]
+  expect tab.texts(css(".mistake p"))
+    == ["Buying left 11 coins against a need of 13. Waiting would have kept a forced win."]
+
+  tab.click(css("[role=tab]", text: "Lot 9"))
+  expect tab.texts(css(".mistake p"))
+    == ["It left 2 coins against a need of 5. A1 or B2 would have kept a forced win."]
+
+  tab.click(css(".row-link", text: "Lot 10"))
+  expect tab.is_visible("Blue paid 0 coins for B2")
+  expect tab.texts(css(".caption")) == ["Lot 10 sold at", "Worth about 5"]
+  expect tab.texts(css(".mistake strong"))
+    == ["Blue waited too long at 2", "Red waited too long at 1"]
+  expect tab.texts(css(".mistake p")) == [
+    "Buying would have forced a win, leaving 20 coins against a need of 14.",
+    "Buying would have forced a win, leaving 1 coin against a need of 0.",
+  ]
+  expect tab.texts(css("tbody tr > :nth-child(3)")).join(" ")
+    == "B4 C3 C2 A4 B1 A3 C4 A2 C1 B2 A1 D3"
+  expect tab.texts(css("tbody tr > :nth-child(5)")).join(" ") == "2 3 2 3 3 3 5 5 5 5 11 3"
+  expect tab.texts(css("tbody tr > :nth-child(7)")).join(" ")
+    == "14 16 18 17 15 12 11 6 5 11 22 lost"
+
+  tab.click(css(".mistake.side-red button"))
+  expect tab.is_visible("You’re back in lot 10.") and tab.is_visible("Lot 10")
+  expect headline(tab) == "Red’s call" and price(tab) == "1"
 }
