@@ -1,7 +1,6 @@
 // The review of a finished game, a lot at a time.
 import icons { Icon }
 import widgets/tabs
-import widgets/toasts
 import ./book { Book }
 import ./dial { Dial }
 import ./harbor { Harbor }
@@ -100,21 +99,10 @@ view Finding(book: Frozen<Book>, mistake: Mistake) {
   <li class="mistake side-{mistake.game.turn.name}">
     <strong>{remarks.title(session.setup, mistake)}</strong>
     if session.setup.is_person(mistake.game.turn) {
-      <button class="small" on.click={replay(mistake)}>
+      <button class="small" on.click={session.replay(mistake)}>
         <Icon name={icons.rotate_ccw}/>"Replay"
       </button>
     }
     <p>{remarks.reason(book, mistake)}</p>
   </li>
-}
-
-// A replay throws away the end of the game, so it can be undone for a while.
-action replay(mistake: Mistake) {
-  restart if running
-
-  finished = copy session.record
-  session.rewind(mistake.move_count)
-  if await toasts.show_with_button("You’re back in lot {mistake.lot_number()}.", "Undo") {
-    session.switch_to(finished)
-  }
 }

@@ -1,10 +1,12 @@
 // The game that's being played. It's saved at each move, so it outlasts a reload.
 import storage
 import worker
+import widgets/toasts
 import ./board { Side, Stall }
 import ./book { Book }
 import ./game { Coins, Game, Move }
 import ./lots { lots_of }
+import ./mistakes { Mistake }
 import ./record { Record, Setup }
 import ./remarks { Sale, sales_of }
 
@@ -13,7 +15,7 @@ const left_bid_time = 120ms
 const rival_bid_time = 450ms
 const rival_placing_time = 1200ms
 
-live saved = storage.slot("game", Record {})
+live saved = storage.slot("game", Record {}, on.outside_change: replay.stop())
 
 pub live record = @saved.value
 pub live setup = @record.setup
@@ -65,20 +67,41 @@ pub fn toggle_bid(price: Coins) {
   @last_left_bid = if @left_bid == price { none } else { bid_on_this_lot(price) }
 }
 
-pub fn switch_to(other: Record) {
-  @last_left_bid = none
-  @saved.set(other)
+// Saves what follows from the game that this tab has seen. If another tab has moved in the
+// meantime, its game is kept instead, and this returns false.
+fn save(next: Record) -> Bool {
+  seen = @record
+  @saved.change(it => {
+    if it != seen { return false }
+    it = next
+    true
+  })
 }
 
-// Goes back to the position after this many moves.
-pub fn rewind(move_count: Size) { switch_to(@record.rewound(move_count)) }
+fn switch_to(other: Record) -> Bool {
+  @last_left_bid = none
+  save(other)
+}
 
 pub fn take_back() {
-  if @record.last_choice() is some(move_count) { rewind(move_count) }
+  if @record.last_choice() is some(move_count) { _ = switch_to(@record.rewound(move_count)) }
+}
+
+// A replay throws away the end of the game, so it can be undone for a while, or until another tab
+// moves.
+pub action replay(mistake: Mistake) {
+  restart if running
+
+  finished = copy @record
+  if not switch_to(finished.rewound(mistake.move_count)) { return }
+  if await toasts.show_with_button("You’re back in lot {mistake.lot_number()}.", "Undo") {
+    _ = switch_to(finished)
+  }
 }
 
 pub fn start(chosen: Setup) {
-  switch_to(Record { setup: chosen, seed: u16(Random.below(65_536)) })
+  @last_left_bid = none
+  @saved.set(Record { setup: chosen, seed: u16(Random.below(65_536)) })
 }
 
 // A person is only asked about a price that they can pay, since the clock skips the rest.
@@ -103,9 +126,7 @@ pub fn place(stall: Stall) {
 
 // A move is dropped if it's against the rules, or if another tab has moved in the meantime.
 fn make(move: Move) {
-  if not @game.allows(move) { return }
-  seen = @record
-  @saved.change(it => if it == seen { it = seen.with_move(move) })
+  if @game.allows(move) { _ = save(@record.with_move(move)) }
 }
 
 task run_clock {

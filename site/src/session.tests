@@ -1,5 +1,8 @@
-import test_tabs { css, wait }
-import ./page_helpers { against_gannet, friends, headline, open_game, price, purses }
+import json
+import test_tabs { BrowserTab, css, open_tab, wait }
+import ./page_helpers {
+  against_gannet, friends, headline, open_game, open_review, price, purses, record_of,
+}
 
 with test_tabs
 
@@ -55,4 +58,54 @@ test "the game goes on when the browser can't save it" {
   tab.click("Buy for 12")
   tab.click("B2, free")
   expect tab.is_visible("B2, Red")
+}
+
+// Another tab saves a game that's one lot in, and this tab hasn't yet heard.
+fn play_elsewhere(tab: BrowserTab) -> Text {
+  newer = json.encode(record_of(Setup { ..friends, red_coins: 4 }, [(4, 4)]))
+  tab.store(:local, "game", newer, is_heard: false)
+  newer
+}
+
+fn expect_caught_up(tab: BrowserTab, newer: Str) {
+  wait(2s)
+  expect tab.stored(:local, "game") == newer
+  expect purses(tab) == ["0 coins", "24 coins"] and price(tab) == "24"
+}
+
+test "a tab that hasn't heard of another's move drops its own, and catches up" {
+  tab = open_game(friends, [(0, 0)])
+  newer = play_elsewhere(tab)
+  tab.click(each("Buy for 12", css(".side-blue .wait"), "Take back"))
+  expect_caught_up(tab, newer)
+}
+
+test "the computer's move is dropped too, if another tab has moved first" {
+  tab = open_game(against_gannet)
+  tab.click("Let it drop")
+  expect_caught_up(tab, play_elsewhere(tab))
+}
+
+test "a replay from an old review doesn't erase another tab's game" {
+  tab = open_review()
+  newer = play_elsewhere(tab)
+  tab.click("Replay")
+  expect not tab.is_visible("Undo")
+  expect_caught_up(tab, newer)
+}
+
+test "a replay can't be undone once another tab has played on" {
+  tab = open_review()
+  tab.click("Replay")
+  expect tab.is_visible("Undo")
+  open_tab("/").click("Buy for 3")
+  expect not tab.is_visible("Undo") and purses(tab) == ["15 coins", "9 coins"]
+}
+
+test "undoing a replay doesn't erase a game that the tab hasn't heard of" {
+  tab = open_review()
+  tab.click("Replay")
+  newer = play_elsewhere(tab)
+  tab.click("Undo")
+  expect_caught_up(tab, newer)
 }
