@@ -2,6 +2,7 @@ import icons { Icon }
 import site
 import widgets/shortcuts
 import widgets/toasts
+import ./clerk { Clerk }
 import ./commands
 import ./help { Help }
 import ./new_game { NewGame }
@@ -9,6 +10,8 @@ import ./quay { Quay }
 import ./session
 
 const config = site.Config { base: "./", wasm: ["site/src/solver"] }
+
+with Clerk = clerk.InWorker {}
 
 var is_setting_up = false
 var shows_help = false

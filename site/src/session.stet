@@ -1,9 +1,9 @@
 // The game that's being played. It's saved at each move, so it outlasts a reload.
 import storage
-import worker
 import widgets/toasts
 import ./board { Side, Stall }
 import ./book { Book }
+import ./clerk { Clerk }
 import ./game { Coins, Game, Move }
 import ./lots { lots_of }
 import ./mistakes { Mistake }
@@ -23,11 +23,14 @@ pub live game = @record.latest()
 pub live lots = lots_of(@record)
 pub live lot = @lots[@lots.size - 1]
 
-var solved: Frozen<Book>? = none
 pub var has_solver_failed = false
 
 // This is none until the book for this game's market has been worked out.
-pub live book: Frozen<Book>? = if @solved?.width == @game.board.width { @solved } else { none }
+pub live book: Frozen<Book>? = if clerk.latest_book?.width == @game.board.width {
+  clerk.latest_book
+} else {
+  none
+}
 
 // The lots of a finished game, as the review sees them.
 pub live sales: List<Sale> = if @game.stage == :won and @book is some(known) {
@@ -39,12 +42,9 @@ pub live sales: List<Sale> = if @game.stage == :won and @book is some(known) {
 task work_out_book {
   restart on @setup.hall
 
-  width = @setup.hall.width
   @has_solver_failed = false
-  match take await worker.run(() => Book(width)) {
-    some(finished) => @solved = Frozen.of(finished)
-    none => @has_solver_failed = true
-  }
+  outcome = await Clerk.work_out(@setup.hall.width)
+  @has_solver_failed = outcome is not :finished
 }
 
 // A person who plays the computer can leave a bid, and the clock then waits and buys for them. It

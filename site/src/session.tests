@@ -109,3 +109,14 @@ test "undoing a replay doesn't erase a game that the tab hasn't heard of" {
   tab.click("Undo")
   expect_caught_up(tab, newer)
 }
+
+// In a test, a worker takes 10 ms.
+test "a book that's no longer wanted doesn't replace the one in use" {
+  tab = open_game(friends)
+  tab.store(:local, "game", json.encode(Record {}))
+  wait(5ms)
+  expect tab.is_visible("Working out every position…") and tab.count(css(".need")) == 0
+  tab.store(:local, "game", json.encode(Record { setup: friends }))
+  wait(7ms)
+  expect tab.texts(css(".need")) == ["needs 13", "needs 12 to force a win"]
+}
