@@ -2,6 +2,9 @@
 // `row * width + column`. Red's boats lie along row 0 and Blue's along column 0, and each side's
 // street is on the edge opposite.
 import json { Json }
+import ./rows
+
+part board_lemmas
 
 pub table Side | title: Str {
   red          | "Red"
@@ -22,8 +25,15 @@ pub type Stalls = u16
 
 pub fn only(stall: Stall) -> Stalls { u16(1) << stall }
 
-// No stall has two owners.
-pub data Board { width: Width, red: Stalls = 0, blue: Stalls = 0 } where red & blue == 0
+pub table whole_market(width: Width) -> Stalls {
+  2    => 0b11_11
+  3    => 0b111_111_111
+  else => 0b1111_1111_1111_1111
+}
+
+// No stall has two owners, or lies outside the market.
+pub data Board { width: Width, red: Stalls = 0, blue: Stalls = 0 }
+  where red & blue == 0 and red <= whole_market(width) and blue <= whole_market(width)
 
 pub fn Board.stall_count(self) -> Int {
   claim 4 <= result <= 16
@@ -70,6 +80,13 @@ pub fn Board.with_stall(self, side: Side, stall: Stall) -> Board {
   }
 }
 
+// Every stall of the market that nobody owns is free, and nothing else is.
+pub proof fn stalls_are_owned_or_free(board: Board, stall: Stall) {
+  claim (board.owner(stall) == :red) == rows.has_stall(board.red, stall)
+  claim (board.owner(stall) == :blue) == rows.has_stall(board.blue, stall)
+  claim board.is_free(stall) == (stall < board.width * board.width and board.owner(stall) is none)
+}
+
 // Taking a stall gives it to the taker, and changes no other.
 pub proof fn takes_one_stall(board: Board, side: Side, stall: Stall, other: Stall) {
   require board.is_free(stall)
@@ -81,6 +98,28 @@ pub fn Board.winner(self) -> Side? {
   if is_linked(@width, :red, @red) { return :red }
   if is_linked(@width, :blue, @blue) { return :blue }
   none
+}
+
+// A side has won just when it has an unbroken row.
+pub proof fn winner_has_row(board: Board) {
+  claim (board.winner() == :red) == rows.has_row(board.width, :red, board.red)
+  claim (board.winner() == :blue) == rows.has_row(board.width, :blue, board.blue)
+
+  links_are_rows(board.width, :red, board.red)
+  links_are_rows(board.width, :blue, board.blue)
+  rows_never_cross(board)
+}
+
+// There are no draws.
+pub proof fn full_market_has_winner(board: Board) {
+  claim board.winner() is not none or any stall: Stall { board.is_free(stall) }
+
+  free = whole_market(board.width) & ~(board.red | board.blue)
+  if free == 0 {
+    one_side_is_linked(board.width, board.red)
+  } else {
+    prove board.is_free(free.trailing_zeros())
+  }
 }
 
 // Whether these stalls hold an unbroken row from a side's boats to its street.

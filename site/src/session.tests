@@ -119,4 +119,5 @@ test "a book that's no longer wanted doesn't replace the one in use" {
   tab.store(:local, "game", json.encode(Record { setup: friends }))
   wait(7ms)
   expect tab.texts(css(".need")) == ["needs 13", "needs 12 to force a win"]
+  expect tab.count(css(".alert")) == 0
 }
