@@ -63,6 +63,8 @@ pub fn Board.is_free(self, stall: Stall) -> Bool {
 }
 
 pub fn Board.free_stalls(self) -> List<Stall> {
+  claim every stall: Stall { result.has(stall) == @is_free(stall) }
+
   var free = List<Stall>()
   for stall in 0..@stall_count() {
     if @is_free(stall) { free.push(stall) }
@@ -73,6 +75,7 @@ pub fn Board.free_stalls(self) -> List<Stall> {
 
 pub fn Board.with_stall(self, side: Side, stall: Stall) -> Board {
   require @is_free(stall)
+  claim result.taken_count() == @taken_count() + 1
 
   match side {
     :red => Board { ..self, red: @red | only(stall) }

@@ -21,8 +21,21 @@ pub type Game {
 }
   // The total number of coins never changes.
   claim @red_coins + @blue_coins == total_coins
+  // The game is over just when a side has its row, and that side is the winner.
+  claim if @stage == :won { @board.winner() == @turn } else { @board.winner() is none }
+  // Red hears the first lot's opening price. The sides swap with each lot, and with each drop.
+  claim if @stage is :offered(price) {
+    (@turn == :red) == ((@board.taken_count() + total_coins - price) % 2 == 0)
+  }
 
-pub fn Game.new(width: Width, red_coins: Coins) -> Game { open_lot(Board { width }, red_coins) }
+pub fn Game.new(width: Width, red_coins: Coins) -> Game {
+  claim never panics
+  claim result.board == Board { width } and result.board.taken_count() == 0
+  claim result.purse(:red) == red_coins and result.purse(:blue) == 24 - red_coins
+  claim result.turn == :red and result.stage == :offered(24)
+
+  open_lot(Board { width }, red_coins)
+}
 
 // The price starts at every coin in the market, so nobody could want to pay more.
 pub fn open_lot(board: Board, red_coins: Coins) -> Game {
@@ -82,8 +95,19 @@ pub fn Game.forced_move(self) -> Move? {
   none
 }
 
+// Whether this is the other position's lot, with the same purses, on offer at this price.
+pub spec fn Game.is_offer_of(self, other: Game, price: Coins) -> Bool {
+  @board == other.board and @red_coins == other.red_coins and @stage == :offered(price)
+}
+
 // Each price that's still to come in this lot if both sides wait, and the position at it.
 pub fn Game.offers(self) -> List<(Coins, Game)> {
+  claim never panics
+  claim result.size == if @stage is :offered(price) { price + 1 } else { 0 }
+  claim every drops, (price, offer) in result {
+    price == result.size - 1 - drops and offer.is_offer_of(self, price)
+  }
+
   var offers = List<(Coins, Game)>(), game = self
   while game.stage is :offered(price) {
     offers.push((price, game))
@@ -126,6 +150,10 @@ pub proof fn placing_ends_lot(game: Game, stall: Stall) {
   claim game.stage == :placing and next.board == game.board.with_stall(game.turn, stall)
   claim next.winner() == next.board.winner()
   claim next.stage == :won or next.stage == :offered(total_coins)
+  claim next.board.taken_count() == game.board.taken_count() + 1
+
+  // A placement never hands the game to the rival, and no side opens two lots running.
+  claim if next.stage == :won { next.turn == game.turn } else { next.turn != opener(game.board) }
 }
 
 // At zero, the side to act can take the placement even with an empty purse, and can't do otherwise.

@@ -34,12 +34,39 @@ pub Hall is Json
 pub Setup is Json
 pub Record is Json
 
+// Where these moves lead, by the rules.
+spec fn played(setup: Setup, moves: [Move]) -> Game {
+  claim result.board.width == setup.hall.width
+
+  move = moves.last() else return Game(setup.hall.width, setup.red_coins)
+  earlier = played(setup, moves[..moves.size - 1])
+  if earlier.allows(move) { earlier.after(move) } else { earlier }
+}
+
+// The position after this many moves. The review's claims are about these.
+pub spec fn Record.position(self, move_count: Int) -> Game {
+  require 0 <= move_count <= @moves.size
+
+  played(@setup, @moves[..move_count])
+}
+
 // Stops at the first move that the rules don't allow.
 fn replay(setup: Setup, moves: [Move]) -> List<Game> {
+  claim 1 <= result.size <= moves.size + 1
+  claim every count, game in result { game == played(setup, moves[..count]) }
+  claim every count in 0..min(result.size, moves.size) {
+    result[count].allows(moves[count]) == (count < result.size - 1)
+  }
+
   var game = Game(setup.hall.width, setup.red_coins), positions: List<Game> = [game]
-  for move in moves {
+  for at, move in moves {
+    invariant positions.size == at + 1 and positions[at] == game
+    invariant every count, earlier in positions { earlier == played(setup, moves[..count]) }
+    invariant every count in 0..at { positions[count].allows(moves[count]) }
+
     if not game.allows(move) { break }
     game = game.after(move)
+    prove game == played(setup, moves[..at + 1])
     positions.push(game)
   }
 
@@ -47,13 +74,32 @@ fn replay(setup: Setup, moves: [Move]) -> List<Game> {
 }
 
 // The position before each move, and then the one after the last.
-pub fn Record.positions(self) -> List<Game> { replay(@setup, @moves) }
+pub fn Record.positions(self) -> List<Game> {
+  claim result.size == @moves.size + 1 and result[0] == Game(@setup.hall.width, @setup.red_coins)
+  claim every count, game in result { game == @position(count) }
+  claim every count, move in @moves {
+    result[count].allows(move) and result[count + 1] == result[count].after(move)
+  }
 
-pub fn Record.latest(self) -> Game { @positions()[@moves.size] }
+  replay(@setup, @moves)
+}
 
-pub fn Record.with_move(self, move: Move) -> Record { Record { ..self, moves: @moves + [move] } }
+pub fn Record.latest(self) -> Game {
+  claim result == @position(@moves.size)
+
+  @positions()[@moves.size]
+}
+
+pub fn Record.with_move(self, move: Move) -> Record {
+  claim result.setup == @setup and result.moves == @moves + [move]
+
+  Record { ..self, moves: @moves + [move] }
+}
 
 pub fn Record.rewound(self, move_count: Size) -> Record {
+  require move_count <= @moves.size
+  claim result.position(result.moves.size) == @position(move_count)
+
   Record { ..self, moves: @moves[..move_count] }
 }
 
@@ -67,4 +113,12 @@ test "a record that breaks the rules can't be read" {
   fair = json.encode(Record { moves: [:wait, :wait] })
   expect json.decode<Record>(fair).latest().stage == :offered(22)
   expect json.try_decode<Record>(fair.replace("wait", "buy")) is none
+}
+
+test "a game that the first release saved still reads the same" {
+  setup = `"setup":{"hall":"large","red_coins":24,"rival":"morag"},"seed":7`
+  record = json.decode<Record>(`{` + setup + `,"moves":["buy",{"place":15},"wait"]}`)
+  game = record.latest()
+  expect record.setup.rival == :morag and game.board.owner(15) == :red
+  expect (game.red_coins, game.turn, game.stage) == (0, :red, :offered(23))
 }
