@@ -128,13 +128,35 @@ proof fn rows_never_cross(board: Board) {
 
   // Blue's row would still be there if Blue had all the stalls that Red hasn't.
   rest = whole_market(board.width) & ~board.red
-  prove every stall: Stall {
-    if rows.has_stall(board.blue, stall) { rows.has_stall(rest, stall) }
-  }
-
+  more_stalls_keep_row(board.width, :blue, board.blue, rest)
   links_are_rows(board.width, :red, board.red)
   links_are_rows(board.width, :blue, rest)
   one_side_is_linked(board.width, board.red)
+}
+
+pub spec fn Board.without_stall(self, stall: Stall) -> Board {
+  Board { ..self, red: @red & ~only(stall), blue: @blue & ~only(stall) }
+}
+
+pub proof fn clearing_makes_no_row(board: Board, stall: Stall) {
+  require board.winner() is none
+
+  spec cleared = board.without_stall(stall)
+  claim cleared.winner() is none
+
+  winner_has_row(board)
+  winner_has_row(cleared)
+  more_stalls_keep_row(board.width, :red, cleared.red, board.red)
+  more_stalls_keep_row(board.width, :blue, cleared.blue, board.blue)
+}
+
+proof fn more_stalls_keep_row(width: Width, side: Side, fewer: Stalls, more: Stalls) {
+  require fewer & ~more == 0
+  claim if rows.has_row(width, side, fewer) { rows.has_row(width, side, more) }
+
+  prove every stall: Stall {
+    if rows.has_stall(fewer, stall) { rows.has_stall(more, stall) }
+  }
 }
 
 // However a market is filled, it has just one winner.

@@ -1,6 +1,6 @@
 // Numbers the boards of one width without gaps. A board's number has a digit in base three for each
 // stall: 0 if it's free, 1 if it's Red's and 2 if it's Blue's.
-import ./board { Board, Stalls, Width }
+import ./board { Board, Stalls, Width, whole_market }
 
 pub fn board_count(width: Width) -> Int { 3.pow(width * width) }
 
@@ -22,6 +22,29 @@ pub spec fn in_base_three(bits: Stalls) -> Int {
   claim result >= 0
 
   if bits == 0 { 0 } else { Int(bits % 2) + 3 * in_base_three(bits / 2) }
+}
+
+pub proof fn number_is_in_range(board: Board) {
+  claim number(board) < board_count(board.width)
+
+  has_few_digits(board, board.width * board.width)
+}
+
+pub proof fn fits_in_32_bits(bits: Stalls) {
+  claim in_base_three(bits) <= u32.max_value()
+
+  has_few_digits(Board { width: 4, red: bits }, 16)
+}
+
+proof fn has_few_digits(board: Board, digits: Int) {
+  require 0 <= digits <= 16, board.red < 1 << digits, board.blue < 1 << digits
+  decreases digits
+  claim number(board) < 3.pow(digits)
+
+  if digits > 0 {
+    splits_off_first_stall(board)
+    has_few_digits(without_first_stall(board), digits - 1)
+  }
 }
 
 pub proof fn numbers_are_unique(a: Board, b: Board) {

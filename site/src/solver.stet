@@ -1,9 +1,11 @@
 // Works out the need of every board that a game can reach. The 4 by 4 market has tens of millions,
 // so the page runs this as Wasm, in a worker.
-import ./board { Board, Side, Width, is_linked }
+import ./board { Board, Side, Stall, Width, clearing_makes_no_row, is_linked, whole_market }
 import ./game { opener, total_coins }
 import ./needs { Need, Stakes, are_stakes, hopeless, is_need, need_when_won, offer_need }
 import ./numbering { in_base_three, number }
+
+part solver_lemmas
 
 // This marks a board that hasn't been worked out.
 pub const blank: u8 = 255
@@ -18,22 +20,51 @@ pub spec fn are_right(width: Width, entries: [u8]) -> Bool {
   }
 }
 
+// Whether there's an entry for every placement that an unfinished game allows.
+pub spec fn are_complete(width: Width, entries: [u8]) -> Bool {
+  opaque
+  every board: Board {
+    if board.width == width and board.winner() is none { has_next_entries(entries, board) }
+  }
+}
+
+pub spec fn has_next_entries(entries: [u8], board: Board) -> Bool {
+  opaque
+  every stall: Stall {
+    if board.is_free(stall) {
+      has_entry(entries, board.with_stall(:red, stall))
+        and has_entry(entries, board.with_stall(:blue, stall))
+    }
+  }
+}
+
+pub spec fn has_entry(entries: [u8], board: Board) -> Bool {
+  number(board) < entries.size and entries[number(board)] != blank
+}
+
 export fn solve(width: Width) -> List<u8> {
-  claim are_right(width, result)
+  claim are_right(width, result) and are_complete(width, result)
+  claim never panics except ["deep recursion"]
+  claim terminates
 
   var entries = List.filled(numbering.board_count(width), blank)
   _ = look_up(edit entries, Tables(width), Board { width })
+  proof leaves_nothing_out(width, entries)
   entries
 }
 
 inline fn look_up(edit entries: List<u8>, tables: Tables, board: Board) -> Need {
   proved require board.width == tables.width, are_right(tables.width, entries)
+  proved require have_no_gaps(tables.width, entries)
+  decreases (16 - board.taken_count(), 1)
   claim is_need(board, result) and are_right(tables.width, entries)
+  claim have_no_gaps(tables.width, entries) and are_kept(old entries, entries)
+  claim has_entry(entries, board)
 
+  proof numbering.number_is_in_range(board)
   entry = entries[tables.number_of(board)]
   if entry != blank { return entry }
 
-  // allow(may-not-terminate): Each call has one more stall taken, and there are at most 16.
   need = work_out(edit entries, tables, board)
   write_down(edit entries, tables, board, need)
   need
@@ -41,7 +72,11 @@ inline fn look_up(edit entries: List<u8>, tables: Tables, board: Board) -> Need 
 
 fn work_out(edit entries: List<u8>, tables: Tables, board: Board) -> Need {
   proved require board.width == tables.width, are_right(tables.width, entries)
+  proved require have_no_gaps(tables.width, entries)
+  decreases (16 - board.taken_count(), 0)
   claim is_need(board, result) and are_right(tables.width, entries)
+  claim have_no_gaps(tables.width, entries) and are_kept(old entries, entries)
+  claim if board.winner() is none { has_next_entries(entries, board) }
 
   if tables.winner(board) is some(side) { return need_when_won(side) }
 
@@ -51,6 +86,13 @@ fn work_out(edit entries: List<u8>, tables: Tables, board: Board) -> Need {
   for stall in reverse 0..board.stall_count() {
     // The stakes are right for the stalls that have been tried so far.
     invariant are_stakes(board, stall, stakes) and are_right(tables.width, entries)
+    invariant have_no_gaps(tables.width, entries) and are_kept(old entries, entries)
+    invariant every tried: Stall {
+      if tried >= stall and board.is_free(tried) {
+        has_entry(entries, board.with_stall(:red, tried))
+          and has_entry(entries, board.with_stall(:blue, tried))
+      }
+    }
 
     if board.is_free(stall) {
       as_red = look_up(edit entries, tables, board.with_stall(:red, stall))
@@ -66,8 +108,12 @@ fn work_out(edit entries: List<u8>, tables: Tables, board: Board) -> Need {
 
 fn write_down(edit entries: List<u8>, tables: Tables, board: Board, need: Need) {
   proved require board.width == tables.width, are_right(tables.width, entries), is_need(board, need)
-  claim are_right(tables.width, entries)
+  proved require have_no_gaps(tables.width, entries)
+  proved require if board.winner() is none { has_next_entries(entries, board) }
+  claim are_right(tables.width, entries) and has_entry(entries, board)
+  claim have_no_gaps(tables.width, entries) and are_kept(old entries, entries)
 
+  proof numbering.number_is_in_range(board)
   prove every other: Board {
     if other.width == board.width and number(other) == number(board) { other == board }
   } by {
@@ -75,6 +121,7 @@ fn write_down(edit entries: List<u8>, tables: Tables, board: Board, need: Need) 
   }
 
   entries[tables.number_of(board)] = u8(need)
+  proof writing_leaves_no_gap(old entries, entries, board)
 }
 
 // The answers that the search would otherwise work out millions of times.
@@ -86,6 +133,7 @@ type Tables {
   red_opens: Auctions,
   blue_opens: Auctions,
 }
+  claim @base_three.size == @links_red.size == @links_blue.size == whole_market(@width) + 1
   claim every set: u16 {
     if set < @base_three.size { @base_three[set] == in_base_three(set) }
   }
@@ -100,6 +148,10 @@ type Tables {
 fn Tables.new(width: Width) -> Tables {
   claim result.width == width
 
+  prove every set: u16 { in_base_three(set) <= u32.max_value() } by {
+    numbering.fits_in_32_bits(set)
+  }
+
   set_count = 1 << (width * width)
   Tables {
     width,
@@ -112,6 +164,7 @@ fn Tables.new(width: Width) -> Tables {
 }
 
 fn Tables.number_of(self, board: Board) -> Int {
+  proved require board.width == @width
   claim result == number(board)
 
   Int(@base_three[board.red]) + 2 * Int(@base_three[board.blue])
