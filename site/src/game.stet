@@ -95,6 +95,10 @@ pub fn Game.forced_move(self) -> Move? {
   none
 }
 
+pub spec fn Game.differs_only_in_coins(self, other: Game) -> Bool {
+  @board == other.board and @turn == other.turn and @stage == other.stage
+}
+
 // Whether this is the other position's lot, with the same purses, on offer at this price.
 pub spec fn Game.is_offer_of(self, other: Game, price: Coins) -> Bool {
   @board == other.board and @red_coins == other.red_coins and @stage == :offered(price)

@@ -35,6 +35,25 @@ pub proof fn offer_is_decided(game: Game, stakes: Stakes, price: Coins) {
   if price > 0 { offer_is_decided(game.after(:wait), stakes, price - 1) }
 }
 
+pub proof fn lot_is_decided(board: Board, stakes: Stakes) {
+  require are_stakes(board, 0, stakes)
+  claim every game: Game {
+    if game.board == board and game.stage == :placing {
+      best_play_winner(game) == favorite(stakes.need_if_sold(game.turn, 0), game.red_coins)
+    }
+  } by {
+    placing_is_decided(game, stakes)
+  }
+
+  claim every game: Game {
+    if game.board == board and game.stage is :offered(price) {
+      best_play_winner(game) == favorite(offer_need(stakes, game.turn, price), game.red_coins)
+    }
+  } by {
+    if game.stage is :offered(asked) { offer_is_decided(game, stakes, asked) }
+  }
+}
+
 pub proof fn open_board_has_need(board: Board, stakes: Stakes) {
   require board.winner() is none, are_stakes(board, 0, stakes)
   claim is_need(board, offer_need(stakes, opener(board), total_coins))

@@ -2,7 +2,7 @@
 import json { Json }
 import random
 import ./best_play { best_play_winner, is_winning_move }
-import ./board { Board, Side, Stall }
+import ./board { Board, Side, Stall, full_market_has_winner }
 import ./book { Book }
 import ./game { Game, Move }
 
@@ -18,7 +18,9 @@ pub Rival is Json
 
 // The same seed gives the same choices, so a rival keeps one opinion of a lot as its price falls.
 pub fn Rival.choose(self, book: Book, game: Game, seed: u16) -> Move {
-  require game.stage != :won
+  require game.stage != :won, game.board.width == book.width
+  claim never panics except ["deep recursion"]
+  claim terminates
   claim game.allows(result)
   claim if self == :gannet and best_play_winner(game) == game.turn { is_winning_move(game, result) }
 
@@ -54,6 +56,7 @@ fn pick_stall(book: Book, game: Game, error: Int, edit dice: random.Rng) -> Stal
     is_winning_move(game, :place(result))
   }
 
+  proof full_market_has_winner(game.board)
   var best: Stall? = none, best_spare = 0, best_liking = 0
   for stall in 0..game.board.stall_count() {
     if not game.board.is_free(stall) { continue }
