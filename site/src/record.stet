@@ -1,7 +1,7 @@
 // A game is kept as how it began and the moves since, from which every position is replayed.
 import json { Json }
 import ./board { Side, Width }
-import ./game { Coins, Game, Move, total_coins }
+import ./game { Coins, Game, Move, placing_ends_lot, total_coins }
 import ./rival { Rival }
 
 // `red_need` is the book's answer for the empty market, to show before the book is worked out.
@@ -45,9 +45,18 @@ spec fn played(setup: Setup, moves: [Move]) -> Game {
 
 // The position after this many moves. The review's claims are about these.
 pub spec fn Record.position(self, move_count: Int) -> Game {
+  opaque
+
   require 0 <= move_count <= @moves.size
 
   played(@setup, @moves[..move_count])
+}
+
+// How many lots had been sold and placed after this many moves.
+pub spec fn Record.lots_done(self, move_count: Int) -> Int {
+  require 0 <= move_count <= @moves.size
+
+  @moves[..move_count].count(move => move is :place(_))
 }
 
 // Stops at the first move that the rules don't allow.
@@ -75,13 +84,59 @@ fn replay(setup: Setup, moves: [Move]) -> List<Game> {
 
 // The position before each move, and then the one after the last.
 pub fn Record.positions(self) -> List<Game> {
-  claim result.size == @moves.size + 1 and result[0] == Game(@setup.hall.width, @setup.red_coins)
+  claim result.size == @moves.size + 1
   claim every count, game in result { game == @position(count) }
-  claim every count, move in @moves {
-    result[count].allows(move) and result[count + 1] == result[count].after(move)
-  }
 
   replay(@setup, @moves)
+}
+
+pub proof fn starts_as_set_up(record: Record) {
+  claim record.position(0) == Game(record.setup.hall.width, record.setup.red_coins)
+
+  unfold record.position(0)
+  unfold played(record.setup, record.moves[..0])
+}
+
+// Every move in a record was allowed, and led to the next position.
+pub proof fn follows_the_rules(record: Record, at: Int) {
+  require 0 <= at < record.moves.size
+  claim record.position(at).allows(record.moves[at])
+  claim record.position(at + 1) == record.position(at).after(record.moves[at])
+
+  prove replay(record.setup, record.moves)[at] == record.position(at)
+}
+
+// All that the proofs about lots need to know of a move. They're much slower with the whole rules.
+pub proof fn moves_lot_along(record: Record, at: Int) {
+  require 0 <= at < record.moves.size
+
+  spec game = record.position(at)
+  spec next = record.position(at + 1)
+  claim match record.moves[at] {
+    :buy => game.stage is :offered(_) and next.stage == :placing and next.board == game.board
+    :wait => game.stage is :offered(price) and price > 0 and next.is_offer_of(game, price - 1)
+    :place(_) => game.stage == :placing
+      and (next.stage == :won or next.stage == :offered(total_coins))
+      and next.board.taken_count() == game.board.taken_count() + 1
+  }
+
+  follows_the_rules(record, at)
+  if record.moves[at] is :place(stall) { placing_ends_lot(game, stall) }
+}
+
+pub proof fn each_lot_takes_a_stall(record: Record, at: Int) {
+  require 0 <= at <= record.moves.size
+  decreases at
+  claim record.position(at).board.taken_count() == record.lots_done(at)
+  claim at > 0 or record.position(at).stage == :offered(total_coins)
+
+  if at == 0 {
+    starts_as_set_up(record)
+  } else {
+    each_lot_takes_a_stall(record, at - 1)
+    moves_lot_along(record, at - 1)
+    prove record.moves[..at] == record.moves[..at - 1] + [record.moves[at - 1]]
+  }
 }
 
 pub fn Record.latest(self) -> Game {

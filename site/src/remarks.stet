@@ -3,20 +3,42 @@ import ./board { Side, Stall }
 import ./book { Book }
 import ./game { Coins, Game }
 import ./lots { Lot, lots_of }
-import ./mistakes { Mistake, mistakes_of }
+import ./mistakes { Mistake, are_mistakes_of_lot, mistakes_of }
 import ./needs
 import ./record { Record, Setup }
 
 // A lot that has been sold and placed. `offer` is the position in which it was bought.
 pub data Sale { lot: Lot, offer: Game, stall: Stall, mistakes: List<Mistake> }
 
+// Whether this is the game's lot at this index, with the purchase and the stall that were played.
+spec fn Sale.was_played(self, record: Record, index: Int) -> Bool {
+  @lot.number() == index + 1
+    and @lot.last_offer() <= record.moves.size
+    and @lot.is_from(record)
+    and @lot.stall == @stall
+    and @offer == record.position(@lot.last_offer())
+}
+
+// The review has every lot that was placed, in order, each with just its own mistakes.
 pub fn sales_of(book: Book, record: Record) -> List<Sale> {
+  claim result.size == record.lots_done(record.moves.size)
+  claim every index, sale in result {
+    sale.was_played(record, index) and are_mistakes_of_lot(sale.mistakes, record, index + 1)
+  }
+
   all_mistakes = mistakes_of(book, record)
-  lots_of(record).filter_map(lot => {
-    (_, offer) = try lot.opening.offers().first_where(((price, _)) => price == lot.price)
-    own_mistakes = all_mistakes.filter(mistake => mistake.lot_number() == lot.number())
-    Sale { lot, offer, stall: try lot.stall, mistakes: own_mistakes }
-  })
+  var sales = List<Sale>()
+  for lot in lots_of(record) {
+    stall = lot.stall else break
+    own_mistakes = mistakes.in_lot(all_mistakes, lot.number())
+    proof mistakes.are_filed_rightly(record, all_mistakes, own_mistakes, lot.number())
+    proof unfold lot.is_from(record)
+    sale = Sale { lot, offer: lot.lowest_offer(), stall, mistakes: own_mistakes }
+    prove sale.was_played(record, lot.number() - 1)
+    sales.push(sale)
+  }
+
+  sales
 }
 
 pub fn Sale.buyer(self) -> Side { @offer.turn }
