@@ -3,7 +3,7 @@
 import ./best_play { best_play_winner, is_winning_move }
 import ./book { Book }
 import ./game { Game, Move }
-import ./record { Record, each_lot_takes_a_stall }
+import ./record { Record, each_lot_takes_a_stall, follows_the_rules }
 
 // `move_count` is how many moves came before this one.
 pub type Mistake { pub readonly game: Game, pub readonly move: Move, pub readonly move_count: Size }
@@ -32,6 +32,16 @@ pub spec fn was_mistake(record: Record, at: Int) -> Bool {
 
   game = record.position(at)
   best_play_winner(game) == game.turn and not is_winning_move(game, record.moves[at])
+}
+
+// A forced win changes hands at each mistake, and nowhere else. So a loser who made none never had
+// one.
+pub proof fn only_mistakes_turn_the_game(record: Record, at: Int) {
+  require 0 <= at < record.moves.size
+  claim was_mistake(record, at)
+    == (best_play_winner(record.position(at + 1)) != best_play_winner(record.position(at)))
+
+  follows_the_rules(record, at)
 }
 
 // Whether these were made in this game, just where they say, and are in order with no repeats.

@@ -1,4 +1,5 @@
 // What the review says about each lot.
+import ./best_play { is_winning_move }
 import ./board { Side, Stall }
 import ./book { Book }
 import ./game { Coins, Game }
@@ -65,11 +66,16 @@ pub fn reason(book: Book, mistake: Mistake) -> Text {
     :buy => "Buying left {funds(book, game.after(:buy), game.turn)}. Waiting would have kept a forced win."
     :wait => "Buying would have forced a win, leaving {funds(book, game.after(:buy), game.turn)}."
     :place(_) => {
-      better = game.board.free_stalls().filter(stall => book.wins_with(game, :place(stall)))
-      names = better.map(stall => game.board.name_of(stall)).join(" or ")
+      names = winning_stalls(book, game).map(stall => game.board.name_of(stall)).join(" or ")
       "It left {funds(book, game.after(mistake.move), game.turn)}. {names} would have kept a forced win."
     }
   }
+}
+
+fn winning_stalls(book: Book, game: Game) -> List<Stall> {
+  claim every stall: Stall { result.has(stall) == is_winning_move(game, :place(stall)) }
+
+  game.board.free_stalls().filter(stall => book.wins_with(game, :place(stall)))
 }
 
 // Why a purchase that isn't among the mistakes doesn't count as one.
@@ -84,6 +90,14 @@ pub fn defense(book: Book, sale: Sale) -> Text {
 // How many more spare coins the buyer would have had by waiting. That alone never makes a purchase
 // a mistake, since the same side may win either way.
 pub fn coins_wasted(book: Book, sale: Sale) -> Int {
+  claim result >= 0
+
+  // A purchase wastes nothing if it was free, finished the row, or was the only way to win.
+  claim if sale.lot.price == 0 or sale.once_placed().board.winner() is not none { result == 0 }
+  claim if is_winning_move(sale.offer, :buy) and not is_winning_move(sale.offer, :wait) {
+    result == 0
+  }
+
   if sale.lot.price == 0 or sale.once_placed().stage == :won { return 0 }
   max(book.spare_after(sale.offer, :wait) - book.spare_after(sale.offer, :buy), 0)
 }
