@@ -27,6 +27,17 @@ test "the buyer pays the rival and picks a stall, and the other side opens the n
   expect price(tab) == "15" and headline(tab) == "Red’s call"
 }
 
+test "the auctioneer says who pays whom, and what the next price would be" {
+  tab = open_game(friends)
+  expect tab.is_visible("Red can pay Blue 12 for a stall, or give Blue the choice at 11.")
+  drop_to(tab, 1)
+  tab.click("Buy for 1")
+  expect tab.is_visible("Blue paid Red 1 coin, and can take any free stall.")
+  tab.click("Take back")
+  drop_to(tab, 0)
+  expect tab.is_visible("The price is down to nothing. Red must take the placement.")
+}
+
 test "at zero the placement has to be taken" {
   tab = open_game(friends)
   drop_to(tab, 0)

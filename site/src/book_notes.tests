@@ -47,6 +47,32 @@ test "the hint offers no win to a side that's a coin short, and either bid to a 
   expect tab.texts(css(".hint")) == [words]
 }
 
+test "a price loses its star once it has passed, and the computer's call gets no advice" {
+  tab = open_game(against_gannet, showdown)
+  tab.click("Hints")
+  expect tab.is_visible("Leave a bid of 12, starred")
+  tab.click("Let it drop")
+  expect tab.texts(css(".lamp:has(.starred)")).join(" ") == "11 10 9 8 7 6 5 4 3 2 1 0"
+  expect tab.texts(css(".hint")) == ["Buying at a starred price forces a win."]
+}
+
+test "a side that needs every coin is told so, and one that can't win with them all is too" {
+  tab = open_game(friends, [(0, 0), (1, 3), (0, 5), (1, 8)])
+  expect tab.texts(css(".need")) == ["needs 0 to force a win", "no purse is enough"]
+  tab.click("Buy for 13")
+  expect tab.texts(css(".need")) == ["needs 1 to force a win", "needs 24"]
+}
+
+// The small market has no such stall. These needs come from a separate search.
+test "a stall that no purse could win from is crossed out" {
+  set_time_limit(180s)
+  tab = open_game(Setup { ..friends, hall: :large }, [(0, 0), (1, 4), (0, 6), (1, 10), (0, 14)])
+  tab.click("Hints")
+  tab.click("Buy for 14")
+  expect tab.texts(css(".tag")).join(" ") == "23 23 24 23 24 24 23 ✕ 24 24 ✕"
+  expect tab.is_visible("D1, free, needs 24") and tab.is_visible("D3, free, no purse is enough")
+}
+
 test "following the hints beats Old Gannet, with just the coins that the book asks for" {
   tab = open_game(Setup { ..against_gannet, red_coins: 13 })
   tab.click("Hints")

@@ -79,6 +79,8 @@ test "a long game on the large market has each mistake under its own lot" {
     == ["Buying left 11 coins against a need of 13. Waiting would have kept a forced win."]
 
   tab.click(css("[role=tab]", text: "Lot 9"))
+  expect tab.texts(css(".report strong"))
+    == ["Red took the wrong stall", "The purchase wasn’t a mistake"]
   expect tab.texts(css(".mistake p"))
     == ["It left 2 coins against a need of 5. A1 or B2 would have kept a forced win."]
 

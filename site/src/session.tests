@@ -23,6 +23,14 @@ test "a bid lapses when the rival buys first" {
   expect tab.is_visible("Lot 2") and price(tab) == "15" and headline(tab) == "Your call"
 }
 
+test "a bid doesn't carry over to a game that another tab starts" {
+  tab = open_game(against_gannet)
+  tab.click("Leave a bid of 4")
+  tab.store(:local, "game", json.encode(Record { setup: against_gannet, seed: 1 }))
+  wait(10s)
+  expect price(tab) == "12" and purses(tab) == ["12 coins", "12 coins"]
+}
+
 test "withdrawing a bid, or taking a move back, stops the clock" {
   tab = open_game(against_gannet)
   tab.click("Leave a bid of 4")
