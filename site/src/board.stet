@@ -109,6 +109,8 @@ pub proof fn winner_has_row(board: Board) {
   claim (board.winner() == :blue) == rows.has_row(board.width, :blue, board.blue)
 
   links_are_rows(board.width, :red, board.red)
+
+  // `winner` asks about Red first, which can't hide a row of Blue's.
   links_are_rows(board.width, :blue, board.blue)
   rows_never_cross(board)
 }

@@ -91,16 +91,11 @@ proof fn path_is_reached(width: Width, side: Side, stalls: Stalls, path: [Stall]
 
   if at == 0 {
     lines_are_right(width, side, 0, path[0])
-    start_is_reached(width, side, stalls, width * width)
   } else {
     path_is_reached(width, side, stalls, path, at - 1)
     spread_settles(width, side, stalls)
     neighbors_are_right(width, spread(width, side, stalls, width * width), path[at])
   }
-}
-
-proof fn start_is_reached(width: Width, side: Side, stalls: Stalls, steps: Int) {
-  claim stalls & line(width, side, 0) & ~spread(width, side, stalls, steps) == 0
 }
 
 proof fn links_are_rows(width: Width, side: Side, stalls: Stalls) {
@@ -111,7 +106,6 @@ proof fn links_are_rows(width: Width, side: Side, stalls: Stalls) {
   ends = spread(width, side, stalls, width * width) & line(width, side, width - 1)
   if ends != 0 {
     end = ends.trailing_zeros()
-    prove rows.has_stall(ends, end)
     reached_has_path(width, side, stalls, width * width, end)
     lines_are_right(width, side, width - 1, end)
   } else {
@@ -147,7 +141,7 @@ pub proof fn clearing_makes_no_row(board: Board, stall: Stall) {
   winner_has_row(board)
   winner_has_row(cleared)
   more_stalls_keep_row(board.width, :red, cleared.red, board.red)
-  more_stalls_keep_row(board.width, :blue, cleared.blue, board.blue)
+  more_stalls_keep_row(board.width, :blue, cleared.blue, board.blue)  // Likewise for Blue.
 }
 
 proof fn more_stalls_keep_row(width: Width, side: Side, fewer: Stalls, more: Stalls) {

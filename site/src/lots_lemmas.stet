@@ -52,7 +52,6 @@ proof fn keeps_up(earlier: [Lot], lots: [Lot], record: Record, index: Size) {
   claim are_lots_so_far(lots, record, index)
 
   each_lot_takes_a_stall(record, 0)
-  unfold are_lots_so_far(lots, record, index)
   if index > 0 {
     unfold are_lots_so_far(earlier, record, index - 1)
     unfold earlier[earlier.size - 1].is_from(record)
@@ -60,10 +59,4 @@ proof fn keeps_up(earlier: [Lot], lots: [Lot], record: Record, index: Size) {
   }
 
   if index < record.moves.size { moves_lot_along(record, index) }
-  prove lots.size > 0
-  last = lots[lots.size - 1]
-  unfold last.is_from(record)
-  prove last.number() == lots.size
-  prove is_current(last, record, index)
-  prove last.is_from(record)
 }

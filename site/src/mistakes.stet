@@ -41,6 +41,7 @@ pub proof fn only_mistakes_turn_the_game(record: Record, at: Int) {
   claim was_mistake(record, at)
     == (best_play_winner(record.position(at + 1)) != best_play_winner(record.position(at)))
 
+  // The move was allowed, so it can't have turned a lost game into a won one.
   follows_the_rules(record, at)
 }
 

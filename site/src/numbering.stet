@@ -30,12 +30,6 @@ pub proof fn number_is_in_range(board: Board) {
   has_few_digits(board, board.width * board.width)
 }
 
-pub proof fn fits_in_32_bits(bits: Stalls) {
-  claim in_base_three(bits) <= u32.max_value()
-
-  has_few_digits(Board { width: 4, red: bits }, 16)
-}
-
 proof fn has_few_digits(board: Board, digits: Int) {
   require 0 <= digits <= 16, board.red < 1 << digits, board.blue < 1 << digits
   decreases digits

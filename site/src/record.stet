@@ -71,11 +71,9 @@ fn replay(setup: Setup, moves: [Move]) -> List<Game> {
   for at, move in moves {
     invariant positions.size == at + 1 and positions[at] == game
     invariant every count, earlier in positions { earlier == played(setup, moves[..count]) }
-    invariant every count in 0..at { positions[count].allows(moves[count]) }
 
     if not game.allows(move) { break }
     game = game.after(move)
-    prove game == played(setup, moves[..at + 1])
     positions.push(game)
   }
 
@@ -93,6 +91,7 @@ pub fn Record.positions(self) -> List<Game> {
 pub proof fn starts_as_set_up(record: Record) {
   claim record.position(0) == Game(record.setup.hall.width, record.setup.red_coins)
 
+  // Without these, the search has taken minutes.
   unfold record.position(0)
   unfold played(record.setup, record.moves[..0])
 }
@@ -102,8 +101,6 @@ pub proof fn follows_the_rules(record: Record, at: Int) {
   require 0 <= at < record.moves.size
   claim record.position(at).allows(record.moves[at])
   claim record.position(at + 1) == record.position(at).after(record.moves[at])
-
-  prove replay(record.setup, record.moves)[at] == record.position(at)
 }
 
 // All that the proofs about lots need to know of a move. They're much slower with the whole rules.
@@ -121,7 +118,6 @@ pub proof fn moves_lot_along(record: Record, at: Int) {
   }
 
   follows_the_rules(record, at)
-  if record.moves[at] is :place(stall) { placing_ends_lot(game, stall) }
 }
 
 pub proof fn each_lot_takes_a_stall(record: Record, at: Int) {
@@ -130,12 +126,9 @@ pub proof fn each_lot_takes_a_stall(record: Record, at: Int) {
   claim record.position(at).board.taken_count() == record.lots_done(at)
   claim at > 0 or record.position(at).stage == :offered(total_coins)
 
-  if at == 0 {
-    starts_as_set_up(record)
-  } else {
+  if at > 0 {
     each_lot_takes_a_stall(record, at - 1)
     moves_lot_along(record, at - 1)
-    prove record.moves[..at] == record.moves[..at - 1] + [record.moves[at - 1]]
   }
 }
 

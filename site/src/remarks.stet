@@ -33,7 +33,6 @@ pub fn sales_of(book: Book, record: Record) -> List<Sale> {
     stall = lot.stall else break
     own_mistakes = mistakes.in_lot(all_mistakes, lot.number())
     proof mistakes.are_filed_rightly(record, all_mistakes, own_mistakes, lot.number())
-    proof unfold lot.is_from(record)
     sale = Sale { lot, offer: lot.lowest_offer(), stall, mistakes: own_mistakes }
     prove sale.was_played(record, lot.number() - 1)
     sales.push(sale)

@@ -59,6 +59,18 @@ fn pick_stall(book: Book, game: Game, error: Int, edit dice: random.Rng) -> Stal
   proof full_market_has_winner(game.board)
   var best: Stall? = none, best_spare = 0, best_liking = 0
   for stall in 0..game.board.stall_count() {
+    // With no error, the best so far is a winning stall if any so far is.
+    invariant if best is some(chosen) {
+      game.board.is_free(chosen)
+        and if error == 0 { (best_spare >= 0) == is_winning_move(game, :place(chosen)) }
+    }
+
+    invariant every tried: Stall {
+      if error == 0 and tried < stall and is_winning_move(game, :place(tried)) {
+        best is not none and best_spare >= 0
+      }
+    }
+
     if not game.board.is_free(stall) { continue }
     if finishes(game.board, game.turn, stall) { return stall }
     spare = book.spare_after(game, :place(stall)) + dice.below(error + 1)

@@ -86,7 +86,8 @@ fn work_out(edit entries: List<u8>, tables: Tables, board: Board) -> Need {
   for stall in reverse 0..board.stall_count() {
     // The stakes are right for the stalls that have been tried so far.
     invariant are_stakes(board, stall, stakes) and are_right(tables.width, entries)
-    invariant have_no_gaps(tables.width, entries) and are_kept(old entries, entries)
+
+    // Each of those stalls has its two entries.
     invariant every tried: Stall {
       if tried >= stall and board.is_free(tried) {
         has_entry(entries, board.with_stall(:red, tried))
@@ -148,9 +149,7 @@ type Tables {
 fn Tables.new(width: Width) -> Tables {
   claim result.width == width
 
-  prove every set: u16 { in_base_three(set) <= u32.max_value() } by {
-    numbering.fits_in_32_bits(set)
-  }
+  prove every set: u16 { in_base_three(set) <= u32.max_value() }
 
   set_count = 1 << (width * width)
   Tables {
