@@ -18,39 +18,56 @@ Stet's pages are experimental, and this one has only been tried in Chromium.
 - Red hears the first lot's opening price, and the sides then take turns to open, whoever bought.
 - "Waiting was better" means that waiting forces a win and buying doesn't. A purchase that only wastes coins is called "a high price, but not a mistake". Waits and stalls are judged in the same way.
 - A lot's "worth" is only a guide: half the difference that the placement makes to the need, rounded down.
-- The game is saved in the browser at each move, and all of its tabs share it.
+- The game is saved in the browser at each move, and all of its tabs share it. A tab that hasn't yet heard of another's move drops its own move, take-back, replay or undo, and catches up. Only a new game replaces whatever is saved.
+- A replay can be undone for ten seconds, or until another tab moves.
+- If the solver can't be loaded, the page says so. Two friends can still play, without needs, hints or a review, and a computer rival waits.
 
 ## What's proved
-The rules, in game.stet and board.stet:
+The rules, in game.stet, board.stet and record.stet:
 - The two purses always add up to 24, and nobody loses a coin except by their own purchase.
 - A side can buy just when it holds the price. It pays that to the rival, and gets the placement.
 - Waiting offers the lot to the rival for one coin less. At zero, buying is the only move.
-- A placement gives the buyer one free stall, and changes no other.
+- Every lot opens at 24. Red opens the first, and the sides then take turns.
+- A placement gives the buyer one free stall, changes no other, and never wins the game for the rival.
+- A side has won just when it has an unbroken row, as rows.stet defines that in rows and columns. The two can't both have one, and a full market always has a winner.
+- A saved game's positions are those that its moves lead to by these rules.
 
 The analysis, against a short definition of best play under those same rules, in best_play.stet:
-- In any position, a side holds the need that the book gives just when it can force a win (book.stet). For every board that the solver fills in, that's so however the coins are shared (solver.stet).
-- A purchase is judged a mistake only if waiting would have forced a win and buying can't, and the other way round for a wait. No forced bid is a mistake, and nor is any move in a game that's already lost. Any move that gives up a forced win is judged one (mistakes.stet).
-- The computer only chooses legal moves, and Old Gannet never gives up a forced win (rival.stet).
+- The need that the book gives is exactly the fewest coins with which that side can force a win (book.stet).
+- The solver ends, and leaves out no board that a game can reach. So the book has a need for every position of its market, and the computer has a legal move in every unfinished one. Old Gannet never gives up a forced win (solver.stet, rival.stet).
+- A purchase is judged a mistake only if waiting would have forced a win and buying can't, and the other way round for a wait. No forced bid is a mistake, and nor is any move in a game that's already lost. A forced win changes hands at each mistake, and nowhere else (mistakes.stet).
+- The review is given every lot that was placed, in order, with its real buyer, price and stall. Each has all the mistakes that were made in that lot, once and in order, and no others (lots.stet, remarks.stet).
+- A purchase wastes no coins if it was free, finished the row or was the only way to win.
+- The prices and stalls that the hints and the review find to be winning are just those that force a win. The advice on a bid says which of buying and waiting does, and says that there's no forced win just when that's so (hints.stet).
 
-Those cover every answer that's given. That the book and the rivals always have an answer is only tested.
+Where the proofs stop:
+- They're about the values that the views are given. None says what's drawn, or that a view asks about the right position.
+- "Always has an answer" supposes that memory and the stack don't run out. It covers the solver, the book and the rivals. The claims about saved games, the review and the hints hold whenever those give an answer, and that they do is only tested.
+
+## What's checked as it runs
+- A saved game's moves are checked against the rules whenever it's read or changed. One that fails to read gives way to a new game.
+- A book is checked to be for the game's own market, whenever it's asked for a need.
+- A save is checked against what another tab may have saved. The compiler makes sure that only a new game skips that. A browser has no lock on its storage, so two saves within a few milliseconds can still lose one.
 
 ## What's only tested
-- Finding an unbroken row, which the proofs take as given. It's compared with a plain walk for every set of stalls, and every full market is checked to have just one winner.
-- Who opens each lot, and a lot's worth.
-- Going through a game's moves for the review, and filing each mistake under its lot.
-- All that the page draws, says and saves, including the hints, the chart, the ledger, left bids and taking back. The page tests read the figures back, mostly on the 3 × 3 market.
+- A lot's worth, the figure on each hinted stall, the number of coins that a high price wasted, and which stalls light up as the winning row.
+- The review's sentences, and the purses and needs that they quote. The expected figures come from a separate search, and include a 4 × 4 game of twelve lots.
+- All that the page draws and saves, including the chart, the ledger, left bids, taking back, and a tab that acts just before it hears of another tab's move.
+- How well Pip and Morag play.
+- A solver that fails to load. The test fakes that at the port in clerk.stet, so no test covers the one line there that hears it from the browser.
 
-The book is also compared with a plain search of the game. No test covers a solver that fails to load, or a tab that moves just before it hears of another tab's move.
+The book is also compared with a plain search of the game, and the finding of a row with a plain walk.
 
 ## The code
 It's all in site/src.
 
 | Files | What they have |
 |-|-|
-| board, game, record, lots | The rules, and a game as its list of moves |
+| rows, board, game, record, lots | The rules, and a game as its list of moves |
 | best_play, needs, numbering, solver, book | The price book and its proof. The solver runs as Wasm, in a worker |
 | rival, hints, mistakes, remarks | What's read from the book |
-| session, settings, commands | The page's state and its keys |
+| session, clerk, settings, commands | The page's state, its worker and its keys |
+| those ending in _lemmas | The steps of the longer proofs |
 | app, quay and the rest | The views, most with a style sheet of the same name |
 
 The dialogs, tabs, toasts, shortcuts, icons and table are Stet's own. extra/undo is left out, since the saved list of moves is already the history, and taking back only shortens it. The chart is drawn by hand, as this copy of Stet has no part for charts.
