@@ -6,6 +6,9 @@ import ./rows
 
 part board_lemmas
 
+// Without this, the solver would test Board's `where` at each of its millions of placements.
+must only panic explicitly
+
 pub table Side | title: Str {
   red          | "Red"
   blue         | "Blue"
