@@ -118,6 +118,15 @@ test "undoing a replay doesn't erase a game that the tab hasn't heard of" {
   expect_caught_up(tab, newer)
 }
 
+test "a replay can't be undone once a new game has begun" {
+  tab = open_review()
+  tab.click("Replay")
+  tab.click("New game")
+  expect tab.is_visible("Undo")
+  tab.click("Open the market")
+  expect not tab.is_visible("Undo")
+}
+
 // In a test, a worker takes 10 ms.
 test "a book that's no longer wanted doesn't replace the one in use" {
   tab = open_game(friends)
