@@ -1,0 +1,45 @@
+// Whatever is pressed, and in whatever order, nobody loses a game that they didn't ask to end.
+import json
+import test_tabs { BrowserTab, css, wait }
+import ./page_helpers { open_review }
+import ./record { Record }
+
+with test_tabs
+
+type Step = play_on | take_back | replay | undo | play_again | new_game
+
+// A step does nothing if its button isn't there.
+fn perform(tab: BrowserTab, step: Step) {
+  buttons: List<Text> = match step {
+    :play_on => [css(".wait[aria-disabled=false]")]
+    :take_back => ["Take back"]
+    :replay => ["Review the game", css(".mistake:first-child button")]
+    :undo => ["Undo"]
+    :play_again => ["Back to the result", "Play again"]
+    :new_game => ["New game", "Open the market"]
+  }
+
+  for button in buttons {
+    if tab.count(button) > 0 and tab.is_enabled(button) { tab.click(button) }
+  }
+
+  wait(1s)
+}
+
+fn saved_game(tab: BrowserTab) -> Record {
+  json.decode<Record>(tab.stored(:local, "game") else panic("a game is always saved"))
+}
+
+test "a saved game only gives way to another when a new one is asked for" (steps: [Step; 8]) {
+  tab = open_review()
+  for step in steps {
+    earlier = saved_game(tab)
+    perform(tab, step)
+    later = saved_game(tab)
+    if (later.setup, later.seed) != (earlier.setup, earlier.seed) {
+      expect step is :play_again | :new_game
+    } else if not later.moves.starts_with(earlier.moves) {
+      expect step is :take_back | :replay | :undo
+    }
+  }
+}
