@@ -87,8 +87,8 @@ pub fn take_back() {
   if @record.last_choice() is some(move_count) { _ = switch_to(@record.rewound(move_count)) }
 }
 
-// A replay throws away the end of the game, so it can be undone for a while, or until another tab
-// moves.
+// A replay throws away the end of the game, so it can be undone for a while, or until a new game
+// begins or another tab moves.
 pub action replay(mistake: Mistake) {
   restart if running
 
@@ -100,6 +100,7 @@ pub action replay(mistake: Mistake) {
 }
 
 pub fn start(chosen: Setup) {
+  replay.stop()
   @last_left_bid = none
   @saved.set(Record { setup: chosen, seed: u16(Random.below(65_536)) })
 }
