@@ -102,6 +102,14 @@ test "a replay from an old review doesn't erase another tab's game" {
   expect_caught_up(tab, newer)
 }
 
+test "playing again from an old result doesn't erase another tab's game" {
+  tab = open_review()
+  tab.click("Back to the result")
+  newer = play_elsewhere(tab)
+  tab.click("Play again")
+  expect_caught_up(tab, newer)
+}
+
 test "a replay can't be undone once another tab has played on" {
   tab = open_review()
   tab.click("Replay")
