@@ -14,8 +14,8 @@ const config = site.Config { base: "./", wasm: ["site/src/solver"] }
 
 with Clerk = clerk.InWorker {}
 
-// Only a new game is saved without first checking that another tab hasn't moved.
-claim never uses Storage.set except [session.save, session.start, settings.toggle_hints]
+// No game is saved without first checking that another tab hasn't moved.
+claim never uses Storage.set except [session.save, settings.toggle_hints]
 
 var is_setting_up = false
 var shows_help = false
