@@ -18,7 +18,7 @@ Stet's pages are experimental, and this one has only been tried in Chromium.
 - Red hears the first lot's opening price, and the sides then take turns to open, whoever bought.
 - "Waiting was better" means that waiting forces a win and buying doesn't. A purchase that only wastes coins is called "a high price, but not a mistake". Waits and stalls are judged in the same way.
 - A lot's "worth" is only a guide: half the difference that the placement makes to the need, rounded down.
-- The game is saved in the browser at each move, and all of its tabs share it. A tab that hasn't yet heard of another's move drops its own move, take-back, replay or undo, and catches up. Only a new game replaces whatever is saved.
+- The game is saved in the browser at each move, and all of its tabs share it. A tab that hasn't yet heard of another's move drops its own move, take-back, replay, undo or new game, and catches up.
 - A replay can be undone for ten seconds, or until a new game begins or another tab moves.
 - If the solver can't be loaded, the page says so. Two friends can still play, without needs, hints or a review, and a computer rival waits.
 
@@ -47,7 +47,7 @@ Where the proofs stop:
 ## What's checked as it runs
 - A saved game's moves are checked against the rules whenever it's read or changed. One that fails to read gives way to a new game.
 - A book is checked to be for the game's own market, whenever it's asked for a need.
-- A save is checked against what another tab may have saved. The compiler makes sure that only a new game skips that. A browser has no lock on its storage, so two saves within a few milliseconds can still lose one.
+- A save is checked against what another tab may have saved. The compiler makes sure that every save of a game goes through the one function that checks, and the check itself is only tested. A browser has no lock on its storage, so two saves within a few milliseconds can still lose one.
 
 ## What's only tested
 - A lot's worth, the figure on each hinted stall, the number of coins that a high price wasted, and which stalls light up as the winning row.

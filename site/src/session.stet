@@ -101,8 +101,9 @@ pub action replay(mistake: Mistake) {
 
 pub fn start(chosen: Setup) {
   replay.stop()
-  @last_left_bid = none
-  @saved.set(Record { setup: chosen, seed: u16(Random.below(65_536)) })
+  if not switch_to(Record { setup: chosen, seed: u16(Random.below(65_536)) }) {
+    toasts.show("Another tab has played on, so here’s its game in place of a new one.")
+  }
 }
 
 // A person is only asked about a price that they can pay, since the clock skips the rest.

@@ -102,11 +102,13 @@ test "a replay from an old review doesn't erase another tab's game" {
   expect_caught_up(tab, newer)
 }
 
-test "playing again from an old result doesn't erase another tab's game" {
+test "a new game from an old result doesn't erase another tab's game, and the page says why" {
   tab = open_review()
-  tab.click("Back to the result")
+  (way_in, button) = each(("Back to the result", "Play again"), ("New game", "Open the market"))
+  tab.click(way_in)
   newer = play_elsewhere(tab)
-  tab.click("Play again")
+  tab.click(button)
+  expect tab.is_visible("Another tab has played on, so here’s its game in place of a new one.")
   expect_caught_up(tab, newer)
 }
 
