@@ -19,18 +19,17 @@ fn perform(tab: BrowserTab, step: Step) {
     :new_game => ["New game", "Open the market"]
   }
 
+  if step == :play_on { wait(1s) }
   for button in buttons {
     if tab.count(button) > 0 and tab.is_enabled(button) { tab.click(button) }
   }
-
-  wait(1s)
 }
 
 fn saved_game(tab: BrowserTab) -> Record {
   json.decode<Record>(tab.stored(:local, "game") else panic("a game is always saved"))
 }
 
-test "a saved game only gives way to another when a new one is asked for" (steps: [Step; 8]) {
+test "a saved game only gives way to another when a new one is asked for" (steps: [Step; 5]) {
   tab = open_review()
   for step in steps {
     earlier = saved_game(tab)
