@@ -31,6 +31,15 @@ test "a bid doesn't carry over to a game that another tab starts" {
   expect price(tab) == "12" and purses(tab) == ["12 coins", "12 coins"]
 }
 
+test "a bid that has bought doesn't buy again when another tab takes the purchase back" {
+  tab = open_game(against_gannet)
+  tab.click("Leave a bid of 4")
+  wait(5s)
+  open_tab("/").click("Take back")
+  wait(5s)
+  expect purses(tab) == ["12 coins", "12 coins"] and price(tab) == "4"
+}
+
 test "withdrawing a bid, or taking a move back, stops the clock" {
   tab = open_game(against_gannet)
   tab.click("Leave a bid of 4")
