@@ -1,7 +1,7 @@
 // Whatever is pressed, and in whatever order, nobody loses a game that they didn't ask to end.
 import json
-import test_tabs { BrowserTab, css, wait }
-import ./page_helpers { open_review }
+import test_tabs { BrowserTab, css, open_tab, wait }
+import ./page_helpers { against_gannet, open_game, open_review }
 import ./record { Record }
 
 with test_tabs
@@ -41,4 +41,16 @@ test "a saved game only gives way to another when a new one is asked for" (steps
       expect step is :take_back | :replay | :undo
     }
   }
+}
+
+// The bid may be waiting, have bought, or have lapsed because the rival bought first.
+test "a game that's taken back waits for its player, whatever bid was left in whichever tab" {
+  tab = open_game(against_gannet)
+  other = open_tab("/")
+  tab.click("Leave a bid of {each(4, 0)}")
+  wait(each(300ms, 6s))
+  each(tab, other).click("Take back")
+  taken_back = saved_game(tab)
+  wait(5s)
+  expect saved_game(tab) == taken_back
 }
