@@ -151,6 +151,13 @@ pub fn Record.rewound(self, move_count: Size) -> Record {
   Record { ..self, moves: @moves[..move_count] }
 }
 
+// Whether this is the same game as the earlier one, and at most the price has fallen since.
+pub fn Record.has_only_waits_since(self, earlier: Record) -> Bool {
+  (@setup, @seed) == (earlier.setup, earlier.seed)
+    and @moves.starts_with(earlier.moves)
+    and @moves[earlier.moves.size..].all(move => move == :wait)
+}
+
 // How many moves came before the last one that a person had a say in.
 pub fn Record.last_choice(self) -> Size? {
   @positions()[..@moves.size]

@@ -15,7 +15,7 @@ const left_bid_time = 120ms
 const rival_bid_time = 450ms
 const rival_placing_time = 1200ms
 
-live saved = storage.slot("game", Record {}, on.outside_change: replay.stop())
+live saved = storage.slot("game", Record {}, on.outside_change: hear_other_tab())
 
 pub live record = @saved.value
 pub live setup = @record.setup
@@ -47,16 +47,20 @@ task work_out_book {
   @has_solver_failed = outcome is not :finished
 }
 
-// A person who plays the computer can leave a bid, and the clock then waits and buys for them. It
-// names its game and its lot, so that it can never buy a different one.
-data LeftBid { seed: u16, opening: Game, price: Coins }
+// A person who plays the computer can leave a bid, and the clock then waits and buys for them.
+// `record` is the game as far as the bid has been carried.
+data LeftBid { record: Record, price: Coins }
 
 var last_left_bid: LeftBid? = none
 
 pub live left_bid: Coins? = @biddable.first_where(price => @last_left_bid == bid_on_this_lot(price))
 
-fn bid_on_this_lot(price: Coins) -> LeftBid {
-  LeftBid { seed: @record.seed, opening: @lot.opening, price }
+fn bid_on_this_lot(price: Coins) -> LeftBid { LeftBid { record: @record, price } }
+
+// A bid lasts while the price falls. Anything else ends it for good, whichever tab did it.
+fn carry_bid() {
+  left = @last_left_bid.take() else return
+  if @record.has_only_waits_since(left.record) { @last_left_bid = bid_on_this_lot(left.price) }
 }
 
 pub live biddable: List<Coins> = @game.offers()
@@ -67,24 +71,27 @@ pub fn toggle_bid(price: Coins) {
   @last_left_bid = if @left_bid == price { none } else { bid_on_this_lot(price) }
 }
 
+fn hear_other_tab() {
+  replay.stop()
+  carry_bid()
+}
+
 // Saves what follows from the game that this tab has seen. If another tab has moved in the
 // meantime, its game is kept instead, and this returns false.
 fn save(next: Record) -> Bool {
   seen = @record
-  @saved.change(it => {
+  is_saved = @saved.change(it => {
     if it != seen { return false }
     it = next
     true
   })
-}
 
-fn switch_to(other: Record) -> Bool {
-  @last_left_bid = none
-  save(other)
+  carry_bid()
+  is_saved
 }
 
 pub fn take_back() {
-  if @record.last_choice() is some(move_count) { _ = switch_to(@record.rewound(move_count)) }
+  if @record.last_choice() is some(move_count) { _ = save(@record.rewound(move_count)) }
 }
 
 // A replay throws away the end of the game, so it can be undone for a while, or until a new game
@@ -93,15 +100,15 @@ pub action replay(mistake: Mistake) {
   restart if running
 
   finished = copy @record
-  if not switch_to(finished.rewound(mistake.move_count)) { return }
+  if not save(finished.rewound(mistake.move_count)) { return }
   if await toasts.show_with_button("You’re back in lot {mistake.lot_number()}.", "Undo") {
-    _ = switch_to(finished)
+    _ = save(finished)
   }
 }
 
 pub fn start(chosen: Setup) {
   replay.stop()
-  if not switch_to(Record { setup: chosen, seed: u16(Random.below(65_536)) }) {
+  if not save(Record { setup: chosen, seed: u16(Random.below(65_536)) }) {
     toasts.show("Another tab has played on, so here’s its game in place of a new one.")
   }
 }

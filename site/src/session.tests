@@ -16,6 +16,15 @@ test "a bid that's left buys at its price, and only once" {
   expect price(tab) == "7" and headline(tab) == "Your call"
 }
 
+test "a bid still buys when another tab has dropped the price" {
+  tab = open_game(against_gannet)
+  other = open_tab("/")
+  tab.click("Leave a bid of 4")
+  other.click("Let it drop")
+  wait(5s)
+  expect purses(other) == ["8 coins", "16 coins"]
+}
+
 test "a bid lapses when the rival buys first" {
   tab = open_game(against_gannet)
   tab.click("Leave a bid of 0")
