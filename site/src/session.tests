@@ -112,6 +112,14 @@ test "the computer's move is dropped too, if another tab has moved first" {
   expect_caught_up(tab, play_elsewhere(tab))
 }
 
+test "a tab that's only watching doesn't save just as the other tab's clock is due to" {
+  tab = open_game(friends)
+  placed = json.encode(record_of(friends, [(0, 4)]))
+  tab.store(:local, "game", placed)
+  wait(100ms)
+  expect tab.stored(:local, "game") == placed
+}
+
 test "a replay from an old review doesn't erase another tab's game" {
   tab = open_review()
   newer = play_elsewhere(tab)
