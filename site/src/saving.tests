@@ -1,7 +1,7 @@
 // Whatever is pressed, and in whatever order, nobody loses a game that they didn't ask to end.
 import json
-import test_tabs { BrowserTab, css, open_tab, wait }
-import ./page_helpers { against_gannet, open_game, open_review }
+import test_tabs { BrowserTab, becomes_true, css, open_tab, wait }
+import ./page_helpers { against_gannet, open_game, open_review, record_of }
 import ./record { Record }
 
 with test_tabs
@@ -53,4 +53,16 @@ test "a game that's taken back waits for its player, whatever bid was left in wh
   taken_back = saved_game(tab)
   wait(5s)
   expect saved_game(tab) == taken_back
+}
+
+// These are a price that nobody can pay, the rival's bid and its stall, and the time that each
+// takes.
+test "a tab leaves each automatic move to the tab that moved last, unless that has gone" {
+  (move_count, due): (Size, Duration) = each((1, 70ms), (13, 450ms), (22, 1200ms))
+  tab = open_game(against_gannet)
+  moved = record_of(against_gannet, [(3, 4)]).rewound(move_count)
+  tab.store(:local, "game", json.encode(moved))
+  wait(due + 200ms)
+  expect saved_game(tab) == moved
+  expect becomes_true(500ms, () => saved_game(tab).moves.size > move_count)
 }
