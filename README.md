@@ -19,6 +19,8 @@ Stet's pages are experimental, and this one has only been tried in Chromium.
 - "Waiting was better" means that waiting forces a win and buying doesn't. A purchase that only wastes coins is called "a high price, but not a mistake". Waits and stalls are judged in the same way.
 - A lot's "worth" is only a guide: half the difference that the placement makes to the need, rounded down.
 - The game is saved in the browser at each move, and all of its tabs share it. A tab that hasn't yet heard of another's move drops its own move, take-back, replay, undo or new game, and catches up.
+- The tab that moved last runs the clock and the computer's moves. Another takes over if it's 0.4 seconds late.
+- A left bid lasts while its lot's price falls. A purchase, a take-back or a new game ends it, in whichever tab, and so does a reload.
 - A replay can be undone for ten seconds, or until a new game begins or another tab moves.
 - If the solver can't be loaded, the page says so. Two friends can still play, without needs, hints or a review, and a computer rival waits.
 

@@ -14,6 +14,7 @@ const forced_drop_time = 70ms
 const left_bid_time = 120ms
 const rival_bid_time = 450ms
 const rival_placing_time = 1200ms
+const takeover_time = 400ms
 
 live saved = storage.slot("game", Record {}, on.outside_change: hear_other_tab())
 
@@ -71,7 +72,12 @@ pub fn toggle_bid(price: Coins) {
   @last_left_bid = if @left_bid == price { none } else { bid_on_this_lot(price) }
 }
 
+// A browser has no lock on its storage, so an idle tab's save could land on top of the player's. It
+// leaves the clock to the tab that moved last, and only takes over if that one stops.
+var is_watching = false
+
 fn hear_other_tab() {
+  @is_watching = true
   replay.stop()
   carry_bid()
 }
@@ -86,6 +92,7 @@ fn save(next: Record) -> Bool {
     true
   })
 
+  @is_watching = not is_saved
   carry_bid()
   is_saved
 }
@@ -142,7 +149,7 @@ task run_clock {
   restart on @record, @left_bid, @book is none
 
   (move, delay) = automatic_move() else return
-  await sleep(delay)
+  await sleep(if @is_watching { delay + takeover_time } else { delay })
   make(move)
 }
 

@@ -118,6 +118,10 @@ test "a tab that's only watching doesn't save just as the other tab's clock is d
   tab.store(:local, "game", placed)
   wait(100ms)
   expect tab.stored(:local, "game") == placed
+
+  // The other tab never does move, so this one takes over, at the usual pace.
+  wait(1500ms)
+  expect price(tab) == "12"
 }
 
 test "a replay from an old review doesn't erase another tab's game" {
