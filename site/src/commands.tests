@@ -1,5 +1,5 @@
-import test_tabs { css, wait }
-import ./page_helpers { against_gannet, friends, headline, open_game, price, purses }
+import test_tabs { BrowserTab, css, wait }
+import ./page_helpers { against_gannet, drop_to, friends, headline, open_game, price, purses }
 
 with test_tabs
 
@@ -30,4 +30,18 @@ test "no key bids for the computer, or from behind the rules" {
   tab.click("To the quay")
   expect price(tab) == "10" and purses(tab) == ["12 coins", "12 coins"]
   expect tab.count(css("dialog")) == 0
+}
+
+// Red has bought a stall, and C3 wins.
+fn open_last_placement() -> BrowserTab {
+  tab = open_game(friends, [(2, 4), (1, 0)])
+  drop_to(tab, 8)
+  tab.click("Buy for 8")
+  tab
+}
+
+test "Enter on the winning stall shows who has won" {
+  tab = open_last_placement()
+  tab.press_in("C3, free", "enter")
+  expect headline(tab) == "Red wins!"
 }
