@@ -45,3 +45,26 @@ test "Enter on the winning stall shows who has won" {
   tab.press_in("C3, free", "enter")
   expect headline(tab) == "Red wins!"
 }
+
+// The stalls and the clock's prices are SVG, so their keys are handled by hand.
+const drawn_buttons: List<Text> = ["Leave a bid of 4", "C1, free", "C3, free"]
+
+fn open_with(button: Str) -> BrowserTab {
+  if button.starts_with("Leave a bid") { open_game(against_gannet) } else { open_last_placement() }
+}
+
+fn screen_after_click(button: Str) -> Text {
+  tab = open_with(button)
+  tab.click(button)
+  screen = tab.screen()
+  tab.close()
+  screen
+}
+
+test "Enter and Space on a drawn button do just what a click does" {
+  button = each(drawn_buttons)
+  expected = screen_after_click(button)
+  tab = open_with(button)
+  tab.press_in(button, each("enter", "space"))
+  expect tab.screen() == expected
+}
