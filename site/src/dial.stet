@@ -63,7 +63,7 @@ view Lamp(
     tabindex={if is_biddable { 0 } else { none }}
     class.bid={is_bid}
     on.click={on.press()}
-    on.keydown.enter={on.press()}
+    on.keydown.enter.prevent={on.press()}
     on.keydown.space.prevent={on.press()}
   >
     <circle r="13.5"/>

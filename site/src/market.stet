@@ -67,7 +67,7 @@ view Pitch(
     aria-disabled={placer is none}
     tabindex={if placer is none { -1 } else { 0 }}
     on.click={on.pick()}
-    on.keydown.enter={on.pick()}
+    on.keydown.enter.prevent={on.pick()}
     on.keydown.space.prevent={on.pick()}
   >
     <polygon class="floor" points={hexagon}/>
