@@ -1,5 +1,7 @@
 import test_tabs { BrowserTab, css, wait }
-import ./page_helpers { against_gannet, drop_to, friends, headline, open_game, price, purses }
+import ./page_helpers {
+  against_gannet, drop_to, friends, headline, open_game, open_review, price, purses,
+}
 
 with test_tabs
 
@@ -67,4 +69,11 @@ test "Enter and Space on a drawn button do just what a click does" {
   tab = open_with(button)
   tab.press_in(button, each("enter", "space"))
   expect tab.screen() == expected
+}
+
+test "holding U takes back one choice, and not the whole game" {
+  tab = open_review()
+  tab.key_down("u")
+  for _ in 0..60 { tab.key_repeat("u") }
+  expect headline(tab) == "Blue, pick a stall" and tab.count(css(".taken")) == 5
 }
