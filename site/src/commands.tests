@@ -77,3 +77,23 @@ test "holding U takes back one choice, and not the whole game" {
   for _ in 0..60 { tab.key_repeat("u") }
   expect headline(tab) == "Blue, pick a stall" and tab.count(css(".taken")) == 5
 }
+
+test "a key that's held does no more than one press, unless it's a bid" {
+  tab = open_game(against_gannet, [(4, 4)])
+  wait(5s)
+  tab.focus("Leave a bid of 5")
+  held = each("h", "enter", "space", "u")
+  before = tab.screen()
+  tab.key_down(held)
+  once = tab.screen()
+  tab.key_repeat(held)
+  expect once != before and tab.screen() == once
+}
+
+test "holding D goes on letting the price drop" {
+  tab = open_game(against_gannet)
+  tab.key_down("d")
+  wait(1s)
+  tab.key_repeat("d")
+  expect price(tab) == "9"
+}
