@@ -24,7 +24,7 @@ var listener = shortcuts.Listener()
 view Page() {
   <div
     class="page light"
-    on.keydown={if @listener.press(event, commands.all) is some(chosen) { commands.run(chosen) }}
+    on.keydown={if @listener.press(event, commands.all) is some(chosen) { commands.run(chosen, event.repeat) }}
   >
     <header>
       <hgroup>

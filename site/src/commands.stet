@@ -22,7 +22,9 @@ const for_friend: List<Command<Action>> = [
 
 pub live all = if session.setup.is_person(:blue) { usual + for_friend } else { usual }
 
-pub fn run(chosen: Action) {
+// Only a bid repeats while its key is held, since nothing restores what has been taken back.
+pub fn run(chosen: Action, is_repeat: Bool) {
+  if is_repeat and chosen is not :bid(_, _) { return }
   match chosen {
     :bid(side, move) => session.bid(side, move)
     :take_back => session.take_back()

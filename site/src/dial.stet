@@ -63,8 +63,8 @@ view Lamp(
     tabindex={if is_biddable { 0 } else { none }}
     class.bid={is_bid}
     on.click={on.press()}
-    on.keydown.enter.prevent={on.press()}
-    on.keydown.space.prevent={on.press()}
+    on.keydown.enter.prevent={if not event.repeat { on.press() }}
+    on.keydown.space.prevent={if not event.repeat { on.press() }}
   >
     <circle r="13.5"/>
     <text y="4.5">"{price}"</text>

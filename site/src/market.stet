@@ -67,8 +67,8 @@ view Pitch(
     aria-disabled={placer is none}
     tabindex={if placer is none { -1 } else { 0 }}
     on.click={on.pick()}
-    on.keydown.enter.prevent={on.pick()}
-    on.keydown.space.prevent={on.pick()}
+    on.keydown.enter.prevent={if not event.repeat { on.pick() }}
+    on.keydown.space.prevent={if not event.repeat { on.pick() }}
   >
     <polygon class="floor" points={hexagon}/>
     <polygon class="rim" points={hexagon} transform="scale(0.88)"/>
