@@ -26,7 +26,8 @@ names = [os.environ.get("CHROME_PATH", ""), "chromium", "chrome-headless-shell",
 chromium = next(filter(shutil.which, names), None) or sys.exit("Set CHROME_PATH to Chromium.")
 
 
-def first_words(flags=()):
+# `broken` is part of a file's name. That file is served as a web page, with the given status.
+def first_words(flags=(), broken=None, status=404):
     reports = queue.Queue()
 
     class Site(http.server.SimpleHTTPRequestHandler):
@@ -35,12 +36,17 @@ def first_words(flags=()):
 
         def do_GET(self):
             if self.path == "/watcher":
-                self.send_response(200)
-                self.send_header("Content-Type", "text/html")
-                self.end_headers()
-                self.wfile.write(WATCHER)
+                self.send_page(200, WATCHER)
+            elif broken and broken in self.path:
+                self.send_page(status, b"<p>Not here</p>")
             else:
                 super().do_GET()
+
+        def send_page(self, code, body):
+            self.send_response(code)
+            self.send_header("Content-Type", "text/html")
+            self.end_headers()
+            self.wfile.write(body)
 
         def do_POST(self):
             reports.put(self.rfile.read(int(self.headers["Content-Length"])).decode())
@@ -71,6 +77,10 @@ def expect(case, words, wanted):
 
 
 expect("no fault", first_words(), "This lot is worth about 2 coins.")
+
+for name in [".wasm", "worker"]:
+    for status in [404, 200]:
+        expect(f"a {status} page for {name}", first_words(broken=name, status=status), APOLOGY)
 
 # That's 26 MB, and the book takes 43.
 expect("too little memory", first_words(flags=["--js-flags=--wasm-max-mem-pages=400"]), APOLOGY)
