@@ -3,7 +3,7 @@
 A board game in a web page. Two fishmongers race to link their boats to their street with an unbroken row of stalls, as in Hex. But they don't take turns to place: each stall is sold at a falling-price auction, and the buyer pays the rival.
 
     stet run --watch    # serves it at http://127.0.0.1:8080
-    stet test           # some of the tests need Chromium
+    stet test --scripts # some of the tests need Chromium, and one needs Python
     stet prove
     stet release        # writes the site to site/dist
 
@@ -22,7 +22,7 @@ Stet's pages are experimental, and this one has only been tried in Chromium.
 - The tab that moved last runs the clock and the computer's moves. Another takes over if it's 0.4 seconds late.
 - A left bid lasts while its lot's price falls. A purchase, a take-back or a new game ends it, in whichever tab, and so does a reload.
 - A replay can be undone for ten seconds, or until a new game begins or another tab moves.
-- If the solver can't be loaded, the page says so. Two friends can still play, without needs, hints or a review, and a computer rival waits.
+- If the solver can't be loaded, or runs out of memory, the page says so. Two friends can still play, without needs, hints or a review, and a computer rival waits.
 
 ## What's proved
 The rules, in game.stet, board.stet and record.stet:
@@ -56,7 +56,7 @@ Where the proofs stop:
 - The review's sentences, and the purses and needs that they quote. The expected figures come from a separate search, and include a 4 × 4 game of twelve lots.
 - All that the page draws and saves, including the chart, the ledger, left bids, taking back, and a tab that acts just before it hears of another tab's move.
 - How well Pip and Morag play.
-- A solver that fails to load. The test fakes that at the port in clerk.stet, so no test covers the one line there that hears it from the browser.
+- A solver that fails. test/solver_faults.py runs the built site in Chromium with the solver's files missing or garbled, and with too little memory.
 
 The book is also compared with a plain search of the game, and the finding of a row with a plain walk.
 

@@ -1,4 +1,5 @@
 // The clerk works out the price book for the page. It's a port so that a test can make it fail.
+import tasks
 import worker
 import ./board { Width }
 import ./book { Book }
@@ -13,7 +14,9 @@ pub data InWorker {}
 
 pub InWorker is Clerk {
   fn work_out(self, width: Width) -> Clerk.work_out {
-    finished = await worker.run(() => Book(width)) else return :not_loaded
+    // Running out of memory is a panic, which would otherwise end the caller without an answer.
+    outcome = await tasks.isolated(() => await worker.run(() => Book(width))) catch _ { none }
+    finished = outcome else return :not_loaded
     clerk.latest_book = Frozen.of(finished)
     :finished
   }
