@@ -38,6 +38,12 @@ test "the auctioneer says who pays whom, and what the next price would be" {
   expect tab.is_visible("The price is down to nothing. Red must take the placement.")
 }
 
+test "the auctioneer doesn't offer a choice to a side that can't pay" {
+  tab = open_game(Setup { ..friends, red_coins: 20 })
+  expect tab.texts(css(".call p"))
+    == ["Red can pay Blue 20 for a stall, or drop it to 19, which Blue can’t pay."]
+}
+
 test "at zero the placement has to be taken" {
   tab = open_game(friends)
   drop_to(tab, 0)
