@@ -24,7 +24,9 @@ var listener = shortcuts.Listener()
 view Page() {
   <div
     class="page light"
-    on.keydown={if @listener.press(event, commands.all) is some(chosen) { commands.run(chosen, event.repeat) }}
+    on.keydown={
+      if @listener.press(event, commands.all) is some(chosen) { commands.run(chosen, event.repeat) }
+    }
   >
     <header>
       <hgroup>

@@ -44,6 +44,16 @@ test "the auctioneer doesn't offer a choice to a side that can't pay" {
     == ["Red can pay Blue 20 for a stall, or drop it to 19, which Blue can’t pay."]
 }
 
+test "waiting is said to give the rival a choice just when it does" {
+  tab = open_game(Setup { ..friends, red_coins: each(12, 5, 20) })
+  while price(tab) != "0" {
+    is_promised = tab.has_text(css(".call p"), "the choice at")
+    tab.click(css(".wait[aria-disabled=false]"))
+    expect is_promised == (tab.count(css(".paddle [aria-disabled=false]")) == 2)
+    wait(100ms)
+  }
+}
+
 test "at zero the placement has to be taken" {
   tab = open_game(friends)
   drop_to(tab, 0)
