@@ -31,6 +31,7 @@ test "the auctioneer says who pays whom, and what the next price would be" {
   tab = open_game(friends)
   expect tab.is_visible("Red can pay Blue 12 for a stall, or give Blue the choice at 11.")
   drop_to(tab, 1)
+  expect tab.is_visible("Blue can pay Red 1 for a stall, or let Red have it for nothing.")
   tab.click("Buy for 1")
   expect tab.is_visible("Blue paid Red 1 coin, and can take any free stall.")
   tab.click("Take back")

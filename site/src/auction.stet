@@ -56,8 +56,15 @@ fn advice(setup: Setup, game: Game, price: Coins) -> Text {
   match game.stage {
     :offered(_) if game.forced_move() == :wait => "Nobody can pay more than they hold."
     :offered(0) => "The price is down to nothing. {name} must take the placement."
-    :offered(_) =>
-      "{name} can pay {rival} {price} for a stall, or give {rival} the choice at {price - 1}."
+    :offered(_) => {
+      waiting = match game.after(:wait).forced_move() {
+        none => "give {rival} the choice at {price - 1}"
+        some(:buy) => "let {rival} have it for nothing"
+        some(_) => "drop it to {price - 1}, which {rival} can’t pay"
+      }
+
+      "{name} can pay {rival} {price} for a stall, or {waiting}."
+    }
     :placing =>
       "{name} paid {rival} {price.with_noun("coin", "coins")}, and can take any free stall."
     :won => "The {game.turn.name} stalls run unbroken from the boats to the street."
