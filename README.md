@@ -30,9 +30,10 @@ The rules, in game.stet, board.stet and record.stet:
 - A side can buy just when it holds the price. It pays that to the rival, and gets the placement.
 - Waiting offers the lot to the rival for one coin less. At zero, buying is the only move.
 - Every lot opens at 24. Red opens the first, and the sides then take turns.
-- A placement gives the buyer one free stall, changes no other, and never wins the game for the rival.
+- The buyer may pick any free stall. That gives them the stall, changes no other, and never wins the game for the rival.
 - A side has won just when it has an unbroken row, as rows.stet defines that in rows and columns. The two can't both have one, and a full market always has a winner.
-- A saved game's positions are those that its moves lead to by these rules.
+- A saved game's positions are those that its moves lead to by these rules. Adding a move or going back keeps its setup and its earlier moves.
+- The move that Take back is given is the last one in which a person had a choice.
 
 The analysis, against a short definition of best play under those same rules, in best_play.stet:
 - The need that the book gives is exactly the fewest coins with which that side can force a win (book.stet).

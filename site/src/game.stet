@@ -146,6 +146,10 @@ pub proof fn waiting_drops_one_coin(game: Game, price: Coins) {
   claim game.after(:wait).turn != game.turn and game.after(:wait).board == game.board
 }
 
+pub proof fn any_free_stall_may_be_taken(game: Game, stall: Stall) {
+  claim game.allows(:place(stall)) == (game.stage == :placing and game.board.is_free(stall))
+}
+
 // The stall goes to the buyer. That ends the game if it makes a row, and otherwise opens a new lot.
 pub proof fn placing_ends_lot(game: Game, stall: Stall) {
   require game.allows(:place(stall))

@@ -139,13 +139,14 @@ pub fn Record.latest(self) -> Game {
 }
 
 pub fn Record.with_move(self, move: Move) -> Record {
-  claim result.setup == @setup and result.moves == @moves + [move]
+  claim result.setup == @setup and result.seed == @seed and result.moves == @moves + [move]
 
   Record { ..self, moves: @moves + [move] }
 }
 
 pub fn Record.rewound(self, move_count: Size) -> Record {
   require move_count <= @moves.size
+  claim result.setup == @setup and result.seed == @seed and result.moves == @moves[..move_count]
   claim result.position(result.moves.size) == @position(move_count)
 
   Record { ..self, moves: @moves[..move_count] }
@@ -158,8 +159,22 @@ pub fn Record.has_only_waits_since(self, earlier: Record) -> Bool {
     and @moves[earlier.moves.size..].all(move => move == :wait)
 }
 
+spec fn Record.is_persons_choice(self, at: Int) -> Bool {
+  require 0 <= at <= @moves.size
+
+  game = @position(at)
+  (game.turn == :red or @setup.rival is none)
+    and (game.stage == :placing or (game.allows(:buy) and game.allows(:wait)))
+}
+
 // How many moves came before the last one that a person had a say in.
 pub fn Record.last_choice(self) -> Size? {
+  // Take back always stops at a person's choice, and never throws away a second one.
+  claim if result is some(at) { at < @moves.size and @is_persons_choice(at) }
+  claim every at in 0..@moves.size {
+    if @is_persons_choice(at) { result is some(last) and at <= last }
+  }
+
   @positions()[..@moves.size]
     .find_last_where(game => @setup.is_person(game.turn) and game.forced_move() is none)
 }
