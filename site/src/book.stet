@@ -68,7 +68,7 @@ pub fn Book.worth(self, board: Board) -> Int {
   claim terminates
 
   stakes = @stakes(board)
-  max(stakes.if_blue_places - stakes.if_red_places, 0) / 2
+  (stakes.if_blue_places - stakes.if_red_places) / 2
 }
 
 fn Book.red_need(self, game: Game) -> Need {

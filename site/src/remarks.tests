@@ -92,3 +92,23 @@ test "the mistakes account for each change of fortune, from the favorite to the 
     expect position == record.latest() and position.winner() == ahead
   }
 }
+
+test "any game has all its remarks, and no purchase wastes more than it cost" {
+  book = Book(3)
+  for seed in 0..200 {
+    setup = Setup { ..friends, red_coins: seed % 25 }
+    record = Record { setup, moves: random_moves(3, setup.red_coins, u16(seed)) }
+    for sale in sales_of(book, record) {
+      expect coins_wasted(book, sale) <= sale.lot.price and book.worth(sale.offer.board) >= 0
+      if not sale.mistakes.any(mistake => mistake.move == :buy) {
+        is_lost = book.spare_coins(sale.offer, sale.buyer()) < 0
+        expect defense(book, sale).contains("couldn’t") == (is_lost and sale.lot.price > 0)
+      }
+
+      for mistake in sale.mistakes {
+        expect title(setup, mistake).contains("overpaid") == (mistake.move == :buy)
+        expect reason(book, mistake).contains("Waiting would") == (mistake.move == :buy)
+      }
+    }
+  }
+}
