@@ -84,6 +84,9 @@ test "the game goes on when the browser can't save it" {
   tab.click("Buy for 12")
   tab.click("B2, free")
   expect tab.is_visible("B2, Red")
+  tab.click("New game")
+  tab.click("Open the market")
+  expect tab.is_visible("B2, free")
 }
 
 // Another tab saves a game that's one lot in, and this tab hasn't yet heard.
