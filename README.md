@@ -13,6 +13,11 @@ The page solves the whole game as it opens. That *price book* gives each positio
 
 Stet's pages are experimental, and this one has only been tried in Chromium.
 
+## Questions for the owner
+- **Should a game outlast a crash of the browser?** It outlasts a reload, but a browser that's killed can lose up to a minute of moves. Stet's `:unsent` storage would keep them. Saved games would have to be moved there, and the clock held until a crashed game is back.
+- **Should ending a game be undoable?** New game and Play again replace the saved game and its review at once, and Take back has no redo. Each could offer Undo, as Replay does.
+- **Is "waiting was better" meant so strictly?** Only a move that gives up a forced win is a mistake, so a side that never had one gets no flags, however it bids. A high price is noted under its own lot, and a wait that only costs coins isn't noted at all. The review could flag both.
+
 ## Where the brief was silent
 - There are 24 coins, and every lot opens at 24. The clock skips a price that its side can't pay.
 - Red hears the first lot's opening price, and the sides then take turns to open, whoever bought.
@@ -21,7 +26,7 @@ Stet's pages are experimental, and this one has only been tried in Chromium.
 - The game is saved in the browser at each move, and all of its tabs share it. A tab that hasn't yet heard of another's move drops its own move, take-back, replay, undo or new game, and catches up.
 - The tab that moved last runs the clock and the computer's moves. Another takes over if it's 0.4 seconds late.
 - A left bid lasts while its lot's price falls. A purchase, a take-back or a new game ends it, in whichever tab, and so does a reload.
-- A replay can be undone for ten seconds, or until a new game begins or another tab moves.
+- A replay can be undone for ten seconds, and longer while the pointer is on Undo, but not once a new game begins or another tab moves.
 - If the solver can't be loaded, or runs out of memory, the page says so. Two friends can still play, without needs, hints or a review, and a computer rival waits.
 
 ## What's proved
@@ -50,12 +55,13 @@ Where the proofs stop:
 ## What's checked as it runs
 - A saved game's moves are checked against the rules whenever it's read or changed. One that fails to read gives way to a new game.
 - A book is checked to be for the game's own market, whenever it's asked for a need.
-- A save is checked against what another tab may have saved. The compiler makes sure that every save of a game goes through the one function that checks, and the check itself is only tested. A browser has no lock on its storage, so two saves within a few milliseconds can still lose one.
+- A save is checked against what another tab may have saved. The compiler makes sure that every save of a game goes through the one function that checks, and the check itself is only tested. A browser has no lock on its storage, so a press in one tab can still be lost if another tab saves within a few milliseconds of it.
 
 ## What's only tested
 - A lot's worth, the figure on each hinted stall, the number of coins that a high price wasted, and which stalls light up as the winning row.
 - The review's sentences, and the purses and needs that they quote. The expected figures come from a separate search, and include a 4 × 4 game of twelve lots.
 - All that the page draws and saves, including the chart, the ledger, left bids, taking back, and a tab that acts just before it hears of another tab's move.
+- The two opening needs that New game quotes, which are written out in record.stet.
 - How well Pip and Morag play.
 - A solver that fails. test/solver_faults.py runs the built site in Chromium with the solver's files missing or garbled, and with too little memory.
 
