@@ -13,10 +13,14 @@ The page solves the whole game as it opens. That *price book* gives each positio
 
 Stet's pages are experimental, and this one has only been tried in Chromium.
 
-## Questions for the owner
-- **Should a game outlast a crash of the browser?** It outlasts a reload, but a browser that's killed can lose up to a minute of moves. Stet's `:unsent` storage would keep them. Saved games would have to be moved there, and the clock held until a crashed game is back.
-- **Should ending a game be undoable?** New game and Play again replace the saved game and its review at once, and Take back has no redo. Each could offer Undo, as Replay does.
-- **Is "waiting was better" meant so strictly?** Only a move that gives up a forced win is a mistake, so a side that never had one gets no flags, however it bids. A high price is noted under its own lot, and a wait that only costs coins isn't noted at all. The review could flag both.
+## Settled with the owner
+- **"Mistake" has a strict meaning.** Only a move that gives up a forced win is one, so a side that never had one makes none, however it bids.
+- **The review also shows the bids that only cost coins,** which are late waits and high prices. A lot's report explains them, and its row in the ledger lists them in the order played. They get no dot on the lot's tab, no Replay and no place in the result's count.
+- **A late wait** is letting a price drop that the side could have paid, where that raises its need and isn't a mistake. Its cost is the rise, with "no purse is enough" counted as 25. Each lot notes the costliest late wait of each side, the computer included, and the earlier one on a tie.
+- **A save that can't be read is announced,** once, and gives way to a new game. Its text is kept in the browser, under "game.unread".
+- **A killed browser may lose its last moves,** up to a minute of them. A game does outlast a reload.
+- **New game, Play again and Take back are final.** Only Replay can be undone.
+- **A press may be lost when two tabs save within milliseconds,** since a browser has no lock on its storage.
 
 ## Where the brief was silent
 - There are 24 coins, and every lot opens at 24. The clock skips a price that its side can't pay.
@@ -55,7 +59,7 @@ Where the proofs stop:
 ## What's checked as it runs
 - A saved game's moves are checked against the rules whenever it's read or changed. One that fails to read gives way to a new game.
 - A book is checked to be for the game's own market, whenever it's asked for a need.
-- A save is checked against what another tab may have saved. The compiler makes sure that every save of a game goes through the one function that checks, and the check itself is only tested. A browser has no lock on its storage, so a press in one tab can still be lost if another tab saves within a few milliseconds of it.
+- A save is checked against what another tab may have saved. The compiler makes sure that every save of a game goes through the one function that checks, and the check itself is only tested.
 
 ## What's only tested
 - A lot's worth, the figure on each hinted stall, the number of coins that a high price wasted, and which stalls light up as the winning row.
