@@ -1,8 +1,15 @@
 // Where things are on the screen. These tests need Chromium.
+import json
 import test_tabs { BrowserTab, css, wait }
-import ./page_helpers { open_review }
+import ./page_helpers { friends, open_review, record_of }
 
 with test_tabs
+
+// Phones both ways up, a tablet, the widths on either side of the change of layout, and laptops.
+const screens: List<(Int, Int)> = [
+  (320, 568), (340, 640), (350, 640), (360, 740), (375, 667), (412, 730), (667, 375), (768, 1024),
+  (832, 800), (833, 390), (1024, 560), (1280, 720), (1920, 1080),
+]
 
 fn is_under_notice(tab: BrowserTab, selector: Str) -> Bool {
   notices = tab.bounding_boxes(css(".toast"))
@@ -16,4 +23,37 @@ test "on a phone, a replay's notice leaves the bid buttons and the stalls uncove
   wait(9s)
   expect tab.is_visible("Undo") and tab.count(css(".paddle button")) == 4
   expect not is_under_notice(tab, ".paddle button, .pitch")
+}
+
+fn expect_notices_out_of_the_way(tab: BrowserTab, count: Int) {
+  expect tab.count(css(".toast")) == count
+  for (width, height) in screens {
+    tab.resize(width, height)
+    expect tab.bounding_box(css(".page")).y == 0.0
+    expect not is_under_notice(tab, ".paddle button, .pitch, .dial .lamp")
+
+    // The newest can always be read, and one by itself leaves New game and its neighbors free too.
+    newest = tab.bounding_boxes(css(".toast"))[count - 1]
+    expect newest.x >= 0.0 and newest.x + newest.width <= F64(width)
+    expect newest.y >= 0.0 and newest.y + newest.height <= F64(height)
+    if count == 1 { expect not is_under_notice(tab, "nav button") }
+  }
+}
+
+test "on any screen, Undo and the advice to buy first cover nothing that's played with" {
+  tab = open_review()
+  tab.click("Replay")
+  expect_notices_out_of_the_way(tab, 1)
+  tab.press_in("A1, free", "enter")
+  expect_notices_out_of_the_way(tab, 2)
+}
+
+test "on any screen, a pile of the longest notices covers nothing that's played with" {
+  tab = open_review()
+  for count in 1..=3 {
+    tab.store(:local, "game", json.encode(record_of(friends, [(count, 4)])), is_heard: false)
+    tab.click("New game")
+    tab.click("Open the market")
+    expect_notices_out_of_the_way(tab, count)
+  }
 }
