@@ -51,3 +51,21 @@ html, body {
 @media (max-width: 52rem), (max-height: 46rem) {
   .corner { --dial-size: 16rem; gap: 0.5rem; padding: 0.75rem }
 }
+
+/* Notices rest in the sky over the top stall, and pile upward, so no number of them reaches a stall
+   or a bid button. */
+.toasts {
+  --sky-end: 10.5rem;
+  --beside-market: 25rem;
+  --toasts-inset: auto var(--beside-market) calc(100% - var(--sky-end)) 0;
+
+  width: min(24rem, 100% - 1rem);
+  max-width: none;
+  margin-inline: auto;
+}
+
+.toast { padding-block: 0.3rem; line-height: 1.25 }
+
+@media (max-width: 52rem) {
+  .toasts { --sky-end: 6.75rem; --beside-market: 0 }
+}

@@ -32,10 +32,12 @@ fn expect_notices_out_of_the_way(tab: BrowserTab, count: Int) {
     expect tab.bounding_box(css(".page")).y == 0.0
     expect not is_under_notice(tab, ".paddle button, .pitch, .dial .lamp")
 
-    // The newest can always be read, and one by itself leaves New game and its neighbors free too.
-    newest = tab.bounding_boxes(css(".toast"))[count - 1]
-    expect newest.x >= 0.0 and newest.x + newest.width <= F64(width)
-    expect newest.y >= 0.0 and newest.y + newest.height <= F64(height)
+    // The window has room for the lowest two, and one by itself leaves the header's buttons free.
+    for notice in tab.bounding_boxes(css(".toast:nth-last-child(-n + 2)")) {
+      expect notice.x >= 0.0 and notice.x + notice.width <= F64(width)
+      expect notice.y >= 0.0 and notice.y + notice.height <= F64(height)
+    }
+
     if count == 1 { expect not is_under_notice(tab, "nav button") }
   }
 }
