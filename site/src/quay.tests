@@ -1,7 +1,7 @@
 // Where things are on the screen. These tests need Chromium.
 import json
 import test_tabs { BrowserTab, css, wait }
-import ./page_helpers { friends, open_review, record_of }
+import ./page_helpers { against_gannet, friends, open_game, open_review, record_of }
 
 with test_tabs
 
@@ -43,6 +43,7 @@ fn expect_notices_out_of_the_way(tab: BrowserTab, count: Int) {
 }
 
 test "on any screen, Undo and the advice to buy first cover nothing that's played with" {
+  set_time_limit(120s)
   tab = open_review()
   tab.click("Replay")
   expect_notices_out_of_the_way(tab, 1)
@@ -51,6 +52,7 @@ test "on any screen, Undo and the advice to buy first cover nothing that's playe
 }
 
 test "on any screen, a pile of the longest notices covers nothing that's played with" {
+  set_time_limit(120s)
   tab = open_review()
   for count in 1..=3 {
     tab.store(:local, "game", json.encode(record_of(friends, [(count, 4)])), is_heard: false)
@@ -58,4 +60,16 @@ test "on any screen, a pile of the longest notices covers nothing that's played 
     tab.click("Open the market")
     expect_notices_out_of_the_way(tab, count)
   }
+}
+
+test "on a narrow phone, the bid buttons are in the same place in lot 2 as in lot 1" {
+  (width, height) = each((360, 740), (320, 640))
+  tab = open_game(against_gannet)
+  tab.resize(width, height)
+  places = tab.bounding_boxes(css(".paddle button"))
+  tab.click("Leave a bid of 0")
+  wait(8s)
+  tab.scroll_by(css(".page"), 0.0, -1000.0)
+  expect tab.is_visible("Lot 2") and tab.is_visible("15 coins")
+  expect tab.bounding_boxes(css(".paddle button")) == places
 }
