@@ -39,3 +39,15 @@ test "the rival waits for its book, and the apology goes once the solver loads" 
   wait(2s)
   expect not tab.is_visible(apology)
 }
+
+test "the apology moves no bid button, and covers no stall" {
+  tab = open_game(friends)
+  tab.resize(each(320, 833, 1280), 740)
+  places = tab.bounding_boxes(css(".paddle button"))
+  tab.click("New game")
+  tab.click(css("input[aria-label='4 × 4']"))
+  tab.click("Open the market")
+  expect tab.is_visible(apology) and tab.bounding_boxes(css(".paddle button")) == places
+  alert = tab.bounding_box(css(".alert"))
+  expect not tab.bounding_boxes(css(".paddle button, .pitch")).any(box => box.overlaps(alert))
+}

@@ -1,7 +1,9 @@
 // Where things are on the screen. These tests need Chromium.
 import json
 import test_tabs { BrowserTab, css, wait }
+import ./helpers { random_moves }
 import ./page_helpers { against_gannet, friends, open_game, open_review, record_of }
+import ./record { Setup }
 
 with test_tabs
 
@@ -72,4 +74,23 @@ test "on a narrow phone, the bid buttons are in the same place in lot 2 as in lo
   tab.scroll_by(css(".page"), 0.0, -1000.0)
   expect tab.is_visible("Lot 2") and tab.is_visible("15 coins")
   expect tab.bounding_boxes(css(".paddle button")) == places
+}
+
+// The words above the buttons change with the stage, the purses, and what waiting would leave.
+test "the bid buttons stay in one place, from before the book is ready to the last stall" {
+  set_time_limit(120s)
+  width = each(320, 340, 360, 375, 412, 600, 833, 1280)
+  setup = Setup { ..each(friends, against_gannet), red_coins: 4 + width % 17 }
+  played = Record { setup, moves: random_moves(3, setup.red_coins, u16(width)) }
+  tab = open_game(setup)
+  tab.resize(width, 740)
+  tab.reload()
+  expect tab.is_visible("Working out every position…")
+  places = tab.bounding_boxes(css(".paddle button"))
+  wait(1s)
+  for move_count, game in played.positions() {
+    if game.stage == :won or game.stage is :offered(4..=10 | 13..=23) { continue }
+    tab.store(:local, "game", json.encode(played.rewound(move_count)))
+    expect tab.bounding_boxes(css(".paddle button")) == places
+  }
 }
