@@ -31,6 +31,7 @@ Stet's pages are experimental, and this one has only been tried in Chromium.
 - The tab that moved last runs the clock and the computer's moves. Another takes over if it's 0.4 seconds late.
 - A left bid lasts while its lot's price falls. A purchase, a take-back or a new game ends it, in whichever tab, and so does a reload.
 - A replay can be undone for ten seconds, and longer while the pointer is on Undo, but not once a new game begins or another tab moves.
+- The bid buttons stay in one place throughout a game, at any width from 320 px up.
 - Notices appear in the sky over the market, where they cover no stall or bid button while the page is scrolled to its top. A phone has room for two, and a third comes into view when one of those goes.
 - If the solver can't be loaded, or runs out of memory, the page says so. Two friends can still play, without needs, hints or a review, and a computer rival waits.
 

@@ -25,6 +25,12 @@ html, body {
   color: var(--ink);
 }
 
+/* Otherwise the bid buttons would shift when the page grew just long enough to scroll. In a smaller
+   window, it always scrolls. */
+@media (min-width: 52rem), (min-height: 58rem) {
+  html { scrollbar-gutter: stable }
+}
+
 /* Anything that belongs to a side takes its colors from these. */
 .side-red {
   --side: #c23b2b;

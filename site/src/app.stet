@@ -46,11 +46,6 @@ view Page() {
         <Tool icon={icons.circle_plus} label="New game" on.click={@is_setting_up = true}/>
       </nav>
     </header>
-    if session.has_solver_failed {
-      <p class="alert danger" role="alert">
-        "The price book couldn’t be loaded. Reload the page to try again."
-      </p>
-    }
     <main><Quay/></main>
     <toasts.ToastList/>
     if @shows_help { <Help on.close={@shows_help = false}/> }

@@ -1,5 +1,5 @@
 /* The words keep their room as they change, so that the buttons never move under a finger. */
-.call { min-height: 5.2rem; text-align: center }
+.call { height: 5.2rem; text-align: center }
 .call h2 { margin: 0 0 0.2rem; font-size: 1.6rem }
 .call p { margin: 0; text-wrap: balance }
 
@@ -24,5 +24,5 @@
 /* On a phone, the buttons have to share the screen with the market, so they go above the clock. */
 @media (max-width: 52rem) {
   .call, .paddle { order: -1 }
-  .call { min-height: 4.9rem }
+  .call { height: 4.9rem }
 }

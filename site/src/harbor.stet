@@ -27,6 +27,11 @@ pub view Harbor(
       tags={@stall_hints}
       on.pick={on.pick(value)}
     />
+    if session.has_solver_failed {
+      <p class="alert danger" role="alert">
+        "The price book couldn’t be loaded. Reload the page to try again."
+      </p>
+    }
     <Purses setup={session.setup} game={game} red_need={session.book?.need(game, :red)}/>
   </div>
 }

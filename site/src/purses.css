@@ -37,7 +37,15 @@
   .mark { transition: left 0.5s }
 }
 
+/* The bid buttons may be below the purses, so nothing that they say can change their height. The
+   needs have a line of their own, which is kept for them until the book is ready. */
 @container (max-width: 38rem) {
-  .need { flex-basis: 100%; font-size: 0.8rem }
-  .side-blue .need { text-align: end }
+  .purses { grid-template-columns: repeat(2, minmax(0, auto)) }
+  .purse { position: relative; flex-wrap: nowrap; padding-bottom: 1.2rem; white-space: nowrap }
+  .need { position: absolute; bottom: 0; font-size: 0.8rem }
+}
+
+@container (max-width: 22rem) {
+  .purses { column-gap: 0.5rem; padding-inline: 0.5rem }
+  .purse strong { font-size: 1.05rem }
 }

@@ -91,6 +91,7 @@ test "the bid buttons stay in one place, from before the book is ready to the la
   for move_count, game in played.positions() {
     if game.stage == :won or game.stage is :offered(4..=10 | 13..=23) { continue }
     tab.store(:local, "game", json.encode(played.rewound(move_count)))
-    expect tab.bounding_boxes(css(".paddle button")) == places
+    boxes = tab.bounding_boxes(css(".call p, .paddle button"))
+    expect boxes[1..] == places and not boxes[0].overlaps(places[0])
   }
 }
