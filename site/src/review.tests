@@ -103,3 +103,12 @@ test "a long game on the large market has each mistake under its own lot" {
   expect tab.is_visible("You’re back in lot 10.") and tab.is_visible("Lot 10")
   expect headline(tab) == "Red’s call" and price(tab) == "1"
 }
+
+// At 6, Red could have bought B1 and won.
+test "a purchase that blocks the rival's row isn't called a high price" {
+  tab = open_game(friends, [(2, 4), (3, 7), (7, 1), (13, 0)])
+  tab.click("Review the game")
+  tab.click(css("[role=tab]", text: "Lot 3"))
+  expect tab.texts(css(".report strong")) == ["The purchase wasn’t a mistake"]
+  expect not tab.has_text(css(".report li"), "saved")
+}
