@@ -86,6 +86,15 @@ pub fn defense(book: Book, sale: Sale) -> Text {
   "Buying left {left}, but waiting couldn’t have forced a win either."
 }
 
+// Whether waiting here would let the rival buy at the very next price, and finish a row.
+spec fn is_fatal_to_wait(offer: Game) -> Bool {
+  if not offer.allows(:wait) or not offer.after(:wait).allows(:buy) { return false }
+  paid = offer.after(:wait).after(:buy)
+  any stall: Stall {
+    paid.allows(:place(stall)) and paid.after(:place(stall)).winner() == offer.turn.rival()
+  }
+}
+
 // How many more spare coins the buyer would have had by waiting. That alone never makes a purchase
 // a mistake, since the same side may win either way.
 pub fn coins_wasted(book: Book, sale: Sale) -> Int {
@@ -96,6 +105,9 @@ pub fn coins_wasted(book: Book, sale: Sale) -> Int {
   claim if is_winning_move(sale.offer, :buy) and not is_winning_move(sale.offer, :wait) {
     result == 0
   }
+
+  // Nobody is told that they'd have saved coins by letting the rival win on the spot.
+  claim if is_fatal_to_wait(sale.offer) { result == 0 }
 
   if sale.lot.price == 0 or sale.once_placed().stage == :won { return 0 }
   max(book.spare_after(sale.offer, :wait) - book.spare_after(sale.offer, :buy), 0)
