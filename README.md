@@ -51,7 +51,7 @@ The analysis, against a short definition of best play under those same rules, in
 - The solver ends, and leaves out no board that a game can reach. So the book has a need for every position of its market, and the computer has a legal move in every unfinished one. Old Gannet never gives up a forced win (solver.stet, rival.stet).
 - A purchase is judged a mistake only if waiting would have forced a win and buying can't, and the other way round for a wait. No forced bid is a mistake, and nor is any move in a game that's already lost. A forced win changes hands at each mistake, and nowhere else (mistakes.stet).
 - The review is given every lot that was placed, in order, with its real buyer, price and stall. Each has all the mistakes that were made in that lot, once and in order, and no others (lots.stet, remarks.stet).
-- A purchase wastes no coins if it was free, finished the row or was the only way to win.
+- A purchase wastes no coins if it was free, finished the row or was the only way to win, or if waiting would have let the rival buy at the very next price and finish a row.
 - The prices and stalls that the hints and the review find to be winning are just those that force a win. The advice on a bid says which of buying and waiting does, and says that there's no forced win just when that's so (hints.stet).
 
 Where the proofs stop:

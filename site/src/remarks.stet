@@ -7,6 +7,7 @@ import ./lots { Lot, lots_of }
 import ./mistakes { Mistake, are_mistakes_of_lot, mistakes_of }
 import ./needs
 import ./record { Record, Setup }
+import ./rival { can_finish }
 
 // A lot that has been sold and placed. `offer` is the position in which it was bought.
 pub data Sale { lot: Lot, offer: Game, stall: Stall, mistakes: List<Mistake> }
@@ -110,6 +111,7 @@ pub fn coins_wasted(book: Book, sale: Sale) -> Int {
   claim if is_fatal_to_wait(sale.offer) { result == 0 }
 
   if sale.lot.price == 0 or sale.once_placed().stage == :won { return 0 }
+  if can_finish(sale.offer.after(:wait)) { return 0 }
   max(book.spare_after(sale.offer, :wait) - book.spare_after(sale.offer, :buy), 0)
 }
 

@@ -63,6 +63,14 @@ test "a purchase that finishes the row wastes no coins, though the same price ot
   expect coins_wasted(book, sale) == wasted and defense(book, sale) == words
 }
 
+// Blue pays 7 to block, while Red holds either 6 coins or 5.
+test "a block wastes no coins, unless the rival couldn't have paid the next price" {
+  (red_coins, wasted): (Coins, Int) = each((11, 0), (10, 2))
+  book = Book(3)
+  record = record_of(Setup { ..friends, red_coins }, [(2, 4), (3, 7), (7, 1)])
+  expect coins_wasted(book, sales_of(book, record)[2]) == wasted
+}
+
 test "a good price and a bad stall blames the stall" {
   expect titles(first_sale(13, 4, 2)) == ["Red took the wrong stall"]
 

@@ -40,7 +40,7 @@ pub fn Rival.choose(self, book: Book, game: Game, seed: u16) -> Move {
 }
 
 // Whether the side to act could win at once by buying.
-fn can_finish(game: Game) -> Bool {
+pub fn can_finish(game: Game) -> Bool {
   game.allows(:buy)
     and game.board.free_stalls().any(stall => finishes(game.board, game.turn, stall))
 }
