@@ -26,6 +26,11 @@ pub fn Setup.whom(self, side: Side) -> Text {
   if @is_you(side) { "you" } else { @name(side) }
 }
 
+// A side's possessive, for the start of a sentence.
+pub fn Setup.whose(self, side: Side) -> Text {
+  if @is_you(side) { "Your" } else { "{@name(side)}’s" }
+}
+
 // `seed` decides the computer's whims.
 pub data Record { setup: Setup = Setup { rival: :pip }, seed: u16 = 0, moves: List<Move> = [] }
   where replay(setup, moves).size == moves.size + 1

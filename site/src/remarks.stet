@@ -3,6 +3,7 @@ import ./best_play { is_winning_move }
 import ./board { Side, Stall }
 import ./book { Book }
 import ./game { Coins, Game }
+import ./late_waits { LateWait }
 import ./lots { Lot, lots_of }
 import ./mistakes { Mistake, are_mistakes_of_lot, mistakes_of }
 import ./needs
@@ -113,6 +114,18 @@ pub fn coins_wasted(book: Book, sale: Sale) -> Int {
   if sale.lot.price == 0 or sale.once_placed().stage == :won { return 0 }
   if can_finish(sale.offer.after(:wait)) { return 0 }
   max(book.spare_after(sale.offer, :wait) - book.spare_after(sale.offer, :buy), 0)
+}
+
+pub fn explanation(setup: Setup, wait: LateWait) -> Text {
+  (name, whose) = (setup.name(wait.side()), setup.whose(wait.side()))
+  cost = wait.cost().with_noun("coin", "coins")
+  risen = if wait.need_after == needs.hopeless {
+    "“no purse is enough”, which counts as {needs.hopeless}"
+  } else {
+    "{wait.need_after}"
+  }
+
+  "{name} let it drop at {wait.price}, which cost {cost}. {whose} need rose from {wait.need_before} to {risen}."
 }
 
 fn funds(book: Book, game: Game, side: Side) -> Text {

@@ -5,6 +5,7 @@ import ./book { Book }
 import ./dial { Dial }
 import ./harbor { Harbor }
 import ./hints
+import ./late_waits { late_waits_of }
 import ./ledger { Ledger }
 import ./mistakes { Mistake }
 import ./remarks { Sale }
@@ -71,6 +72,12 @@ view SaleReport(book: Frozen<Book>, sale: Sale) {
     <ul>
       for mistake in sale.mistakes key mistake.move_count {
         <Finding book={book} mistake={mistake}/>
+      }
+      for wait in late_waits_of(book, sale.lot) key wait.price {
+        <li class="late-wait">
+          <strong>"A late wait, but not a mistake"</strong>
+          <p>{remarks.explanation(session.setup, wait)}</p>
+        </li>
       }
       if not sale.mistakes.any(mistake => mistake.move == :buy) {
         <FairPurchase book={book} sale={sale}/>

@@ -7,8 +7,13 @@ with test_tabs
 test "the review opens at the first mistake, and tells each lot's story" {
   tab = open_review()
   expect tab.is_visible("Red paid 2 coins for B2")
-  expect tab.texts(css(".report strong"))
-    == ["Blue waited too long at 3", "The purchase wasn’t a mistake"]
+  expect tab.texts(css(".report strong")) == [
+    "Blue waited too long at 3",
+    "A late wait, but not a mistake",
+    "The purchase wasn’t a mistake",
+  ]
+  expect tab.texts(css(".late-wait p"))
+    == ["Red let it drop at 4, which cost 1 coin. Red’s need rose from 13 to 14."]
   expect tab.texts(css(".lamp:has(.starred)")) == ["3", "2", "1", "0"]
 
   tab.click(css("[role=tab]", text: "Lot 3"))
@@ -79,8 +84,13 @@ test "a long game on the large market has each mistake under its own lot" {
     == ["Buying left 11 coins against a need of 13. Waiting would have kept a forced win."]
 
   tab.click(css("[role=tab]", text: "Lot 9"))
-  expect tab.texts(css(".report strong"))
-    == ["Red took the wrong stall", "The purchase wasn’t a mistake"]
+  expect tab.texts(css(".report strong")) == [
+    "Red took the wrong stall",
+    "A late wait, but not a mistake",
+    "The purchase wasn’t a mistake",
+  ]
+  expect tab.texts(css(".late-wait p"))
+    == ["Blue let it drop at 5, which cost 2 coins. Blue’s need rose from 19 to 21."]
   expect tab.texts(css(".mistake p"))
     == ["It left 2 coins against a need of 5. A1 or B2 would have kept a forced win."]
 
@@ -111,4 +121,32 @@ test "a purchase that blocks the rival's row isn't called a high price" {
   tab.click(css("[role=tab]", text: "Lot 3"))
   expect tab.texts(css(".report strong")) == ["The purchase wasn’t a mistake"]
   expect not tab.has_text(css(".report li"), "saved")
+
+  tab.click(css("[role=tab]", text: "Lot 2"))
+  expect tab.texts(css(".late-wait p"))
+    == ["Blue let it drop at 4, which cost 2 coins. Blue’s need rose from 16 to 18."]
+}
+
+test "late waits and high prices get no dot, no Replay and no place in the result's count" {
+  tab = open_game(against_gannet, [(3, 0), (9, 1), (7, 4), (10, 5)])
+  expect tab.texts(css(".tally"))
+    == ["You never had a forced win.", "Old Gannet never let a forced win slip."]
+  tab.click("Review the game")
+  expect tab.texts(css(".late-wait p"))
+    == ["You let it drop at 4, which cost 1 coin. Your need rose from 13 to 14."]
+  expect tab.count(css(".flag")) == 0 and not tab.is_visible("Replay")
+  tab.click(css("[role=tab]", text: "Lot 2"))
+  expect tab.is_visible("A high price, but not a mistake") and not tab.is_visible("Replay")
+}
+
+test "both sides' late waits are reported, even the computer's, and one that no purse makes up for" {
+  (setup, red, reds, blue) =
+    each((friends, "Red", "Red’s", "Blue"), (against_gannet, "You", "Your", "Old Gannet"))
+  tab = open_game(Setup { ..setup, red_coins: 20 }, [(0, 4), (1, 1), (0, 7)])
+  tab.click("Review the game")
+  tab.click(css("[role=tab]", text: "Lot 3"))
+  expect tab.texts(css(".late-wait p")) == [
+    "{red} let it drop at 2, which cost 6 coins. {reds} need rose from 2 to 8.",
+    "{blue} let it drop at 1, which cost 8 coins. {blue}’s need rose from 17 to “no purse is enough”, which counts as 25.",
+  ]
 }
