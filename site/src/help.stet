@@ -22,7 +22,7 @@ pub view Help(on.close) {
     </ol>
     <h3>"The price book"</h3>
     <p>
-      "The page works out the fewest coins with which each side can force a win. Whoever holds the framed coin has enough. After the game, the review shows each move that gave up a forced win."
+      "The page works out the fewest coins with which each side can force a win. Whoever holds the framed coin has enough. After the game, the review shows each move that gave up a forced win, and the bids that only cost coins."
     </p>
     <div class="wide-only">
       <h3>"Keys"</h3>

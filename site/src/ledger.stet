@@ -17,6 +17,7 @@ pub data Line {
   held: Int,
   need: Text,
   mistakes: Text,
+  costly_bids: Text,
 }
 
 pub Line is fields.Fields
@@ -36,6 +37,7 @@ fn line_of(book: Book, setup: Setup, sale: Sale) -> Line {
     held: after.held,
     need: if after.need == hopeless { "lost" } else { "{after.need}" },
     mistakes: sale.mistakes.map(mistake => "{remarks.title(setup, mistake)}.").join(" "),
+    costly_bids: remarks.costly_bids(book, setup, sale).join(" "),
   }
 }
 
@@ -51,7 +53,8 @@ pub view Ledger(book: Frozen<Book>, setup: Setup, sales: List<Sale>, shown: Int,
     column("worth", "Worth", numeric: true),
     column("held", "{@red} then held", sortable: false, numeric: true),
     column("need", "and needed", sortable: false, numeric: true),
-    column("mistakes", "Mistakes", sortable: false),
+    column("mistakes", "Mistakes", sortable: false, cell_class: "sentences"),
+    column("costly_bids", "Costly, but not mistakes", sortable: false, cell_class: "sentences"),
   ]
   live lines = sales.map(sale => line_of(book, setup, sale))
   live table = data_table.table(@lines, line => "{line.lot}", @columns)

@@ -1,5 +1,7 @@
-import test_tabs { css }
-import ./page_helpers { friends, open_game, open_review }
+import test_tabs { BrowserTab, css }
+import ./board { Stall }
+import ./game { Coins }
+import ./page_helpers { against_gannet, friends, open_game, open_review }
 
 with test_tabs
 
@@ -13,6 +15,7 @@ test "the ledger lists every sale" {
     (6, ["10", "14", "4", "8", "17", "23"]),
     (7, ["9", "13", "5", "10", "19", "lost"]),
     (8, ["Blue waited too long at 3.", "", "Red overpaid at 10.", "", "", ""]),
+    (9, ["Red’s late wait at 4 cost 1 coin.", "", "", "", "", ""]),
   )
   expect tab.texts(css("tbody tr > :nth-child({place})")) == cells
 }
@@ -38,4 +41,52 @@ test "the need is that of the stall that was taken, and not of the best one" {
   tab.click("Review the game")
   expect tab.texts(css("tbody tr > :nth-child(7)")) == ["9", "13", "9", "12", "lost"]
   expect tab.is_visible("Red took the wrong stall.")
+}
+
+fn open_ledger(setup: Setup, sales: [(Coins, Stall)]) -> BrowserTab {
+  tab = open_game(setup, sales)
+  tab.click("Review the game")
+  tab
+}
+
+fn notes(tab: BrowserTab) -> List<Text> { tab.texts(css("tbody tr > :nth-child(9)")) }
+
+test "a block gets no note" {
+  expect notes(open_ledger(friends, [(2, 4), (3, 7), (7, 1), (13, 0)]))
+    == ["Red’s late wait at 4 cost 1 coin.", "Blue’s late wait at 4 cost 2 coins.", "", ""]
+}
+
+test "a side that never had a forced win is shown what its bids cost" {
+  expect notes(open_ledger(against_gannet, [(3, 0), (9, 1), (7, 4), (10, 5)]))
+    == ["Your late wait at 4 cost 1 coin.", "Your high price of 9 cost 4 coins.", "", ""]
+}
+
+test "both sides' late waits are listed in the order played, and the review still fits a phone" {
+  tab = open_ledger(Setup { ..friends, red_coins: 20 }, [(0, 4), (1, 1), (0, 7)])
+  expect tab.texts(css("tbody tr > :nth-child(8)")) == ["", "", ""]
+  expect notes(tab) == [
+    "Red’s late wait at 2 cost 5 coins. Blue’s late wait at 1 cost 7 coins.",
+    "Red’s late wait at 3 cost 4 coins. Blue’s late wait at 2 cost 6 coins.",
+    "Red’s late wait at 2 cost 6 coins. Blue’s late wait at 1 cost 8 coins.",
+  ]
+  tab.resize(375, 667)
+  expect not tab.overflows_horizontally(css("html"))
+}
+
+test "a high price is noted, and a wait that the side couldn't avoid isn't" {
+  expect notes(open_ledger(friends, [(10, 4), (2, 1), (1, 0), (0, 2)])) == [
+    "Red’s high price of 10 cost 6 coins.",
+    "Blue’s late wait at 4 cost 2 coins.",
+    "Blue’s late wait at 3 cost 10 coins. Red’s late wait at 2 cost 12 coins.",
+    "Blue’s late wait at 2 cost 7 coins. Red’s late wait at 1 cost 9 coins.",
+  ]
+}
+
+test "a lot's mistakes don't push its notes out of sight on a laptop" {
+  tab = open_ledger(against_gannet, [(0, 4), (1, 1), (0, 7)])
+  tab.resize(1280, 720)
+  expect notes(tab)[1]
+    == "Your late wait at 3 cost 4 coins. Old Gannet’s late wait at 2 cost 6 coins."
+  (ledger, rows) = (tab.bounding_box(css(".ledger")), tab.bounding_box(css("tbody")))
+  expect rows.x + rows.width <= ledger.x + ledger.width
 }

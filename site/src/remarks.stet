@@ -3,7 +3,7 @@ import ./best_play { is_winning_move }
 import ./board { Side, Stall }
 import ./book { Book }
 import ./game { Coins, Game }
-import ./late_waits { LateWait }
+import ./late_waits { LateWait, late_waits_of }
 import ./lots { Lot, lots_of }
 import ./mistakes { Mistake, are_mistakes_of_lot, mistakes_of }
 import ./needs
@@ -46,6 +46,7 @@ pub fn sales_of(book: Book, record: Record) -> List<Sale> {
 pub fn Sale.buyer(self) -> Side { @offer.turn }
 pub fn Sale.once_paid(self) -> Game { @offer.after(:buy) }
 pub fn Sale.once_placed(self) -> Game { @once_paid().after(:place(@stall)) }
+pub fn Sale.is_overpaid(self) -> Bool { @mistakes.any(mistake => mistake.move == :buy) }
 
 pub fn summary(setup: Setup, sale: Sale) -> Text {
   paid = sale.lot.price.with_noun("coin", "coins")
@@ -126,6 +127,23 @@ pub fn explanation(setup: Setup, wait: LateWait) -> Text {
   }
 
   "{name} let it drop at {wait.price}, which cost {cost}. {whose} need rose from {wait.need_before} to {risen}."
+}
+
+// The lot's bids that cost coins without being mistakes, in the order played.
+pub fn costly_bids(book: Book, setup: Setup, sale: Sale) -> List<Text> {
+  var notes = List<Text>()
+  for wait in late_waits_of(book, sale.lot) {
+    cost = wait.cost().with_noun("coin", "coins")
+    notes.push("{setup.whose(wait.side())} late wait at {wait.price} cost {cost}.")
+  }
+
+  wasted = coins_wasted(book, sale)
+  if wasted > 0 and not sale.is_overpaid() {
+    cost = wasted.with_noun("coin", "coins")
+    notes.push("{setup.whose(sale.buyer())} high price of {sale.lot.price} cost {cost}.")
+  }
+
+  notes
 }
 
 fn funds(book: Book, game: Game, side: Side) -> Text {

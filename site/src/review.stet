@@ -79,7 +79,7 @@ view SaleReport(book: Frozen<Book>, sale: Sale) {
           <p>{remarks.explanation(session.setup, wait)}</p>
         </li>
       }
-      if not sale.mistakes.any(mistake => mistake.move == :buy) {
+      if not sale.is_overpaid() {
         <FairPurchase book={book} sale={sale}/>
       }
     </ul>
