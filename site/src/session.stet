@@ -97,6 +97,14 @@ fn save(next: Record) -> Bool {
   is_saved
 }
 
+// The new game's first drop is saved at once. That moves the old text to "game.unread", so a reload
+// finds nothing to announce.
+task announce_unreadable_save {
+  if not @saved.is_unreadable { return }
+  toasts.show("Your saved game couldn’t be read, so this is a new one.", duration: 10s)
+  make(:wait)
+}
+
 pub fn take_back() {
   if @record.last_choice() is some(move_count) { _ = save(@record.rewound(move_count)) }
 }
