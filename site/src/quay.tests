@@ -13,8 +13,11 @@ const screens: List<(Int, Int)> = [
   (832, 800), (833, 390), (1024, 560), (1280, 720), (1920, 1080),
 ]
 
+// These are the page's own, and those that Stet shows by itself.
+const any_notice = ".toast, #notices"
+
 fn is_under_notice(tab: BrowserTab, selector: Str) -> Bool {
-  notices = tab.bounding_boxes(css(".toast"))
+  notices = tab.bounding_boxes(css(any_notice))
   tab.bounding_boxes(css(selector)).any(box => notices.any(notice => notice.overlaps(box)))
 }
 
@@ -28,7 +31,7 @@ test "on a phone, a replay's notice leaves the bid buttons and the stalls uncove
 }
 
 fn expect_notices_out_of_the_way(tab: BrowserTab, count: Int) {
-  expect tab.count(css(".toast")) == count
+  expect tab.count(css(any_notice)) == count
   for (width, height) in screens {
     tab.resize(width, height)
     expect tab.bounding_box(css(".page")).y == 0.0
@@ -62,6 +65,15 @@ test "on any screen, a pile of the longest notices covers nothing that's played 
     tab.click("Open the market")
     expect_notices_out_of_the_way(tab, count)
   }
+}
+
+test "on any screen, the notice that a game can't be saved covers nothing that's played with" {
+  set_time_limit(120s)
+  tab = open_game(friends)
+  tab.set_storage_full(true)
+  tab.click("Buy for 12")
+  expect tab.has_text(css("body"), "be saved on this device.")
+  expect_notices_out_of_the_way(tab, 1)
 }
 
 test "on a narrow phone, the bid buttons are in the same place in lot 2 as in lot 1" {
