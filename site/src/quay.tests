@@ -71,7 +71,7 @@ test "on any screen, the notice that a game can't be saved covers nothing that's
   set_time_limit(120s)
   tab = open_game(friends)
   tab.set_storage_full(true)
-  tab.click("Buy for 12")
+  tab.press(each("b", "h"))
   expect tab.has_text(css("body"), "be saved on this device.")
   expect_notices_out_of_the_way(tab, 1)
 }

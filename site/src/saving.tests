@@ -111,5 +111,5 @@ test "an unreadable save is announced just once when the browser can't save" wit
   tab.set_storage_full(true)
   tab.visit("/")
   wait(3s)
-  expect tab.count(css(".toast")) == 1 and tab.is_visible("Buy for 12")
+  expect tab.count(css(".toast"), showing: unreadable) == 1 and tab.is_visible("Buy for 12")
 }

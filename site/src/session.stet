@@ -9,6 +9,7 @@ import ./lots { lots_of }
 import ./mistakes { Mistake }
 import ./record { Record, Setup }
 import ./remarks { Sale, sales_of }
+import ./settings
 
 const forced_drop_time = 70ms
 const left_bid_time = 120ms
@@ -16,7 +17,8 @@ const rival_bid_time = 450ms
 const rival_placing_time = 1200ms
 const takeover_time = 400ms
 
-live saved = storage.slot("game", Record {}, on.outside_change: hear_other_tab())
+live saved =
+  storage.slot("game", Record {}, shows_notice: false, on.outside_change: hear_other_tab())
 
 pub live record = @saved.value
 pub live setup = @record.setup
@@ -103,6 +105,19 @@ task announce_unreadable_save {
   if not @saved.is_unreadable { return }
   toasts.show("Your saved game couldn’t be read, so this is a new one.", duration: 10s)
   make(:wait)
+}
+
+// Stet's own notice would cover the bid buttons. A toast that has a button goes when its task
+// stops, which is once a save works.
+task announce_failed_save {
+  run while @saved.has_failed or settings.has_save_failed
+
+  _ = await toasts.show_with_button(
+    "Your changes couldn’t be saved on this device.",
+    "OK",
+    kind: :error,
+    duration: 0s,
+  )
 }
 
 pub fn take_back() {

@@ -89,6 +89,18 @@ test "the game goes on when the browser can't save it" {
   expect tab.is_visible("B2, free")
 }
 
+test "a failed save is announced until that's dismissed, or a save works" {
+  tab = open_game(friends)
+  tab.set_storage_full(true)
+  tab.click("Buy for 12")
+  wait(60s)
+  expect tab.is_visible("Your changes couldn’t be saved on this device.")
+  if each(true, false) { tab.click("OK") } else { tab.set_storage_full(false) }
+  tab.click("B2, free")
+  wait(1s)
+  expect tab.count(css(".toast")) == 0
+}
+
 // Another tab saves a game that's one lot in, and this tab hasn't yet heard.
 fn play_elsewhere(tab: BrowserTab) -> Text {
   newer = json.encode(record_of(Setup { ..friends, red_coins: 4 }, [(4, 4)]))

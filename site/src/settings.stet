@@ -4,8 +4,9 @@ import storage
 data Settings { shows_hints: Bool = false }
 Settings is Json
 
-live saved = storage.slot("settings", Settings {})
+live saved = storage.slot("settings", Settings {}, shows_notice: false)
 
 pub live shows_hints = @saved.value.shows_hints
+pub live has_save_failed = @saved.has_failed
 
 pub fn toggle_hints() { @saved.change(it => it.shows_hints = not it.shows_hints) }
