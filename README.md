@@ -28,6 +28,7 @@ Stet's pages are experimental, and this one has only been tried in Chromium.
 - "Waiting was better" means that waiting forces a win and buying doesn't. A purchase that only wastes coins is called "a high price, but not a mistake". Waits and stalls are judged in the same way.
 - A lot's "worth" is only a guide: half the difference that the placement makes to the need, rounded down.
 - The game is saved in the browser at each move, and all of its tabs share it. A tab that hasn't yet heard of another's move drops its own move, take-back, replay, undo or new game, and catches up.
+- If the browser can't save, the game goes on, and a notice says so until it's dismissed or a save works. A save that's spoiled while the page is open isn't announced, since the game on the screen goes on and replaces it.
 - The tab that moved last runs the clock and the computer's moves. Another takes over if it's 0.4 seconds late.
 - A left bid lasts while its lot's price falls. A purchase, a take-back or a new game ends it, in whichever tab, and so does a reload.
 - A replay can be undone for ten seconds, and longer while the pointer is on Undo, but not once a new game begins or another tab moves.
@@ -52,6 +53,7 @@ The analysis, against a short definition of best play under those same rules, in
 - A purchase is judged a mistake only if waiting would have forced a win and buying can't, and the other way round for a wait. No forced bid is a mistake, and nor is any move in a game that's already lost. A forced win changes hands at each mistake, and nowhere else (mistakes.stet).
 - The review is given every lot that was placed, in order, with its real buyer, price and stall. Each has all the mistakes that were made in that lot, once and in order, and no others (lots.stet, remarks.stet).
 - A purchase wastes no coins if it was free, finished the row or was the only way to win, or if waiting would have let the rival buy at the very next price and finish a row.
+- A late wait that's noted was at a price that its lot fell past. The rules didn't force it, it wasn't a mistake, and its cost is exactly the rise in that side's need, by the book. A lot notes at most one for each side, in the order played, and leaves one out only for a costlier one by the same side, or an equal one that came first (late_waits.stet).
 - The prices and stalls that the hints and the review find to be winning are just those that force a win. The advice on a bid says which of buying and waiting does, and says that there's no forced win just when that's so (hints.stet).
 
 Where the proofs stop:
@@ -64,14 +66,15 @@ Where the proofs stop:
 - A save is checked against what another tab may have saved. The compiler makes sure that every save of a game goes through the one function that checks, and the check itself is only tested.
 
 ## What's only tested
-- A lot's worth, the figure on each hinted stall, the number of coins that a high price wasted, and which stalls light up as the winning row.
+- A lot's worth, the figure on each hinted stall, which other purchases are high prices and what they cost, and which stalls light up as the winning row.
 - The review's sentences, and the purses and needs that they quote. The expected figures come from a separate search, and include a 4 × 4 game of twelve lots.
 - All that the page draws and saves, including the chart, the ledger, left bids, taking back, and a tab that acts just before it hears of another tab's move.
+- That the bid buttons stay put, and that notices cover neither them nor the stalls. quay.tests measures that in Chromium, at a sample of sizes from 320 px wide up.
 - The two opening needs that New game quotes, which are written out in record.stet.
 - How well Pip and Morag play.
 - A solver that fails. test/solver_faults.py runs the built site in Chromium with the solver's files missing or garbled, and with too little memory.
 
-The book is also compared with a plain search of the game, and the finding of a row with a plain walk.
+The book is also compared with a plain search of the game, the finding of a row with a plain walk, and the late waits with a pass through the saved moves.
 
 ## The code
 It's all in site/src.
@@ -80,7 +83,7 @@ It's all in site/src.
 |-|-|
 | rows, board, game, record, lots | The rules, and a game as its list of moves |
 | best_play, needs, numbering, solver, book | The price book and its proof. The solver runs as Wasm, in a worker |
-| rival, hints, mistakes, remarks | What's read from the book |
+| rival, hints, mistakes, late_waits, remarks | What's read from the book |
 | session, clerk, settings, commands | The page's state, its worker and its keys |
 | those ending in _lemmas | The steps of the longer proofs |
 | app, quay and the rest | The views, most with a style sheet of the same name |
