@@ -24,6 +24,7 @@ fn is_under_notice(tab: BrowserTab, selector: Str) -> Bool {
 test "on a phone, a replay's notice leaves the bid buttons and the stalls uncovered" {
   tab = open_review()
   tab.resize(375, 667)
+  tab.scroll_by(css(".harbor"), 0.0, each(0.0, 500.0, 800.0))
   tab.click("Replay")
   wait(9s)
   expect tab.is_visible("Undo") and tab.count(css(".paddle button")) == 4
