@@ -33,7 +33,7 @@ Stet's pages are experimental, and this one has only been tried in Chromium.
 - A left bid lasts while its lot's price falls. A purchase, a take-back or a new game ends it, in whichever tab, and so does a reload.
 - A replay can be undone for ten seconds, and longer while the pointer is on Undo, but not once a new game begins or another tab moves.
 - The bid buttons stay in one place throughout a game, at any width from 320 px up.
-- Notices appear in the sky over the market, where they cover no stall or bid button while the page is scrolled to its top. A phone has room for two, and a third comes into view when one of those goes.
+- Notices appear in the sky over the market, where they cover no stall or bid button while the page is scrolled to its top, as it is after a replay. A phone has room for two, and a third comes into view when one of those goes.
 - If the solver can't be loaded, or runs out of memory, the page says so. Two friends can still play, without needs, hints or a review, and a computer rival waits.
 
 ## What's proved

@@ -131,6 +131,9 @@ pub action replay(mistake: Mistake) {
 
   finished = copy @record
   if not save(finished.rewound(mistake.move_count)) { return }
+
+  // The notice is only clear of the stalls at the top of the page.
+  Window.scroll("html", 0, 0)
   if await toasts.show_with_button("You’re back in lot {mistake.lot_number()}.", "Undo") {
     _ = save(finished)
   }
