@@ -13,9 +13,31 @@ The page solves the whole game as it opens. That *price book* gives each positio
 
 Stet's pages are experimental, and this one has only been tried in Chromium.
 
+## The closed book
+**New game** offers the price book Open or Closed. A first visit and older saves are open, and New game and Play again start from the choice that the current game began with.
+
+Until a closed game ends, the page gives no need, framed coin, worth, star, stall figure or hint, to screen readers either. Hints, Take back and their keys do nothing, and the Hints setting is kept. The computer plays as usual, and the result and the review are the same. **Open the book** makes the rest of the game an open one, for good.
+
+A *match* is a closed game against the computer. It's *under way* from your first bid or stall until it ends, and waits that the rules force don't count. Opening the book, starting another game or reviewing a logged one *gives up* a match that's under way, so each asks first. Reloading or closing the page gives up nothing. After a closed game ends, Take back and Replay work, but what follows is practice, with the book open.
+
+## The logbook
+**Logbook** lists the newest 50 matches, newest first. A match is entered when it ends or is given up, with its date, rival, market, your starting coins, and Won, Lost or Gave up. Practice, other open games and games between friends are never logged.
+
+A won or lost match also has the count of your mistakes, and the total cost of your late waits and high prices, as its review lists them. If the price book wasn't ready when it ended, it gets these by the time it's reviewed. Its **Review** puts it in place of the current game, and asks first if that's unfinished and a person has made a choice in it.
+
+Above the list is the score for each rival and market that you've played: won, lost, given up, and the fewest starting coins that you've won with. It includes the matches that have left the list. **Clear the logbook** asks first, and empties both for good.
+
+The logbook outlasts a reload, and all tabs share it. One that can't be read is announced once, and its text is kept under "logbook.unread".
+
+These must always hold:
+- Until a closed game ends or its book is opened, the page gives away nothing that the book knows about it, and no move can be taken back.
+- Each match that ends or is given up is counted exactly once, and only clearing the logbook changes that, in any tab.
+- The bid buttons never move during a game, even when the book is opened.
+
 ## Settled with the owner
 - **"Mistake" has a strict meaning.** Only a move that gives up a forced win is one, so a side that never had one makes none, however it bids.
 - **The review also shows the bids that only cost coins,** which are late waits and high prices. A lot's report explains them, and its row in the ledger lists them in the order played. They get no dot on the lot's tab, no Replay and no place in the result's count.
+- **A lot's report gives its findings in the order played.** The ledger's sentences and the logbook can be read without scrolling sideways, from 320 px up.
 - **A late wait** is letting a price drop that the side could have paid, where that raises its need and isn't a mistake. Its cost is the rise, with "no purse is enough" counted as 25. Each lot notes the costliest late wait of each side, the computer included, and the earlier one on a tie.
 - **A save that can't be read is announced,** once, and gives way to a new game. Its text is kept in the browser, under "game.unread".
 - **A killed browser may lose its last moves,** up to a minute of them. A game does outlast a reload.
