@@ -2,7 +2,7 @@
 import ./best_play { is_winning_move }
 import ./board { Side, Stall }
 import ./book { Book }
-import ./game { Coins, Game }
+import ./game { Coins, Game, total_coins }
 import ./late_waits { LateWait, late_waits_of }
 import ./lots { Lot, lots_of }
 import ./mistakes { Mistake, are_mistakes_of_lot, mistakes_of }
@@ -47,6 +47,26 @@ pub fn Sale.buyer(self) -> Side { @offer.turn }
 pub fn Sale.once_paid(self) -> Game { @offer.after(:buy) }
 pub fn Sale.once_placed(self) -> Game { @once_paid().after(:place(@stall)) }
 pub fn Sale.is_overpaid(self) -> Bool { @mistakes.any(mistake => mistake.move == :buy) }
+
+// What a lot's report remarks on. A purchase that's a mistake is only there as that.
+pub type Finding = mistake(Mistake) | late_wait(LateWait) | fair_purchase
+
+// How many of the game's moves came before the one that a finding is about.
+fn Sale.moves_before(self, finding: Finding) -> Int {
+  match finding {
+    :mistake(mistake) => mistake.move_count
+    :late_wait(wait) => @lot.first_move + total_coins - wait.price
+    :fair_purchase => @lot.first_move + total_coins - @lot.price
+  }
+}
+
+// They're in the order played.
+pub fn findings_of(book: Book, sale: Sale) -> List<Finding> {
+  var findings = sale.mistakes.map(mistake => Finding.mistake(mistake))
+  for wait in late_waits_of(book, sale.lot) { findings.push(:late_wait(wait)) }
+  if not sale.is_overpaid() { findings.push(:fair_purchase) }
+  findings.sorted_by(finding => sale.moves_before(finding))
+}
 
 pub fn summary(setup: Setup, sale: Sale) -> Text {
   paid = sale.lot.price.with_noun("coin", "coins")

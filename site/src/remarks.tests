@@ -120,3 +120,28 @@ test "any game has all its remarks, and no purchase wastes more than it cost" {
     }
   }
 }
+
+// A lot's moves are its waits from the highest price down, then its purchase, and then its stall.
+test "a lot's findings are in the order played, and none is left out" {
+  book = Book(3)
+  for seed in 0..200 {
+    setup = Setup { ..friends, red_coins: seed % 25 }
+    record = Record { setup, moves: random_moves(3, setup.red_coins, u16(seed)) }
+    for sale in sales_of(book, record) {
+      var expected = List<Finding>()
+      for (_, offer) in sale.lot.opening.offers() + [(0, sale.once_paid())] {
+        for wait in late_waits_of(book, sale.lot) {
+          if wait.offer == offer { expected.push(:late_wait(wait)) }
+        }
+
+        if sale.mistakes.first_where(mistake => mistake.game == offer) is some(mistake) {
+          expected.push(:mistake(mistake))
+        } else if offer == sale.offer {
+          expected.push(:fair_purchase)
+        }
+      }
+
+      expect findings_of(book, sale) == expected
+    }
+  }
+}

@@ -5,7 +5,6 @@ import ./book { Book }
 import ./dial { Dial }
 import ./harbor { Harbor }
 import ./hints
-import ./late_waits { late_waits_of }
 import ./ledger { Ledger }
 import ./mistakes { Mistake }
 import ./remarks { Sale }
@@ -70,17 +69,15 @@ view SaleReport(book: Frozen<Book>, sale: Sale) {
     </p>
     <h2>{remarks.summary(session.setup, sale)}</h2>
     <ul>
-      for mistake in sale.mistakes key mistake.move_count {
-        <Finding book={book} mistake={mistake}/>
-      }
-      for wait in late_waits_of(book, sale.lot) key wait.price {
-        <li class="late-wait">
-          <strong>"A late wait, but not a mistake"</strong>
-          <p>{remarks.explanation(session.setup, wait)}</p>
-        </li>
-      }
-      if not sale.is_overpaid() {
-        <FairPurchase book={book} sale={sale}/>
+      for index, finding in remarks.findings_of(book, sale) key index {
+        match finding {
+          :mistake(mistake) => <MistakeNote book={book} mistake={mistake}/>
+          :late_wait(wait) => <li class="late-wait">
+            <strong>"A late wait, but not a mistake"</strong>
+            <p>{remarks.explanation(session.setup, wait)}</p>
+          </li>
+          :fair_purchase => <FairPurchase book={book} sale={sale}/>
+        }
       }
     </ul>
   </div>
@@ -102,7 +99,7 @@ view FairPurchase(book: Frozen<Book>, sale: Sale) {
   </li>
 }
 
-view Finding(book: Frozen<Book>, mistake: Mistake) {
+view MistakeNote(book: Frozen<Book>, mistake: Mistake) {
   <li class="mistake side-{mistake.game.turn.name}">
     <strong>{remarks.title(session.setup, mistake)}</strong>
     if session.setup.is_person(mistake.game.turn) {

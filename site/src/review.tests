@@ -8,8 +8,8 @@ test "the review opens at the first mistake, and tells each lot's story" {
   tab = open_review()
   expect tab.is_visible("Red paid 2 coins for B2")
   expect tab.texts(css(".report strong")) == [
-    "Blue waited too long at 3",
     "A late wait, but not a mistake",
+    "Blue waited too long at 3",
     "The purchase wasn’t a mistake",
   ]
   expect tab.texts(css(".late-wait p"))
@@ -85,9 +85,9 @@ test "a long game on the large market has each mistake under its own lot" {
 
   tab.click(css("[role=tab]", text: "Lot 9"))
   expect tab.texts(css(".report strong")) == [
-    "Red took the wrong stall",
     "A late wait, but not a mistake",
     "The purchase wasn’t a mistake",
+    "Red took the wrong stall",
   ]
   expect tab.texts(css(".late-wait p"))
     == ["Blue let it drop at 5, which cost 2 coins. Blue’s need rose from 19 to 21."]

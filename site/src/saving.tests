@@ -15,7 +15,7 @@ fn perform(tab: BrowserTab, step: Step) {
   buttons: List<Text> = match step {
     :play_on => [css(".wait[aria-disabled=false]")]
     :take_back => ["Take back"]
-    :replay => ["Review the game", css(".mistake:first-child button")]
+    :replay => ["Review the game", css(".mistake button")]
     :undo => ["Undo"]
     :play_again => ["Back to the result", "Play again"]
     :new_game => ["New game", "Open the market"]
