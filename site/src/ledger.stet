@@ -70,7 +70,7 @@ pub view Ledger(book: Frozen<Book>, setup: Setup, sales: List<Sale>, shown: Int,
       </div>
       <Chart readings={@positions.map(game => reading_of(book, game))} shown={shown}/>
     </div>
-    <data_table.Table table={@table} label="Sales" cards={false}>
+    <data_table.Table table={@table} label="Sales" class="in-pane">
       view cell(line, field) {
         if field == "lot" {
           <button

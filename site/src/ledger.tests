@@ -1,7 +1,7 @@
 import test_tabs { BrowserTab, css }
 import ./board { Stall }
 import ./game { Coins }
-import ./page_helpers { against_gannet, friends, open_game, open_review }
+import ./page_helpers { against_gannet, expect_to_fit, friends, open_game, open_review }
 
 with test_tabs
 
@@ -89,4 +89,14 @@ test "a lot's mistakes don't push its notes out of sight on a laptop" {
     == "Your late wait at 3 cost 4 coins. Old Gannet’s late wait at 2 cost 6 coins."
   (ledger, rows) = (tab.bounding_box(css(".ledger")), tab.bounding_box(css("tbody")))
   expect rows.x + rows.width <= ledger.x + ledger.width
+}
+
+// The rows are cards up to about 850 px, and the table is tightest just above that.
+test "the ledger's sentences can be read without scrolling sideways, from 320 px up" {
+  set_time_limit(120s)
+  tab = open_ledger(each(friends, against_gannet), [(0, 4), (1, 1), (0, 7)])
+  for width in [320, 375, 600, 769, 832, 833, 850, 854, 860, 900, 1280] {
+    tab.resize(width, 640)
+    expect_to_fit(tab, ".ledger", "td.sentences")
+  }
 }

@@ -48,3 +48,12 @@ pub fn open_review() -> BrowserTab {
   tab.click("Review the game")
   tab
 }
+
+// Neither the page nor the panel's tables scroll sideways, and none of these cells is cut off.
+pub fn expect_to_fit(tab: BrowserTab, panel: Str, cells: Str) {
+  expect not tab.overflows_horizontally(css("html, {panel}, {panel} :has(> table), {cells}"))
+  frame = tab.bounding_box(css(panel))
+  boxes = tab.bounding_boxes(css(cells))
+  expect not boxes.is_empty()
+  for box in boxes { expect box.x >= frame.x and box.x + box.width <= frame.x + frame.width }
+}
