@@ -39,7 +39,7 @@ view Page() {
         <Tool
           icon={icons.undo_2}
           label="Take back"
-          disabled={session.record.last_choice() is none}
+          disabled={session.before_last_choice is none}
           on.click={session.take_back()}
         />
         <Tool icon={icons.info} label="How to play" on.click={@shows_help = true}/>

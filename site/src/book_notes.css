@@ -3,3 +3,8 @@ header { display: flex; align-items: center; justify-content: space-between; mar
 h3 { margin: 0; font-size: 1.15rem }
 p { margin: 0 }
 .hint { color: var(--kelp) }
+
+/* This stays within the notes' least height, so that opening the book never shortens the page. */
+.shut { display: flex; gap: 0.5rem; align-items: center; justify-content: space-between }
+.shut .row { flex-wrap: nowrap }
+.shut button, .spinner { flex: none }

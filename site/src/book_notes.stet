@@ -14,6 +14,7 @@ pub view BookNotes() {
           type="checkbox"
           role="switch"
           checked={settings.shows_hints}
+          disabled={session.is_book_closed}
           on.change={settings.toggle_hints()}
         />
         "Hints"
@@ -24,8 +25,17 @@ pub view BookNotes() {
         "This lot is worth about {book.worth(session.game.board).with_noun("coin", "coins")}."
       </p>
       if settings.shows_hints { <p class="hint">{hint(book, session.game)}</p> }
-    } else if not session.has_solver_failed {
-      <p class="row"><span class="spinner"></span>"Working out every position…"</p>
+    } else {
+      <div class="shut">
+        if not session.is_book_ready and not session.has_solver_failed {
+          <p class="row"><span class="spinner"></span>"Working out every position…"</p>
+        } else if session.is_book_closed {
+          <p>"The book is closed."</p>
+        }
+        if session.is_book_closed {
+          <button class="small" on.click={session.open_book()}>"Open the book"</button>
+        }
+      </div>
     }
   </section>
 }

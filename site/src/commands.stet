@@ -28,6 +28,6 @@ pub fn run(chosen: Action, is_repeat: Bool) {
   match chosen {
     :bid(side, move) => session.bid(side, move)
     :take_back => session.take_back()
-    :toggle_hints => settings.toggle_hints()
+    :toggle_hints => if not session.is_book_closed { settings.toggle_hints() }
   }
 }

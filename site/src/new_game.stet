@@ -40,6 +40,23 @@ pub view NewGame(current: Setup, on.start: Setup, on.close) {
           />
         }
       </fieldset>
+      <fieldset>
+        <legend>"The price book"</legend>
+        <Choice
+          group="book"
+          title="Open"
+          detail="See needs, worth and hints."
+          is_chosen={not @draft.is_closed}
+          on.choose={@draft.is_closed = false}
+        />
+        <Choice
+          group="book"
+          title="Closed"
+          detail="Judge each price yourself."
+          is_chosen={@draft.is_closed}
+          on.choose={@draft.is_closed = true}
+        />
+      </fieldset>
       <label>
         "How the {total_coins} coins are shared"
         <input type="range" min="4" max={total_coins - 4} value={edit @draft.red_coins}/>

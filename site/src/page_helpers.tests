@@ -6,6 +6,8 @@ import ./record { Record, Setup }
 
 pub const friends = Setup { hall: :small, rival: none }
 pub const against_gannet = Setup { hall: :small, rival: :gannet }
+pub const gannet_match = Setup { ..against_gannet, is_closed: true }
+pub const pip_match = Setup { ..gannet_match, rival: :pip }
 
 // A game in which each lot sold at the given price, and its buyer took the given stall.
 pub fn record_of(setup: Setup, sales: [(Coins, Stall)]) -> Record {
@@ -25,6 +27,35 @@ pub fn open_game(setup: Setup, sales: [(Coins, Stall)] = []) -> BrowserTab {
   tab.visit("/")
   wait(3s)
   tab
+}
+
+// Opens a save just before its last stall is picked, and plays on from there.
+pub fn end_game(tab: BrowserTab, setup: Setup, sales: [(Coins, Stall)]) {
+  whole = record_of(setup, sales)
+  unfinished = whole.rewound(whole.moves.size - 1)
+  tab.store(:local, "game", json.encode(unfinished))
+  pick_last_stall(tab, whole)
+}
+
+// The computer picks its own.
+fn pick_last_stall(tab: BrowserTab, whole: Record) {
+  game = whole.latest()
+  :place(stall) = whole.moves[whole.moves.size - 1] else panic("a game ends with a stall")
+  if whole.setup.is_person(game.turn) { tab.click("{game.board.name_of(stall)}, free") }
+  wait(2s)
+}
+
+// Chooses these in New game, and leaves the rest as they are.
+pub fn start_game(tab: BrowserTab, choices: [Str] = []) {
+  tab.click("New game")
+  for choice in choices { tab.click(css("input[aria-label='{choice}']")) }
+  tab.click("Open the market")
+  wait(2s)
+}
+
+pub fn let_it_drop(tab: BrowserTab) {
+  tab.click("Let it drop")
+  wait(1s)
 }
 
 pub fn price(tab: BrowserTab) -> Text { tab.texts(css(".price")).join("") }

@@ -2,7 +2,7 @@
 import json
 import test_tabs { BrowserTab, css, wait }
 import ./helpers { random_moves }
-import ./page_helpers { against_gannet, friends, open_game, open_review, record_of }
+import ./page_helpers { against_gannet, friends, gannet_match, open_game, open_review, record_of }
 import ./record { Setup }
 
 with test_tabs
@@ -87,6 +87,21 @@ test "on a narrow phone, the bid buttons are in the same place in lot 2 as in lo
   tab.scroll_by(css(".page"), 0.0, -1000.0)
   expect tab.is_visible("Lot 2") and tab.is_visible("15 coins")
   expect tab.bounding_boxes(css(".paddle button")) == places
+}
+
+test "opening the book moves no bid button, wherever the page is scrolled to" {
+  set_time_limit(120s)
+  tab = open_game(against_gannet)
+  if each(true, false) { tab.click("Hints") }
+  for (width, height) in screens {
+    tab.store(:local, "game", json.encode(Record { setup: gannet_match }))
+    wait(2s)
+    tab.resize(width, height)
+    tab.scroll_by(css(".corner"), 0.0, 2000.0)
+    places = tab.bounding_boxes(css(".paddle button"))
+    tab.click("Open the book")
+    expect tab.count(css(".worth")) == 1 and tab.bounding_boxes(css(".paddle button")) == places
+  }
 }
 
 // The words above the buttons change with the stage, the purses, and what waiting would leave.

@@ -10,8 +10,13 @@ pub table Hall | title: Str | width: Width | red_need: Coins {
   large        | "4 × 4"    | 4            | 12
 }
 
-// The computer plays Blue, unless `rival` is none.
-pub data Setup { hall: Hall = :large, red_coins: Coins = total_coins / 2, rival: Rival? }
+// The computer plays Blue, unless `rival` is none. `is_closed` is how the price book begins.
+pub data Setup {
+  hall: Hall = :large,
+  red_coins: Coins = total_coins / 2,
+  rival: Rival?,
+  is_closed: Bool = false,
+}
 
 pub fn Setup.is_person(self, side: Side) -> Bool { side == :red or @rival is none }
 
@@ -31,8 +36,13 @@ pub fn Setup.whose(self, side: Side) -> Text {
   if @is_you(side) { "Your" } else { "{@name(side)}’s" }
 }
 
-// `seed` decides the computer's whims.
-pub data Record { setup: Setup = Setup { rival: :pip }, seed: u16 = 0, moves: List<Move> = [] }
+// `seed` decides the computer's whims. `is_opened` marks a closed game that has become an open one.
+pub data Record {
+  setup: Setup = Setup { rival: :pip },
+  seed: u16 = 0,
+  moves: List<Move> = [],
+  is_opened: Bool = false,
+}
   where replay(setup, moves).size == moves.size + 1
 
 pub Hall is Json
@@ -155,6 +165,21 @@ pub fn Record.rewound(self, move_count: Size) -> Record {
   claim result.position(result.moves.size) == @position(move_count)
 
   Record { ..self, moves: @moves[..move_count] }
+}
+
+// Whether the page has to keep the price book to itself.
+pub fn Record.is_book_closed(self) -> Bool {
+  @setup.is_closed and not @is_opened and @latest().stage != :won
+}
+
+pub fn Record.opened(self) -> Record { Record { ..self, is_opened: @setup.is_closed } }
+
+// Where Take back or Replay leads. After a closed game, that's practice, with the book open.
+pub fn Record.taken_back(self, move_count: Size) -> Record? {
+  require move_count <= @moves.size
+
+  if @is_book_closed() { return none }
+  @rewound(move_count).opened()
 }
 
 // Whether this is the same game as the earlier one, and at most the price has fallen since.

@@ -29,11 +29,17 @@ pub live lot = @lots[@lots.size - 1]
 pub var has_solver_failed = false
 
 // This is none until the book for this game's market has been worked out.
-pub live book: Frozen<Book>? = if clerk.latest_book?.width == @game.board.width {
+live rivals_book: Frozen<Book>? = if clerk.latest_book?.width == @game.board.width {
   clerk.latest_book
 } else {
   none
 }
+
+pub live is_book_ready = @rivals_book is not none
+pub live is_book_closed = @record.is_book_closed()
+
+// The views get no book while it's closed, so they have nothing to give away.
+pub live book: Frozen<Book>? = if @is_book_closed { none } else { @rivals_book }
 
 // The lots of a finished game, as the review sees them.
 pub live sales: List<Sale> = if @game.stage == :won and @book is some(known) {
@@ -120,8 +126,19 @@ task announce_failed_save {
   )
 }
 
+pub fn open_book() {
+  if @is_book_closed { _ = save(@record.opened()) }
+}
+
+// Where Take back would lead, if it may be used.
+pub live before_last_choice: Record? = if @record.last_choice() is some(move_count) {
+  @record.taken_back(move_count)
+} else {
+  none
+}
+
 pub fn take_back() {
-  if @record.last_choice() is some(move_count) { _ = save(@record.rewound(move_count)) }
+  if @before_last_choice is some(earlier) { _ = save(earlier) }
 }
 
 // A replay throws away the end of the game, so it can be undone for a while, or until a new game
@@ -130,7 +147,8 @@ pub action replay(mistake: Mistake) {
   restart if running
 
   finished = copy @record
-  if not save(finished.rewound(mistake.move_count)) { return }
+  earlier = finished.taken_back(mistake.move_count) else return
+  if not save(earlier) { return }
 
   // The notice is only clear of the stalls at the top of the page.
   Window.scroll("html", 0, 0)
@@ -172,7 +190,7 @@ fn make(move: Move) {
 }
 
 task run_clock {
-  restart on @record, @left_bid, @book is none
+  restart on @record, @left_bid, @is_book_ready
 
   (move, delay) = automatic_move() else return
   await sleep(if @is_watching { delay + takeover_time } else { delay })
@@ -187,6 +205,6 @@ fn automatic_move() -> (Move, Duration)? {
     return (if @lot.price == (try @left_bid) { :buy } else { :wait }, left_bid_time)
   }
 
-  move = (try @setup.rival).choose(try @book, @game, @record.seed)
+  move = (try @setup.rival).choose(try @rivals_book, @game, @record.seed)
   (move, if @game.stage == :placing { rival_placing_time } else { rival_bid_time })
 }
