@@ -36,12 +36,14 @@ pub fn Setup.whose(self, side: Side) -> Text {
   if @is_you(side) { "Your" } else { "{@name(side)}’s" }
 }
 
-// `seed` decides the computer's whims. `is_opened` marks a closed game that has become an open one.
+// `seed` decides the computer's whims, and has too few values to tell games apart, as `id` does.
+// `is_opened` marks a closed game that has become an open one.
 pub data Record {
   setup: Setup = Setup { rival: :pip },
   seed: u16 = 0,
   moves: List<Move> = [],
   is_opened: Bool = false,
+  id: Int = 0,
 }
   where replay(setup, moves).size == moves.size + 1
 
@@ -182,9 +184,18 @@ pub fn Record.taken_back(self, move_count: Size) -> Record? {
   @rewound(move_count).opened()
 }
 
+pub fn Record.is_same_game(self, other: Record) -> Bool {
+  (@setup, @seed, @id) == (other.setup, other.seed, other.id)
+}
+
+// Whether this is the earlier game, in which nothing has happened since but more moves.
+pub fn Record.goes_on_from(self, earlier: Record) -> Bool {
+  @is_same_game(earlier) and @is_opened == earlier.is_opened and @moves.starts_with(earlier.moves)
+}
+
 // Whether this is the same game as the earlier one, and at most the price has fallen since.
 pub fn Record.has_only_waits_since(self, earlier: Record) -> Bool {
-  (@setup, @seed) == (earlier.setup, earlier.seed)
+  @is_same_game(earlier)
     and @moves.starts_with(earlier.moves)
     and @moves[earlier.moves.size..].all(move => move == :wait)
 }

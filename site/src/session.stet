@@ -159,7 +159,7 @@ pub action replay(mistake: Mistake) {
 
 pub fn start(chosen: Setup) {
   replay.stop()
-  if not save(Record { setup: chosen, seed: u16(Random.below(65_536)) }) {
+  if not save(Record { setup: chosen, seed: u16(Random.below(65_536)), id: Random.below(1 << 52) }) {
     toasts.show("Another tab has played on, so here’s its game in place of a new one.")
   }
 }

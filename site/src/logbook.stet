@@ -1,0 +1,85 @@
+// A match is a closed game against the computer. The logbook lists the newest, and counts them all.
+import json { Json }
+import ./game { Coins }
+import ./record { Hall, Record }
+import ./rival { Rival }
+
+pub const most_listed = 50
+
+pub table Outcome | title: Str {
+  won             | "Won"
+  lost            | "Lost"
+  gave_up         | "Gave up"
+}
+
+// `record` is the match as it stood when it ended or was given up.
+pub data Entry { at: Moment, record: Record } where record.setup.rival is not none
+
+pub fn Entry.rival(self) -> Rival { @record.setup.rival else never }
+
+pub fn Entry.outcome(self) -> Outcome {
+  match @record.latest().winner() {
+    some(:red) => :won
+    some(:blue) => :lost
+    none => :gave_up
+  }
+}
+
+// `fewest_coins` is the least that a won match was started with.
+pub data Score { won: Size = 0, lost: Size = 0, gave_up: Size = 0, fewest_coins: Coins? = none }
+
+fn Score.with_match(self, outcome: Outcome, coins: Coins) -> Score {
+  match outcome {
+    :won => Score { ..self, won: @won + 1, fewest_coins: min(coins, @fewest_coins else coins) }
+    :lost => Score { ..self, lost: @lost + 1 }
+    :gave_up => Score { ..self, gave_up: @gave_up + 1 }
+  }
+}
+
+// `counted` has the id of every match that was ever entered, and outlasts a clearing. A match can
+// end twice, as when two tabs make its last move at once, or its own save fails before a reload.
+pub type Logbook {
+  pub readonly entries: List<Entry> = [],
+  scores: Map<(Rival, Hall), Score> = Map(),
+  counted: Set<Int> = Set(),
+}
+
+pub Entry is Json
+pub Score is Json
+pub Logbook is Json
+
+pub fn Logbook.new() -> Logbook { Logbook {} }
+
+// This is none until that rival has been played on that market.
+pub fn Logbook.score(self, rival: Rival, hall: Hall) -> Score? { @scores.get((rival, hall)) }
+
+pub fn Logbook.enter(edit self, take entry: Entry) {
+  if @counted.has(entry.record.id) { return }
+  @counted.add(entry.record.id)
+  (rival, setup) = (entry.rival(), entry.record.setup)
+  score = @score(rival, setup.hall) else Score {}
+  @scores[(rival, setup.hall)] = score.with_match(entry.outcome(), setup.red_coins)
+  @entries.insert(0, entry)
+  @entries.truncate(most_listed)
+}
+
+pub fn Logbook.clear(edit self) {
+  @entries = []
+  @scores = Map()
+}
+
+fn is_match_in_play(game: Record) -> Bool { game.setup.rival is not none and game.is_book_closed() }
+
+pub fn is_match_under_way(game: Record) -> Bool {
+  is_match_in_play(game) and game.last_choice() is not none
+}
+
+// The match that ends or is given up when `next` takes this game's place, if any.
+pub fn match_to_enter(game: Record, next: Record) -> Record? {
+  if not is_match_in_play(game) { return none }
+  if next.goes_on_from(game) {
+    return if next.is_book_closed() { none } else { next }
+  }
+
+  if is_match_under_way(game) { game } else { none }
+}
