@@ -5,6 +5,8 @@ import widgets/toasts
 import ./clerk { Clerk }
 import ./commands
 import ./help { Help }
+import ./log_keeper
+import ./log_pages { LogPages }
 import ./new_game { NewGame }
 import ./quay { Quay }
 import ./session
@@ -15,10 +17,11 @@ const config = site.Config { base: "./", wasm: ["site/src/solver"] }
 with Clerk = clerk.InWorker {}
 
 // No game is saved without first checking that another tab hasn't moved.
-claim never uses Storage.set except [session.save, settings.toggle_hints]
+claim never uses Storage.set except [session.save, settings.toggle_hints, log_keeper.enter]
 
 var is_setting_up = false
 var shows_help = false
+var shows_logbook = false
 var listener = shortcuts.Listener()
 
 view Page() {
@@ -42,6 +45,7 @@ view Page() {
           disabled={session.before_last_choice is none}
           on.click={session.take_back()}
         />
+        <Tool icon={icons.book_open} label="Logbook" on.click={@shows_logbook = true}/>
         <Tool icon={icons.info} label="How to play" on.click={@shows_help = true}/>
         <Tool icon={icons.circle_plus} label="New game" on.click={@is_setting_up = true}/>
       </nav>
@@ -49,6 +53,7 @@ view Page() {
     <main><Quay/></main>
     <toasts.ToastList/>
     if @shows_help { <Help on.close={@shows_help = false}/> }
+    if @shows_logbook { <LogPages on.close={@shows_logbook = false}/> }
     if @is_setting_up {
       <NewGame
         current={session.setup}

@@ -31,7 +31,7 @@ pub fn open_game(setup: Setup, sales: [(Coins, Stall)] = []) -> BrowserTab {
 
 // Opens a save just before its last stall is picked, and plays on from there.
 pub fn end_game(tab: BrowserTab, setup: Setup, sales: [(Coins, Stall)]) {
-  whole = record_of(setup, sales)
+  whole = Record { ..record_of(setup, sales), id: Clock.now().ms() }
   unfinished = whole.rewound(whole.moves.size - 1)
   tab.store(:local, "game", json.encode(unfinished))
   pick_last_stall(tab, whole)
@@ -88,3 +88,24 @@ pub fn expect_to_fit(tab: BrowserTab, panel: Str, cells: Str) {
   expect not boxes.is_empty()
   for box in boxes { expect box.x >= frame.x and box.x + box.width <= frame.x + frame.width }
 }
+
+// Two wins against Pip, with 20 coins and then with 12.
+pub fn open_two_wins() -> BrowserTab {
+  tab = open_game(against_gannet)
+  end_game(tab, Setup { ..pip_match, red_coins: 20 }, [(0, 4), (1, 1), (0, 7)])
+  end_game(tab, pip_match, [(2, 4), (3, 7), (7, 1), (13, 0)])
+  tab
+}
+
+fn logbook_rows(tab: BrowserTab, table: Str) -> List<Text> {
+  tab.click("Logbook")
+  count = tab.count(css("{table} tbody tr"))
+  cells = tab.texts(css("{table} tbody tr > *"))
+  tab.click("Close")
+  if count == 0 { return [] }
+  cells.chunks(cells.size / count).map(row => row.join(" | "))
+}
+
+pub fn logged(tab: BrowserTab) -> List<Text> { logbook_rows(tab, ".matches") }
+
+pub fn scores(tab: BrowserTab) -> List<Text> { logbook_rows(tab, ".scores") }

@@ -5,6 +5,8 @@ import ./board { Side, Stall }
 import ./book { Book }
 import ./clerk { Clerk }
 import ./game { Coins, Game, Move }
+import ./log_keeper
+import ./logbook { match_to_enter }
 import ./lots { lots_of }
 import ./mistakes { Mistake }
 import ./record { Record, Setup }
@@ -100,6 +102,8 @@ fn save(next: Record) -> Bool {
     true
   })
 
+  // Only the tab whose save stands enters a match.
+  if is_saved and match_to_enter(seen, next) is some(decided) { log_keeper.enter(decided) }
   @is_watching = not is_saved
   carry_bid()
   is_saved

@@ -1,0 +1,80 @@
+import json
+import test_tabs { BrowserTab, css, open_blank_tab, open_tab, wait }
+import ./page_helpers {
+  against_gannet, end_game, friends, gannet_match, headline, let_it_drop, logged, open_game,
+  open_two_wins, pip_match, record_of, scores, start_game,
+}
+import ./record { Record, Setup }
+
+with test_tabs
+
+test "an empty logbook says how to begin a match" {
+  tab = open_game(against_gannet)
+  tab.click("Logbook")
+  expect tab.has_text(css(".logbook"), "To begin one, press New game")
+  expect tab.count(css(".logbook table")) == 0
+}
+
+test "a match that ends while two tabs are open is in both, once, even after they reload" {
+  tab = open_game(against_gannet)
+  other = open_tab("/")
+  end_game(tab, gannet_match, [(3, 0), (9, 1), (7, 4), (10, 5)])
+  for _ in 0..2 {
+    for shown in [tab, other] {
+      expect logged(shown) == ["Mar 1, 2027 | Old Gannet | 3 × 3 | 12 | Lost"]
+      expect scores(shown) == ["Old Gannet | 3 × 3 | 0 | 1 | 0 | "]
+      shown.reload()
+      wait(2s)
+    }
+  }
+}
+
+test "the newest match is first, and the score has the fewest coins that were won with" {
+  tab = open_two_wins()
+  expect logged(tab)
+    == ["Mar 1, 2027 | Pip | 3 × 3 | 12 | Won", "Mar 1, 2027 | Pip | 3 × 3 | 20 | Won"]
+  expect scores(tab) == ["Pip | 3 × 3 | 2 | 0 | 0 | 12"]
+}
+
+test "a match has the date that it was where it's read" {
+  _ = open_two_wins()
+  tab = open_blank_tab()
+  tab.set_time_zone("Pacific/Honolulu")
+  tab.visit("/")
+  expect logged(tab)[0].starts_with("Feb 28, 2027 | Pip")
+}
+
+test "the list keeps the newest 50, and the score still counts the rest" {
+  set_time_limit(120s)
+  tab = open_two_wins()
+  start_game(tab, ["Morag"])
+  for _ in 0..49 {
+    let_it_drop(tab)
+    start_game(tab)
+  }
+
+  expect logged(tab)
+    == List<Text>.filled(49, "Mar 1, 2027 | Morag | 3 × 3 | 12 | Gave up")
+      + ["Mar 1, 2027 | Pip | 3 × 3 | 12 | Won"]
+  expect scores(tab) == ["Pip | 3 × 3 | 2 | 0 | 0 | 12", "Morag | 3 × 3 | 0 | 0 | 49 | "]
+}
+
+test "neither an open game nor one between friends is logged" {
+  tab = open_game(against_gannet)
+  setup = each(against_gannet, Setup { ..friends, is_closed: true })
+  end_game(tab, setup, [(2, 4), (3, 7), (7, 1), (13, 0)])
+  expect tab.is_visible("Play again") and logged(tab) == []
+}
+
+test "a game that was saved before there was a logbook is open, and isn't logged" {
+  whole = record_of(against_gannet, [(2, 4), (3, 7), (7, 1), (13, 0)])
+  moves = json.encode(whole.rewound(whole.moves.size - 1).moves)
+  setup = `{"setup":{"hall":"small","red_coins":12,"rival":"gannet"},"seed":7,"moves":`
+  tab = open_blank_tab()
+  tab.store(:local, "game", setup + moves + "}")
+  tab.visit("/")
+  wait(1s)
+  expect tab.count(css(".need")) == 2 and logged(tab) == []
+  tab.click("A1, free")
+  expect headline(tab) == "You win!" and logged(tab) == []
+}
