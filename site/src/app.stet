@@ -1,5 +1,6 @@
 import icons { Icon }
 import site
+import widgets/dialog
 import widgets/shortcuts
 import widgets/toasts
 import ./clerk { Clerk }
@@ -57,13 +58,11 @@ view Page() {
     if @is_setting_up {
       <NewGame
         current={session.setup}
-        on.start={
-          session.start(value)
-          @is_setting_up = false
-        }
+        on.start={if await session.start(value) { @is_setting_up = false }}
         on.close={@is_setting_up = false}
       />
     }
+    <dialog.ConfirmDialog/>
   </div>
 }
 

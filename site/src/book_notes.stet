@@ -33,7 +33,7 @@ pub view BookNotes() {
           <p>"The book is closed."</p>
         }
         if session.is_book_closed {
-          <button class="small" on.click={session.open_book()}>"Open the book"</button>
+          <button class="small" on.click={await session.open_book()}>"Open the book"</button>
         }
       </div>
     }

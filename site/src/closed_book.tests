@@ -1,8 +1,8 @@
 import json
 import test_tabs { BrowserTab, css, open_blank_tab, open_tab, wait }
 import ./page_helpers {
-  against_gannet, end_game, friends, gannet_match, headline, let_it_drop, open_game, pip_match,
-  price, purses, record_of, start_game,
+  against_gannet, answer, end_game, friends, gannet_match, headline, let_it_drop, open_game,
+  pip_match, price, purses, record_of, start_game,
 }
 import ./record { Record, Setup }
 
@@ -44,6 +44,7 @@ test "a closed game shows nothing of the book and takes nothing back, until the 
   }
 
   tab.click("Open the book")
+  answer(tab, true)
   for _ in 0..2 {
     expect tab.texts(css(".side-red .need")) == ["need 13"] and tab.count(css(".mark")) == 1
     expect tab.is_visible("This lot is worth about 4 coins.") and tab.count(css(".hint")) == 1

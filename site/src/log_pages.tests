@@ -1,7 +1,7 @@
 import json
 import test_tabs { BrowserTab, css, open_blank_tab, open_tab, wait }
 import ./page_helpers {
-  against_gannet, end_game, friends, gannet_match, headline, let_it_drop, logged, open_game,
+  against_gannet, answer, end_game, friends, gannet_match, headline, let_it_drop, logged, open_game,
   open_two_wins, pip_match, record_of, scores, start_game,
 }
 import ./record { Record, Setup }
@@ -51,6 +51,7 @@ test "the list keeps the newest 50, and the score still counts the rest" {
   for _ in 0..49 {
     let_it_drop(tab)
     start_game(tab)
+    answer(tab, true)
   }
 
   expect logged(tab)

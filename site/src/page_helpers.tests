@@ -53,6 +53,13 @@ pub fn start_game(tab: BrowserTab, choices: [Str] = []) {
   wait(2s)
 }
 
+pub fn is_asking(tab: BrowserTab) -> Bool { tab.count(css("dialog.confirm")) > 0 }
+
+pub fn answer(tab: BrowserTab, agrees: Bool) {
+  tab.click(css(if agrees { ".confirm .danger" } else { ".confirm button:not(.danger)" }))
+  wait(2s)
+}
+
 pub fn let_it_drop(tab: BrowserTab) {
   tab.click("Let it drop")
   wait(1s)

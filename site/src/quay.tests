@@ -2,7 +2,7 @@
 import json
 import test_tabs { BrowserTab, css, wait }
 import ./helpers { random_moves }
-import ./page_helpers { against_gannet, friends, gannet_match, open_game, open_review, record_of }
+import ./page_helpers { against_gannet, answer, friends, gannet_match, open_game, open_review, record_of }
 import ./record { Setup }
 
 with test_tabs
@@ -96,10 +96,14 @@ test "opening the book moves no bid button, wherever the page is scrolled to" {
   for (width, height) in screens {
     tab.store(:local, "game", json.encode(Record { setup: gannet_match }))
     wait(2s)
+    tab.press("d")
+    wait(1s)
     tab.resize(width, height)
     tab.scroll_by(css(".corner"), 0.0, 2000.0)
     places = tab.bounding_boxes(css(".paddle button"))
     tab.click("Open the book")
+    expect tab.bounding_boxes(css(".paddle button")) == places
+    answer(tab, true)
     expect tab.count(css(".worth")) == 1 and tab.bounding_boxes(css(".paddle button")) == places
   }
 }

@@ -16,7 +16,7 @@ pub view Result(on.review) {
     <button class="primary" autofocus disabled={session.book is none} on.click={on.review()}>
       "Review the game"
     </button>
-    <button on.click={session.start(session.setup)}>"Play again"</button>
+    <button on.click={_ = await session.start(session.setup)}>"Play again"</button>
   </div>
 }
 

@@ -1,12 +1,13 @@
 // The game that's being played. It's saved at each move, so it outlasts a reload.
 import storage
+import widgets/dialog
 import widgets/toasts
 import ./board { Side, Stall }
 import ./book { Book }
 import ./clerk { Clerk }
 import ./game { Coins, Game, Move }
 import ./log_keeper
-import ./logbook { match_to_enter }
+import ./logbook { is_match_under_way, match_to_enter }
 import ./lots { lots_of }
 import ./mistakes { Mistake }
 import ./record { Record, Setup }
@@ -130,8 +131,26 @@ task announce_failed_save {
   )
 }
 
+const giving_up = "That gives up this match, and the logbook will say so."
+
+// The clock goes on while the question shows, and a yes only holds for the game that it was about.
+fn agrees(question: Str, detail: Str, accept: Str) -> Bool {
+  asked_about = copy @record
+  if not await dialog.confirm(question, detail: detail, accept: accept, is_destructive: true) {
+    return false
+  }
+
+  if @record.is_same_game(asked_about) { return true }
+  toasts.show("Another tab has changed the game, so nothing was given up.")
+  false
+}
+
+fn may_give_up(question: Str) -> Bool {
+  not is_match_under_way(@record) or await agrees(question, giving_up, "Give up")
+}
+
 pub fn open_book() {
-  if @is_book_closed { _ = save(@record.opened()) }
+  if await may_give_up("Open the book?") and @is_book_closed { _ = save(@record.opened()) }
 }
 
 // Where Take back would lead, if it may be used.
@@ -161,11 +180,16 @@ pub action replay(mistake: Mistake) {
   }
 }
 
-pub fn start(chosen: Setup) {
+// Returns false if the person would rather go on with their match.
+pub fn start(chosen: Setup) -> Bool {
+  if not await may_give_up("Start another game?") { return false }
   replay.stop()
-  if not save(Record { setup: chosen, seed: u16(Random.below(65_536)), id: Random.below(1 << 52) }) {
+  fresh = Record { setup: chosen, seed: u16(Random.below(65_536)), id: Random.below(1 << 52) }
+  if not save(fresh) {
     toasts.show("Another tab has played on, so here’s its game in place of a new one.")
   }
+
+  true
 }
 
 // A person is only asked about a price that they can pay, since the clock skips the rest.
