@@ -37,7 +37,7 @@ fn line_of(book: Book, setup: Setup, sale: Sale) -> Line {
     held: after.held,
     need: if after.need == hopeless { "lost" } else { "{after.need}" },
     mistakes: sale.mistakes.map(mistake => "{remarks.title(setup, mistake)}.").join(" "),
-    costly_bids: remarks.costly_bids(book, setup, sale).join(" "),
+    costly_bids: remarks.costly_bids(book, sale).map(bid => remarks.note(setup, bid)).join(" "),
   }
 }
 

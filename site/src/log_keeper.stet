@@ -1,5 +1,6 @@
 // The saved logbook, which all tabs share.
 import storage
+import ./clerk
 import ./logbook { Entry, Logbook }
 import ./record { Record }
 
@@ -7,7 +8,21 @@ live saved = storage.slot("logbook", Logbook(), shows_notice: false)
 
 pub live logbook = @saved.value
 
+// A match gets its slips in the same save if it can, so that no other tab has a reason to write.
 pub fn enter(record: Record) {
-  entry = Entry { at: Clock.now(), record }
-  @saved.change(it => it.enter(entry))
+  (entry, book) = (Entry { at: Clock.now(), record }, clerk.latest_book)
+  @saved.change(it => {
+    it.enter(entry)
+    if book is some(known) { it.add_slips(known) }
+  })
+}
+
+live awaits_latest_book =
+  clerk.latest_book is some(book) and @logbook.entries.any(entry => entry.awaits_book(book.width))
+
+task add_slips {
+  run while @awaits_latest_book
+
+  book = clerk.latest_book else return
+  @saved.change(it => it.add_slips(book))
 }

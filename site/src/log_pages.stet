@@ -64,7 +64,17 @@ view Scores(logbook: Logbook) {
   <data_table.Table table={@table} label="The score" class="in-pane scores"/>
 }
 
-pub data MatchLine { id: Int, date: Text, rival: Text, market: Text, coins: Int, outcome: Text }
+pub data MatchLine {
+  id: Int,
+  date: Text,
+  rival: Text,
+  market: Text,
+  coins: Int,
+  outcome: Text,
+  mistakes: Int?,
+  costly_bids: Text?,
+}
+
 pub MatchLine is fields.Fields
 
 fn match_line(entry: Entry) -> MatchLine {
@@ -75,6 +85,8 @@ fn match_line(entry: Entry) -> MatchLine {
     market: entry.record.setup.hall.title,
     coins: entry.record.setup.red_coins,
     outcome: entry.outcome().title,
+    mistakes: entry.slips?.mistakes,
+    costly_bids: entry.slips?.coins.with_noun("coin", "coins"),
   }
 }
 
@@ -85,6 +97,8 @@ view Matches(entries: List<Entry>) {
     column("market", "Market", sortable: false),
     column("coins", "Starting coins", sortable: false, numeric: true),
     column("outcome", "Result", sortable: false),
+    column("mistakes", "Mistakes", sortable: false, numeric: true),
+    column("costly_bids", "Costly bids", sortable: false, numeric: true),
   ]
   live lines = entries.map(match_line)
   live table =

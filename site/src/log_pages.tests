@@ -21,8 +21,8 @@ test "a match that ends while two tabs are open is in both, once, even after the
   end_game(tab, gannet_match, [(3, 0), (9, 1), (7, 4), (10, 5)])
   for _ in 0..2 {
     for shown in [tab, other] {
-      expect logged(shown) == ["Mar 1, 2027 | Old Gannet | 3 × 3 | 12 | Lost"]
-      expect scores(shown) == ["Old Gannet | 3 × 3 | 0 | 1 | 0 | "]
+      expect logged(shown) == ["Mar 1, 2027 | Old Gannet | 3 × 3 | 12 | Lost | 0 | 5 coins"]
+      expect scores(shown) == ["Old Gannet | 3 × 3 | 0 | 1 | 0"]
       shown.reload()
       wait(2s)
     }
@@ -31,8 +31,10 @@ test "a match that ends while two tabs are open is in both, once, even after the
 
 test "the newest match is first, and the score has the fewest coins that were won with" {
   tab = open_two_wins()
-  expect logged(tab)
-    == ["Mar 1, 2027 | Pip | 3 × 3 | 12 | Won", "Mar 1, 2027 | Pip | 3 × 3 | 20 | Won"]
+  expect logged(tab) == [
+    "Mar 1, 2027 | Pip | 3 × 3 | 12 | Won | 0 | 1 coin",
+    "Mar 1, 2027 | Pip | 3 × 3 | 20 | Won | 0 | 15 coins",
+  ]
   expect scores(tab) == ["Pip | 3 × 3 | 2 | 0 | 0 | 12"]
 }
 
@@ -56,8 +58,8 @@ test "the list keeps the newest 50, and the score still counts the rest" {
 
   expect logged(tab)
     == List<Text>.filled(49, "Mar 1, 2027 | Morag | 3 × 3 | 12 | Gave up")
-      + ["Mar 1, 2027 | Pip | 3 × 3 | 12 | Won"]
-  expect scores(tab) == ["Pip | 3 × 3 | 2 | 0 | 0 | 12", "Morag | 3 × 3 | 0 | 0 | 49 | "]
+      + ["Mar 1, 2027 | Pip | 3 × 3 | 12 | Won | 0 | 1 coin"]
+  expect scores(tab) == ["Pip | 3 × 3 | 2 | 0 | 0 | 12", "Morag | 3 × 3 | 0 | 0 | 49"]
 }
 
 test "neither an open game nor one between friends is logged" {
@@ -78,4 +80,17 @@ test "a game that was saved before there was a logbook is open, and isn't logged
   expect tab.count(css(".need")) == 2 and logged(tab) == []
   tab.click("A1, free")
   expect headline(tab) == "You win!" and logged(tab) == []
+}
+
+// In a test, a worker takes 10 ms.
+test "a match that ends before the book is ready is entered at once, and gets its figures later" {
+  whole = record_of(pip_match, [(2, 4), (3, 7), (7, 1), (13, 0)])
+  tab = open_blank_tab()
+  tab.store(:local, "game", json.encode(whole.rewound(whole.moves.size - 1)))
+  tab.visit("/")
+  tab.click("A1, free")
+  expect tab.is_disabled("Review the game")
+  expect logged(tab) == ["Mar 1, 2027 | Pip | 3 × 3 | 12 | Won"]
+  wait(1s)
+  expect logged(tab) == ["Mar 1, 2027 | Pip | 3 × 3 | 12 | Won | 0 | 1 coin"]
 }

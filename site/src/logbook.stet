@@ -1,7 +1,10 @@
 // A match is a closed game against the computer. The logbook lists the newest, and counts them all.
 import json { Json }
+import ./board { Width }
+import ./book { Book }
 import ./game { Coins }
 import ./record { Hall, Record }
+import ./remarks { cost_of_bids, mistake_count, sales_of }
 import ./rival { Rival }
 
 pub const most_listed = 50
@@ -12,8 +15,13 @@ pub table Outcome | title: Str {
   gave_up         | "Gave up"
 }
 
-// `record` is the match as it stood when it ended or was given up.
-pub data Entry { at: Moment, record: Record } where record.setup.rival is not none
+// Your mistakes in a match, and the coins that your late waits and high prices cost.
+pub data Slips { mistakes: Int, coins: Int }
+
+// `record` is the match as it stood when it ended or was given up. Its slips are saved too, since
+// the page only has the price book for one market at a time.
+pub data Entry { at: Moment, record: Record, slips: Slips? = none }
+  where record.setup.rival is not none
 
 pub fn Entry.rival(self) -> Rival { @record.setup.rival else never }
 
@@ -23,6 +31,15 @@ pub fn Entry.outcome(self) -> Outcome {
     some(:blue) => :lost
     none => :gave_up
   }
+}
+
+pub fn Entry.awaits_book(self, width: Width) -> Bool {
+  @slips is none and @record.setup.hall.width == width and @outcome() != :gave_up
+}
+
+fn slips_in(book: Book, record: Record) -> Slips {
+  sales = sales_of(book, record)
+  Slips { mistakes: mistake_count(sales, :red), coins: cost_of_bids(book, sales, :red) }
 }
 
 // `fewest_coins` is the least that a won match was started with.
@@ -61,6 +78,12 @@ pub fn Logbook.enter(edit self, take entry: Entry) {
   @scores[(rival, setup.hall)] = score.with_match(entry.outcome(), setup.red_coins)
   @entries.insert(0, entry)
   @entries.truncate(most_listed)
+}
+
+pub fn Logbook.add_slips(edit self, book: Book) {
+  for edit entry in @entries {
+    if entry.awaits_book(book.width) { entry.slips = slips_in(book, entry.record) }
+  }
 }
 
 pub fn Logbook.clear(edit self) {

@@ -74,3 +74,27 @@ test "the logbook agrees with a plain list of every match, and reads back" (seed
 
   expect json.decode<Logbook>(json.encode(logbook)) == logbook
 }
+
+test "an entry's figures add up what the review's sentences say of you" {
+  book = Book(3)
+  for seed in 0..100 {
+    setup = Setup { ..gannet_match, red_coins: 4 + seed % 17 }
+    record = Record { setup, moves: random_moves(3, setup.red_coins, u16(seed)) }
+    var logbook = Logbook(), expected = Slips { mistakes: 0, coins: 0 }
+    for sale in sales_of(book, record) {
+      expected.mistakes += sale.mistakes.count(it => remarks.title(setup, it).starts_with("You "))
+      for bid in remarks.costly_bids(book, sale) {
+        if remarks.note(setup, bid).words().list() is ["Your", _, _, _, _, "cost", coins, _] {
+          expected.coins += coins.to_int() else panic("a cost is a number")
+        }
+      }
+    }
+
+    logbook.enter(Entry { at: Clock.now(), record })
+    logbook.enter(Entry { at: Clock.now(), record: Record { ..record.rewound(20), id: 1 } })
+    logbook.add_slips(Book(2))
+    expect logbook.entries.all(entry => entry.slips is none)
+    logbook.add_slips(book)
+    expect logbook.entries[0].slips is none and logbook.entries[1].slips == expected
+  }
+}

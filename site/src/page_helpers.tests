@@ -110,7 +110,7 @@ fn logbook_rows(tab: BrowserTab, table: Str) -> List<Text> {
   cells = tab.texts(css("{table} tbody tr > *"))
   tab.click("Close")
   if count == 0 { return [] }
-  cells.chunks(cells.size / count).map(row => row.join(" | "))
+  cells.chunks(cells.size / count).map(row => row.filter(cell => not cell.is_blank()).join(" | "))
 }
 
 pub fn logged(tab: BrowserTab) -> List<Text> { logbook_rows(tab, ".matches") }

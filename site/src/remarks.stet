@@ -2,7 +2,7 @@
 import ./best_play { is_winning_move }
 import ./board { Side, Stall }
 import ./book { Book }
-import ./game { Coins, Game, total_coins }
+import ./game { Coins, Game, Move, total_coins }
 import ./late_waits { LateWait, late_waits_of }
 import ./lots { Lot, lots_of }
 import ./mistakes { Mistake, are_mistakes_of_lot, mistakes_of }
@@ -149,21 +149,33 @@ pub fn explanation(setup: Setup, wait: LateWait) -> Text {
   "{name} let it drop at {wait.price}, which cost {cost}. {whose} need rose from {wait.need_before} to {risen}."
 }
 
+// A late wait, or a purchase at a high price.
+pub data CostlyBid { side: Side, move: Move, price: Coins, cost: Int }
+
 // The lot's bids that cost coins without being mistakes, in the order played.
-pub fn costly_bids(book: Book, setup: Setup, sale: Sale) -> List<Text> {
-  var notes = List<Text>()
-  for wait in late_waits_of(book, sale.lot) {
-    cost = wait.cost().with_noun("coin", "coins")
-    notes.push("{setup.whose(wait.side())} late wait at {wait.price} cost {cost}.")
-  }
+pub fn costly_bids(book: Book, sale: Sale) -> List<CostlyBid> {
+  var bids = late_waits_of(book, sale.lot)
+    .map(wait => CostlyBid { side: wait.side(), move: :wait, price: wait.price, cost: wait.cost() })
 
   wasted = coins_wasted(book, sale)
   if wasted > 0 and not sale.is_overpaid() {
-    cost = wasted.with_noun("coin", "coins")
-    notes.push("{setup.whose(sale.buyer())} high price of {sale.lot.price} cost {cost}.")
+    bids.push(CostlyBid { side: sale.buyer(), move: :buy, price: sale.lot.price, cost: wasted })
   }
 
-  notes
+  bids
+}
+
+pub fn note(setup: Setup, bid: CostlyBid) -> Text {
+  kind = if bid.move == :buy { "high price of" } else { "late wait at" }
+  "{setup.whose(bid.side)} {kind} {bid.price} cost {bid.cost.with_noun("coin", "coins")}."
+}
+
+pub fn mistake_count(sales: [Sale], side: Side) -> Int {
+  sales.sum(sale => sale.mistakes.count(mistake => mistake.game.turn == side))
+}
+
+pub fn cost_of_bids(book: Book, sales: [Sale], side: Side) -> Int {
+  sales.sum(sale => costly_bids(book, sale).filter(bid => bid.side == side).sum(bid => bid.cost))
 }
 
 fn funds(book: Book, game: Game, side: Side) -> Text {

@@ -1,12 +1,13 @@
 // What's on offer once a game is over.
 import ./board { Side }
+import ./remarks
 import ./session
 
 pub view Result(on.review) {
   <div class="stack">
     if session.book is not none {
       for side in Side.all {
-        count = session.sales.sum(sale => sale.mistakes.count(mistake => mistake.game.turn == side))
+        count = remarks.mistake_count(session.sales, side)
         <p class="tally side-{side.name}">
           <strong>{session.setup.name(side)}</strong>
           " {tally(count, session.game.winner() == side)}"
