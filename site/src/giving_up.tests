@@ -103,7 +103,7 @@ test "a match that ends while the question shows is lost, and not given up" {
   ask_to_give_up(tab, each(true, false))
   wait(2s)
   if is_asking(tab) { answer(tab, true) }
-  expect logged(tab) == ["Mar 1, 2027 | Old Gannet | 3 × 3 | 12 | Lost | 0 | 5 coins"]
+  expect logged(tab) == ["Mar 1, 2027 | Old Gannet | 3 × 3 | 12 | Lost | 0 | 5 coins | Review"]
 }
 
 test "a match that two tabs end before either hears of the other is counted once" {
@@ -114,5 +114,5 @@ test "a match that two tabs end before either hears of the other is counted once
     tab.click("A1, free")
   }
 
-  expect logged(tab) == ["Mar 1, 2027 | Old Gannet | 3 × 3 | 12 | Won | 0 | 1 coin"]
+  expect logged(tab) == ["Mar 1, 2027 | Old Gannet | 3 × 3 | 12 | Won | 0 | 1 coin | Review"]
 }

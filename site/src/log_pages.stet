@@ -7,6 +7,7 @@ import ./log_keeper
 import ./logbook { Entry, Logbook, most_listed }
 import ./record { Hall }
 import ./rival { Rival }
+import ./session
 
 pub view LogPages(on.close) {
   <dialog.Dialog class="logbook" aria-label="The logbook" on.close={on.close()}>
@@ -22,7 +23,7 @@ pub view LogPages(on.close) {
       <h3>"The score"</h3>
       <Scores logbook={log_keeper.logbook}/>
       <h3>"The newest matches"</h3>
-      <Matches entries={log_keeper.logbook.entries}/>
+      <Matches entries={log_keeper.logbook.entries} on.close={on.close()}/>
     }
   </dialog.Dialog>
 }
@@ -90,7 +91,7 @@ fn match_line(entry: Entry) -> MatchLine {
   }
 }
 
-view Matches(entries: List<Entry>) {
+view Matches(entries: List<Entry>, on.close) {
   live columns = [
     column("date", "Date", sortable: false),
     column("rival", "Rival", sortable: false),
@@ -99,10 +100,25 @@ view Matches(entries: List<Entry>) {
     column("outcome", "Result", sortable: false),
     column("mistakes", "Mistakes", sortable: false, numeric: true),
     column("costly_bids", "Costly bids", sortable: false, numeric: true),
+    data_table.actions_column("Its review", width: 96),
   ]
   live lines = entries.map(match_line)
   live table =
     data_table.table(@lines, line => "{line.id}", @columns, Query { page_size: most_listed })
 
-  <data_table.Table table={@table} label="Matches" class="in-pane matches"/>
+  <data_table.Table table={@table} label="Matches" class="in-pane matches">
+    view cell(line, field) {
+      if field != "actions" {
+        "{@table.cell_text(line, field)}"
+      } else if entries.first_where(it => it.record.id == line.id) is some(entry)
+          and entry.outcome() != :gave_up {
+        <button
+          class="small"
+          on.click={if await session.review_logged(entry.record) { await on.close() }}
+        >
+          "Review"
+        </button>
+      }
+    }
+  </data_table.Table>
 }

@@ -21,7 +21,8 @@ test "a match that ends while two tabs are open is in both, once, even after the
   end_game(tab, gannet_match, [(3, 0), (9, 1), (7, 4), (10, 5)])
   for _ in 0..2 {
     for shown in [tab, other] {
-      expect logged(shown) == ["Mar 1, 2027 | Old Gannet | 3 × 3 | 12 | Lost | 0 | 5 coins"]
+      expect logged(shown)
+        == ["Mar 1, 2027 | Old Gannet | 3 × 3 | 12 | Lost | 0 | 5 coins | Review"]
       expect scores(shown) == ["Old Gannet | 3 × 3 | 0 | 1 | 0"]
       shown.reload()
       wait(2s)
@@ -32,8 +33,8 @@ test "a match that ends while two tabs are open is in both, once, even after the
 test "the newest match is first, and the score has the fewest coins that were won with" {
   tab = open_two_wins()
   expect logged(tab) == [
-    "Mar 1, 2027 | Pip | 3 × 3 | 12 | Won | 0 | 1 coin",
-    "Mar 1, 2027 | Pip | 3 × 3 | 20 | Won | 0 | 15 coins",
+    "Mar 1, 2027 | Pip | 3 × 3 | 12 | Won | 0 | 1 coin | Review",
+    "Mar 1, 2027 | Pip | 3 × 3 | 20 | Won | 0 | 15 coins | Review",
   ]
   expect scores(tab) == ["Pip | 3 × 3 | 2 | 0 | 0 | 12"]
 }
@@ -58,7 +59,7 @@ test "the list keeps the newest 50, and the score still counts the rest" {
 
   expect logged(tab)
     == List<Text>.filled(49, "Mar 1, 2027 | Morag | 3 × 3 | 12 | Gave up")
-      + ["Mar 1, 2027 | Pip | 3 × 3 | 12 | Won | 0 | 1 coin"]
+      + ["Mar 1, 2027 | Pip | 3 × 3 | 12 | Won | 0 | 1 coin | Review"]
   expect scores(tab) == ["Pip | 3 × 3 | 2 | 0 | 0 | 12", "Morag | 3 × 3 | 0 | 0 | 49"]
 }
 
@@ -90,7 +91,7 @@ test "a match that ends before the book is ready is entered at once, and gets it
   tab.visit("/")
   tab.click("A1, free")
   expect tab.is_disabled("Review the game")
-  expect logged(tab) == ["Mar 1, 2027 | Pip | 3 × 3 | 12 | Won"]
+  expect logged(tab) == ["Mar 1, 2027 | Pip | 3 × 3 | 12 | Won | Review"]
   wait(1s)
-  expect logged(tab) == ["Mar 1, 2027 | Pip | 3 × 3 | 12 | Won | 0 | 1 coin"]
+  expect logged(tab) == ["Mar 1, 2027 | Pip | 3 × 3 | 12 | Won | 0 | 1 coin | Review"]
 }

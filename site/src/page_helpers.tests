@@ -116,3 +116,10 @@ fn logbook_rows(tab: BrowserTab, table: Str) -> List<Text> {
 pub fn logged(tab: BrowserTab) -> List<Text> { logbook_rows(tab, ".matches") }
 
 pub fn scores(tab: BrowserTab) -> List<Text> { logbook_rows(tab, ".scores") }
+
+// The newest match is at place 1.
+pub fn review_logged(tab: BrowserTab, place: Int) {
+  tab.click("Logbook")
+  tab.click(css(".matches tbody tr:nth-child({place}) button"))
+  wait(2s)
+}

@@ -3,24 +3,20 @@ import widgets/toasts
 import ./auction { Auction }
 import ./board { Stall }
 import ./harbor { Harbor }
-import ./record { Record }
 import ./result { Result }
 import ./review { Review }
 import ./session
 import ./settings
 
 pub view Quay() {
-  // The review is of one game, so any change to the game closes it.
-  var reviewed: Record? = none
-
-  if @reviewed == session.record and session.book is some(book) {
-    <Review book={book} sales={session.sales} on.close={@reviewed = none}/>
+  if session.is_reviewing and session.book is some(book) {
+    <Review key={session.record} book={book} sales={session.sales} on.close={session.end_review()}/>
   } else {
-    <Play on.review={@reviewed = session.record}/>
+    <Play/>
   }
 }
 
-view Play(on.review) {
+view Play() {
   game = session.game
 
   <Harbor
@@ -31,7 +27,7 @@ view Play(on.review) {
   />
   <section class="panel corner" aria-label="The auction">
     <Auction/>
-    if game.stage == :won { <Result on.review={on.review()}/> }
+    if game.stage == :won { <Result on.review={session.begin_review()}/> }
   </section>
 }
 

@@ -192,6 +192,37 @@ pub fn start(chosen: Setup) -> Bool {
   true
 }
 
+// The review is of one game, so any change to the game closes it.
+var reviewed: Record? = none
+
+pub live is_reviewing = @reviewed == @record
+
+pub fn begin_review() { @reviewed = @record }
+
+pub fn end_review() { @reviewed = none }
+
+// Puts a logged match in place of this game. Returns false if the person would rather go on.
+pub fn review_logged(logged: Record) -> Bool {
+  question = "Review that match?"
+  may_leave = if is_match_under_way(@record) {
+    await may_give_up(question)
+  } else {
+    @game.stage == :won
+      or @record.last_choice() is none
+      or await agrees(question, "It takes the place of your unfinished game.", "Leave this game")
+  }
+
+  if not may_leave { return false }
+  replay.stop()
+  if save(logged) {
+    begin_review()
+  } else {
+    toasts.show("Another tab has played on, so here’s its game in place of the review.")
+  }
+
+  true
+}
+
 // A person is only asked about a price that they can pay, since the clock skips the rest.
 pub fn may_bid(side: Side, move: Move) -> Bool {
   @game.turn == side and @setup.is_person(side) and @game.allows(:buy) and @game.allows(move)
