@@ -18,7 +18,9 @@ const config = site.Config { base: "./", wasm: ["site/src/solver"] }
 with Clerk = clerk.InWorker {}
 
 // No game is saved without first checking that another tab hasn't moved.
-claim never uses Storage.set except [session.save, settings.toggle_hints, log_keeper.enter, log_keeper.add_slips]
+claim never uses Storage.set except [
+  session.save, settings.toggle_hints, log_keeper.enter, log_keeper.add_slips, log_keeper.clear,
+]
 
 var is_setting_up = false
 var shows_help = false

@@ -1,5 +1,6 @@
 // The saved logbook, which all tabs share.
 import storage
+import widgets/dialog
 import ./clerk
 import ./logbook { Entry, Logbook }
 import ./record { Record }
@@ -25,4 +26,15 @@ task add_slips {
 
   book = clerk.latest_book else return
   @saved.change(it => it.add_slips(book))
+}
+
+pub fn clear() {
+  is_sure = await dialog.confirm(
+    "Clear the logbook?",
+    detail: "That empties the list and the score, for good.",
+    accept: "Clear",
+    is_destructive: true,
+  )
+
+  if is_sure { @saved.change(it => it.clear()) }
 }

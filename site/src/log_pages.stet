@@ -24,6 +24,7 @@ pub view LogPages(on.close) {
       <Scores logbook={log_keeper.logbook}/>
       <h3>"The newest matches"</h3>
       <Matches entries={log_keeper.logbook.entries} on.close={on.close()}/>
+      <footer><button on.click={await log_keeper.clear()}>"Clear the logbook"</button></footer>
     }
   </dialog.Dialog>
 }

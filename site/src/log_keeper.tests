@@ -1,0 +1,57 @@
+import json
+import test_tabs { BrowserTab, css, open_tab, wait }
+import ./page_helpers {
+  against_gannet, answer, end_game, headline, let_it_drop, logged, open_game, open_two_wins,
+  pip_match, record_of, review_logged, scores, start_game,
+}
+
+with test_tabs
+
+const win = "Mar 1, 2027 | Pip | 3 × 3 | 12 | Won | 0 | 1 coin | Review"
+
+fn win_a_match(tab: BrowserTab) { end_game(tab, pip_match, [(2, 4), (3, 7), (7, 1), (13, 0)]) }
+
+fn ask_to_clear(tab: BrowserTab, agrees: Bool) {
+  tab.click("Logbook")
+  tab.click("Clear the logbook")
+  answer(tab, agrees)
+  tab.click("Close")
+}
+
+test "clearing asks first, and empties the logbook though a logged match is the current game" {
+  tab = open_two_wins()
+  other = open_tab("/")
+  review_logged(tab, 2)
+  ask_to_clear(tab, false)
+  expect logged(tab).size == 2
+  ask_to_clear(tab, true)
+  for shown in [other, tab] {
+    expect logged(shown) == [] and scores(shown) == []
+    shown.reload()
+    wait(2s)
+    expect logged(shown) == [] and headline(shown) == "You win!"
+  }
+
+  win_a_match(other)
+  expect logged(tab) == [win] and scores(tab) == ["Pip | 3 × 3 | 1 | 0 | 0 | 12"]
+}
+
+test "a tab that hasn't heard of a clearing doesn't bring the old matches back" {
+  tab = open_two_wins()
+  tab.store(:local, "logbook", json.encode(Logbook()), is_heard: false)
+  win_a_match(tab)
+  expect logged(tab) == [win] and scores(tab) == ["Pip | 3 × 3 | 1 | 0 | 0 | 12"]
+}
+
+// That's so if the game's own last save was lost.
+test "a cleared match doesn't come back when it ends a second time" {
+  whole = record_of(pip_match, [(2, 4), (3, 7), (7, 1), (13, 0)])
+  tab = open_game(against_gannet)
+  for is_first in [true, false] {
+    tab.store(:local, "game", json.encode(whole.rewound(whole.moves.size - 1)))
+    tab.click("A1, free")
+    if is_first { ask_to_clear(tab, true) }
+  }
+
+  expect headline(tab) == "You win!" and logged(tab) == []
+}
