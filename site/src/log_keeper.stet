@@ -1,6 +1,7 @@
 // The saved logbook, which all tabs share.
 import storage
 import widgets/dialog
+import widgets/toasts
 import ./clerk
 import ./logbook { Entry, Logbook }
 import ./record { Record }
@@ -8,6 +9,7 @@ import ./record { Record }
 live saved = storage.slot("logbook", Logbook(), shows_notice: false)
 
 pub live logbook = @saved.value
+pub live has_save_failed = @saved.has_failed
 
 // A match gets its slips in the same save if it can, so that no other tab has a reason to write.
 pub fn enter(record: Record) {
@@ -37,4 +39,18 @@ pub fn clear() {
   )
 
   if is_sure { @saved.change(it => it.clear()) }
+}
+
+// Only saving a change moves the old text to "logbook.unread", where a reload won't announce it.
+task announce_unreadable {
+  if not @saved.is_unreadable { return }
+  toasts.show("Your logbook couldn’t be read, so this is a new one.", duration: 10s)
+  @saved.change(it => it.replaces_unreadable = true)
+}
+
+// A match that couldn't be saved would otherwise stay only in this tab until the next was entered.
+pub fn retry_save() {
+  if @saved.has_failed {
+    @saved.change(_ => {})
+  }
 }

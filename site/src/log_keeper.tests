@@ -1,8 +1,8 @@
 import json
-import test_tabs { BrowserTab, css, open_tab, wait }
+import test_tabs { BrowserTab, css, open_blank_tab, open_tab, wait }
 import ./page_helpers {
-  against_gannet, answer, end_game, headline, let_it_drop, logged, open_game, open_two_wins,
-  pip_match, record_of, review_logged, scores, start_game,
+  against_gannet, answer, end_game, headline, logged, open_game, open_two_wins, pip_match,
+  record_of, review_logged, scores,
 }
 
 with test_tabs
@@ -54,4 +54,56 @@ test "a cleared match doesn't come back when it ends a second time" {
   }
 
   expect headline(tab) == "You win!" and logged(tab) == []
+}
+
+const unreadable = "Your logbook couldn’t be read, so this is a new one."
+const unsaved = "Your changes couldn’t be saved on this device."
+
+test "a logbook that can't be read is announced once and kept aside, and the game goes on" {
+  friendly_entry = `{"entries":[{"at":"2027-03-01T09:00:00Z","record":{"setup":{}}}]}`
+  text = each("fish", "", friendly_entry)
+  tab = open_blank_tab()
+  tab.store(:local, "game", json.encode(record_of(against_gannet, [(2, 4)])))
+  tab.store(:local, "logbook", text)
+  tab.visit("/")
+  wait(each(0s, 3s))
+  expect tab.is_visible(unreadable) and tab.count(css(".toast")) == 1 and tab.is_visible("B2, Red")
+  tab.reload()
+  expect tab.count(css(".toast")) == 0 and tab.stored(:local, "logbook.unread") == text
+  win_a_match(tab)
+  expect logged(tab) == [win]
+}
+
+test "a logbook that's spoiled while the page is open goes on, and replaces that text" {
+  tab = open_two_wins()
+  tab.store(:local, "logbook", "fish", is_heard: each(true, false))
+  win_a_match(tab)
+  expect tab.count(css(".toast")) == 0 and tab.stored(:local, "logbook.unread") == "fish"
+  expect scores(tab) == ["Pip | 3 × 3 | 3 | 0 | 0 | 12"]
+}
+
+test "a logbook that can't be saved says so" {
+  tab = open_two_wins()
+  tab.set_storage_full(true)
+  ask_to_clear(tab, true)
+  expect tab.is_visible(unsaved) and tab.count(css(".toast")) == 1
+}
+
+test "a match that couldn't be saved is counted once, after a reload or when saving works again" {
+  whole = record_of(pip_match, [(2, 4), (3, 7), (7, 1), (13, 0)])
+  tab = open_game(against_gannet)
+  tab.store(:local, "game", json.encode(whole.rewound(whole.moves.size - 1)))
+  tab.set_storage_full(true)
+  tab.click("A1, free")
+  expect tab.is_visible(unsaved) and tab.count(css(".toast")) == 1 and logged(tab) == [win]
+  tab.set_storage_full(false)
+  if each(true, false) {
+    tab.click("Play again")
+  } else {
+    tab.reload()
+    tab.click("A1, free")
+  }
+
+  wait(1s)
+  expect tab.count(css(".toast")) == 0 and logged(open_tab("/")) == [win]
 }

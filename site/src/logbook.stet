@@ -59,6 +59,7 @@ pub type Logbook {
   pub readonly entries: List<Entry> = [],
   scores: Map<(Rival, Hall), Score> = Map(),
   counted: Set<Int> = Set(),
+  pub replaces_unreadable: Bool = false,
 }
 
 pub Entry is Json

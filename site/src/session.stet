@@ -103,6 +103,8 @@ fn save(next: Record) -> Bool {
     true
   })
 
+  log_keeper.retry_save()
+
   // Only the tab whose save stands enters a match.
   if is_saved and match_to_enter(seen, next) is some(decided) { log_keeper.enter(decided) }
   @is_watching = not is_saved
@@ -121,7 +123,7 @@ task announce_unreadable_save {
 // Stet's own notice would cover the bid buttons. A toast that has a button goes when its task
 // stops, which is once a save works.
 task announce_failed_save {
-  run while @saved.has_failed or settings.has_save_failed
+  run while @saved.has_failed or settings.has_save_failed or log_keeper.has_save_failed
 
   _ = await toasts.show_with_button(
     "Your changes couldn’t be saved on this device.",
