@@ -2,6 +2,7 @@ import widgets/dialog
 import widgets/shortcuts
 import ./commands
 import ./game { total_coins }
+import ./logbook { most_listed }
 
 pub view Help(on.close) {
   <dialog.Dialog class="help" aria-label="The rules" on.close={on.close()}>
@@ -23,6 +24,14 @@ pub view Help(on.close) {
     <h3>"The price book"</h3>
     <p>
       "The page works out the fewest coins with which each side can force a win. Whoever holds the framed coin has enough. After the game, the review shows each move that gave up a forced win, and the bids that only cost coins."
+    </p>
+    <h3>"The closed book"</h3>
+    <p>
+      "To judge the prices yourself, choose the price book Closed in New game. Until that game ends, there are no needs, worth or hints, and nothing can be taken back. Open the book makes the rest of it an open game, for good."
+    </p>
+    <h3>"Matches and the logbook"</h3>
+    <p>
+      "A closed game against the computer is a match. Once you’ve bid, opening the book, starting another game or reviewing a logged one gives it up. The logbook keeps your score, and lists the newest {most_listed} matches with your mistakes and costly bids. Whatever you take back or replay after a match is practice, and isn’t logged."
     </p>
     <div class="wide-only">
       <h3>"Keys"</h3>

@@ -1,8 +1,8 @@
 import json
 import test_tabs { BrowserTab, css, open_blank_tab, open_tab, wait }
 import ./page_helpers {
-  against_gannet, answer, end_game, friends, gannet_match, headline, let_it_drop, logged, open_game,
-  open_two_wins, pip_match, record_of, scores, start_game,
+  against_gannet, answer, end_game, expect_to_fit, friends, gannet_match, headline, let_it_drop,
+  logged, open_game, open_two_wins, pip_match, record_of, scores, start_game,
 }
 import ./record { Record, Setup }
 
@@ -94,4 +94,28 @@ test "a match that ends before the book is ready is entered at once, and gets it
   expect logged(tab) == ["Mar 1, 2027 | Pip | 3 × 3 | 12 | Won | Review"]
   wait(1s)
   expect logged(tab) == ["Mar 1, 2027 | Pip | 3 × 3 | 12 | Won | 0 | 1 coin | Review"]
+}
+
+test "How to play explains the closed book and the logbook" {
+  tab = open_game(against_gannet)
+  tab.click("How to play")
+  expect tab.has_text(css(".help"), "choose the price book Closed in New game")
+  expect tab.has_text(css(".help"), "lists the newest 50 matches")
+}
+
+test "the logbook can be read without scrolling sideways, from 320 px up" {
+  set_time_limit(120s)
+  tab = open_two_wins()
+  end_game(tab, gannet_match, [(3, 0), (9, 1), (7, 4), (10, 5)])
+  start_game(tab)
+  let_it_drop(tab)
+  tab.click("Open the book")
+  answer(tab, true)
+  tab.click("Logbook")
+  for width in [320, 375, 600, 769, 833, 850, 860, 880, 900, 1280] {
+    tab.resize(width, 640)
+    expect_to_fit(tab, ".logbook", ".logbook td")
+    frame = tab.bounding_box(css(".logbook"))
+    expect frame.x >= 0.0 and frame.x + frame.width <= F64(width)
+  }
 }

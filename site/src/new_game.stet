@@ -45,14 +45,14 @@ pub view NewGame(current: Setup, on.start: Setup, on.close) {
         <Choice
           group="book"
           title="Open"
-          detail="See needs, worth and hints."
+          detail="It shows each need."
           is_chosen={not @draft.is_closed}
           on.choose={@draft.is_closed = false}
         />
         <Choice
           group="book"
           title="Closed"
-          detail="Judge each price yourself."
+          detail="You judge each price."
           is_chosen={@draft.is_closed}
           on.choose={@draft.is_closed = true}
         />
