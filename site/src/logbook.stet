@@ -45,6 +45,18 @@ fn slips_in(book: Book, record: Record) -> Slips {
 // `fewest_coins` is the least that a won match was started with.
 pub data Score { won: Size = 0, lost: Size = 0, gave_up: Size = 0, fewest_coins: Coins? = none }
 
+// Whether this is the earlier score and just one more match, by who holds the row in its market.
+spec fn Score.adds_match(self, earlier: Score, record: Record) -> Bool {
+  winner = record.position(record.moves.size).board.winner()
+  coins = record.setup.red_coins
+  is_fewest =
+    winner == :red and (earlier.fewest_coins is none or coins < (earlier.fewest_coins else 0))
+  @won == earlier.won + (if winner == :red { 1 } else { 0 })
+    and @lost == earlier.lost + (if winner == :blue { 1 } else { 0 })
+    and @gave_up == earlier.gave_up + (if winner is none { 1 } else { 0 })
+    and @fewest_coins == if is_fewest { some(coins) } else { earlier.fewest_coins }
+}
+
 fn Score.with_match(self, outcome: Outcome, coins: Coins) -> Score {
   match outcome {
     :won => Score { ..self, won: @won + 1, fewest_coins: min(coins, @fewest_coins else coins) }
@@ -61,6 +73,17 @@ pub type Logbook {
   counted: Set<Int> = Set(),
   pub replaces_unreadable: Bool = false,
 }
+  claim @entries.size <= 50
+  // No match is ever listed twice.
+  claim every entry in @entries { @counted.has(entry.record.id) }
+  // allow(slow-guard): there are at most 50.
+  claim every later in 0..@entries.size {
+    every earlier in 0..later { @entries[earlier].record.id != @entries[later].record.id }
+  }
+  // Nothing makes the logbook forget that it has counted a match.
+  claim every method {
+    every id in old @counted { @counted.has(id) }
+  }
 
 pub Entry is Json
 pub Score is Json
@@ -72,6 +95,28 @@ pub fn Logbook.new() -> Logbook { Logbook {} }
 pub fn Logbook.score(self, rival: Rival, hall: Hall) -> Score? { @scores.get((rival, hall)) }
 
 pub fn Logbook.enter(edit self, take entry: Entry) {
+  spec record = old entry.record
+  spec is_new = not old @counted.has(record.id)
+  claim every id: Int {
+    @counted.has(id) == (id == record.id or old @counted.has(id))
+  }
+
+  claim if not is_new { identical(self, old self) }
+  claim if is_new {
+    @entries == [old entry] + (old @entries)[..min(old @entries.size, 49)]
+  }
+
+  claim every rival: Rival {
+    every hall: Hall {
+      if is_new and record.setup.rival == rival and record.setup.hall == hall {
+        @score(rival, hall) is some(score)
+          and score.adds_match(old @score(rival, hall) else Score {}, record)
+      } else {
+        @score(rival, hall) == old @score(rival, hall)
+      }
+    }
+  }
+
   if @counted.has(entry.record.id) { return }
   @counted.add(entry.record.id)
   (rival, setup) = (entry.rival(), entry.record.setup)
@@ -82,12 +127,20 @@ pub fn Logbook.enter(edit self, take entry: Entry) {
 }
 
 pub fn Logbook.add_slips(edit self, book: Book) {
+  // It brings no match back, and changes none but for its slips.
+  claim @scores == old @scores and @counted == old @counted and @entries.size == old @entries.size
+  claim every at, entry in @entries {
+    entry.record == (old @entries)[at].record and entry.at == (old @entries)[at].at
+  }
+
   for edit entry in @entries {
     if entry.awaits_book(book.width) { entry.slips = slips_in(book, entry.record) }
   }
 }
 
 pub fn Logbook.clear(edit self) {
+  claim @entries.is_empty() and @scores.is_empty()
+
   @entries = []
   @scores = Map()
 }
@@ -100,6 +153,28 @@ pub fn is_match_under_way(game: Record) -> Bool {
 
 // The match that ends or is given up when `next` takes this game's place, if any.
 pub fn match_to_enter(game: Record, next: Record) -> Record? {
+  spec is_in_play =
+    not game.is_open_for_good() and game.setup.rival is not none and game.latest().stage != :won
+  spec is_under_way = is_in_play and game.last_choice() is not none
+
+  // Practice, other open games, games between friends and games that are over are never entered.
+  claim if not is_in_play { result is none }
+
+  // A match is entered at the move that ends it, and at no earlier one.
+  claim if is_in_play and next.goes_on_from(game) {
+    if next.latest().stage == :won { result == next } else { result is none }
+  }
+
+  // Another game or an opened book gives it up, just if it's under way.
+  claim if next.id != game.id or next.is_opened {
+    if is_under_way { result == game } else { result is none }
+  }
+
+  // There's no way out of a match that's under way which leaves it uncounted.
+  claim if is_under_way and result is none {
+    next.id == game.id and next.is_book_closed() and next.moves.starts_with(game.moves)
+  }
+
   if not is_match_in_play(game) { return none }
   if next.goes_on_from(game) {
     return if next.is_book_closed() { none } else { next }

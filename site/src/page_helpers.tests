@@ -93,7 +93,9 @@ pub fn expect_to_fit(tab: BrowserTab, panel: Str, cells: Str) {
   frame = tab.bounding_box(css(panel))
   boxes = tab.bounding_boxes(css(cells))
   expect not boxes.is_empty()
-  for box in boxes { expect box.x >= frame.x and box.x + box.width <= frame.x + frame.width }
+  for box in boxes {
+    expect box.x >= frame.x and box.x + box.width <= frame.x + frame.width
+  }
 }
 
 // Two wins against Pip, with 20 coins and then with 12.

@@ -2,7 +2,9 @@
 import json
 import test_tabs { BrowserTab, css, wait }
 import ./helpers { random_moves }
-import ./page_helpers { against_gannet, answer, friends, gannet_match, open_game, open_review, record_of }
+import ./page_helpers {
+  against_gannet, answer, friends, gannet_match, open_game, open_review, record_of,
+}
 import ./record { Record, Setup }
 
 with test_tabs

@@ -44,8 +44,7 @@ pub data Record {
   moves: List<Move> = [],
   is_opened: Bool = false,
   id: Int = 0,
-}
-  where replay(setup, moves).size == moves.size + 1
+} where replay(setup, moves).size == moves.size + 1
 
 pub Hall is Json
 pub Setup is Json
@@ -157,6 +156,7 @@ pub fn Record.latest(self) -> Game {
 
 pub fn Record.with_move(self, move: Move) -> Record {
   claim result.setup == @setup and result.seed == @seed and result.moves == @moves + [move]
+  claim result.goes_on_from(self) and result.is_opened == @is_opened
 
   Record { ..self, moves: @moves + [move] }
 }
@@ -171,14 +171,29 @@ pub fn Record.rewound(self, move_count: Size) -> Record {
 
 // Whether the page has to keep the price book to itself.
 pub fn Record.is_book_closed(self) -> Bool {
+  claim result
+    == (@setup.is_closed and not @is_opened and @position(@moves.size).board.winner() is none)
+
   @setup.is_closed and not @is_opened and @latest().stage != :won
 }
 
-pub fn Record.opened(self) -> Record { Record { ..self, is_opened: @setup.is_closed } }
+pub fn Record.opened(self) -> Record {
+  claim result.is_same_game(self) and result.moves == @moves and result.is_open_for_good()
+
+  Record { ..self, is_opened: @setup.is_closed }
+}
+
+pub spec fn Record.is_open_for_good(self) -> Bool { @is_opened or not @setup.is_closed }
 
 // Where Take back or Replay leads. After a closed game, that's practice, with the book open.
 pub fn Record.taken_back(self, move_count: Size) -> Record? {
   require move_count <= @moves.size
+  claim (result is none) == @is_book_closed()
+  claim if result is some(earlier) {
+    earlier.is_same_game(self)
+      and earlier.moves == @moves[..move_count]
+      and earlier.is_open_for_good()
+  }
 
   if @is_book_closed() { return none }
   @rewound(move_count).opened()

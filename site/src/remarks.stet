@@ -62,6 +62,10 @@ fn Sale.moves_before(self, finding: Finding) -> Int {
 
 // They're in the order played.
 pub fn findings_of(book: Book, sale: Sale) -> List<Finding> {
+  claim every at in 1..result.size {
+    sale.moves_before(result[at - 1]) <= sale.moves_before(result[at])
+  }
+
   var findings = sale.mistakes.map(mistake => Finding.mistake(mistake))
   for wait in late_waits_of(book, sale.lot) { findings.push(:late_wait(wait)) }
   if not sale.is_overpaid() { findings.push(:fair_purchase) }
