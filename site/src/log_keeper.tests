@@ -1,8 +1,11 @@
 import json
+import random
 import test_tabs { BrowserTab, css, open_blank_tab, open_tab, wait }
+import ./logbook { Score }
+import ./record { Setup }
 import ./page_helpers {
-  against_gannet, answer, end_game, headline, logged, open_game, open_two_wins, pip_match,
-  record_of, review_logged, scores,
+  against_gannet, answer, end_game, headline, is_asking, logged, open_game, open_two_wins,
+  pip_match, record_of, review_logged, scores,
 }
 
 with test_tabs
@@ -106,4 +109,88 @@ test "a match that couldn't be saved is counted once, after a reload or when sav
 
   wait(1s)
   expect tab.count(css(".toast")) == 0 and logged(open_tab("/")) == [win]
+}
+
+// Each is pressed only if it's there.
+const presses: List<List<Text>> = [
+  ["Let it drop"],
+  [css(".buy")],
+  [css(".buy")],
+  [css(".buy")],
+  ["Take back"],
+  ["Open the book"],
+  ["Play again"],
+  ["New game", "Open the market"],
+  ["Review the game", "Replay"],
+  ["Undo"],
+  ["Logbook", css(".matches tr:first-child button")],
+]
+
+fn press_at_random(tab: BrowserTab, edit dice: random.Rng) {
+  if dice.below(12) == 0 { return tab.reload() }
+  if tab.texts(css(".open .name")).last() is some(name) { return tab.click("{name}, free") }
+  for button in presses[dice.below(presses.size)] {
+    if tab.count(button) == 1 and tab.is_enabled(button) { tab.click(button) }
+  }
+
+  if is_asking(tab) {
+    tab.click(css(".confirm button:nth-child({1 + dice.below(2)})"))
+  }
+
+  if tab.count(css("dialog")) > 0 { tab.press("escape") }
+}
+
+fn saved_game(tab: BrowserTab) -> Record {
+  json.decode<Record>(tab.stored(:local, "game") else panic("a game is always saved"))
+}
+
+// This watches the page from outside: a match is under way while Open the book shows, once the
+// saved game has a choice of yours in it.
+test "whatever two tabs press, each match is counted once, and a closed game keeps its secrets" {
+  set_time_limit(180s)
+  var dice = random.new(each(1, 2, 3)), begun = List<Int>()
+  tabs = [open_game(pip_match), open_tab("/")]
+  for _ in 0..80 {
+    (earlier, was_closed) = (saved_game(tabs[0]), tabs[0].is_visible("Open the book"))
+    press_at_random(tabs[dice.below(2)], edit dice)
+    wait(3s)
+    (game, is_closed) = (saved_game(tabs[0]), tabs[0].is_visible("Open the book"))
+    if was_closed and game.id == earlier.id { expect game.moves.starts_with(earlier.moves) }
+    if is_closed {
+      expect tabs.all(tab => tab.count(css(".need, .mark, .worth")) == 0)
+      if game.last_choice() is not none and not begun.has(game.id) { begun.push(game.id) }
+    }
+
+    kept = json.decode<Logbook>(tabs[0].stored(:local, "logbook") else "\{}")
+    decided = begun.filter(id => not is_closed or id != game.id)
+    expect kept.entries.map(entry => entry.record.id) == decided.reversed()
+    score = kept.score(:pip, :small) else Score {}
+    expect score.won + score.lost + score.gave_up == decided.size
+  }
+
+  expect begun.size >= 2
+}
+
+// The longest games there can be, on the large market, after 20,000 others.
+test "a full logbook of the longest matches opens, and takes one more" {
+  set_time_limit(180s)
+  var kept = Logbook()
+  setup = Setup { ..pip_match, hall: :large }
+  for id in 1..=20_000 {
+    kept.enter(Entry { at: Clock.now(), record: Record { setup, id } })
+  }
+
+  longest = record_of(setup, [
+    (0, 0), (0, 12), (0, 1), (0, 13), (0, 2), (0, 14), (0, 7), (0, 8), (0, 5), (0, 9), (0, 6),
+    (0, 10), (0, 3), (0, 4), (0, 15), (0, 11),
+  ])
+  for id in 1..=50 {
+    kept.enter(Entry { at: Clock.now(), record: Record { ..longest, id: -id } })
+  }
+
+  tab = open_game(against_gannet)
+  tab.store(:local, "logbook", json.encode(kept))
+  win_a_match(tab)
+  rows = logged(tab)
+  expect rows.size == 50 and rows[0] == win and scores(tab).size == 2
 }
