@@ -7,9 +7,9 @@ A board game in a web page. Two fishmongers race to link their boats to their st
     stet prove
     stet release        # writes the site to site/dist
 
-At each of your prices, press **Buy** or **Let it drop**, and after buying, pick a stall. Against the computer you can also press a price on the clock, to wait for it and buy. **New game** offers three computer rivals or a friend, a 3 × 3 or 4 × 4 market, and a head start in coins.
+At each of your prices, press **Buy** or **Let it drop**, and after buying, pick a stall. Against the computer you can also press a price on the clock, to wait for it and buy. **New game** offers three computer rivals or a friend, a 3 × 3 or 4 × 4 market, a head start in coins, and the price book open or closed.
 
-The page solves the whole game as it opens. That *price book* gives each position's *need*, which is the fewest coins with which a side can force a win. The purses show it as you play, and **Hints** marks the winning prices and stalls. Afterward, the review shows where you overpaid, waited too long or took the wrong stall, and lets you replay from there. The 4 × 4 book has room for 43 million boards, at a byte each, and took about a second and a half to work out in Chromium. It hasn't been timed on a phone.
+The page solves the whole game as it opens. That *price book* gives each position's *need*, which is the fewest coins with which a side can force a win. While the book is open, the purses show it as you play, and **Hints** marks the winning prices and stalls. Afterward, the review shows where you overpaid, waited too long or took the wrong stall, and lets you replay from there. The 4 × 4 book has room for 43 million boards, at a byte each, and took about a second and a half to work out in Chromium. It hasn't been timed on a phone.
 
 Stet's pages are experimental, and this one has only been tried in Chromium.
 
@@ -49,11 +49,16 @@ These must always hold:
 - Red hears the first lot's opening price, and the sides then take turns to open, whoever bought.
 - "Waiting was better" means that waiting forces a win and buying doesn't. A purchase that only wastes coins is called "a high price, but not a mistake". Waits and stalls are judged in the same way.
 - A lot's "worth" is only a guide: half the difference that the placement makes to the need, rounded down.
-- The game is saved in the browser at each move, and all of its tabs share it. A tab that hasn't yet heard of another's move drops its own move, take-back, replay, undo or new game, and catches up.
+- The game is saved in the browser at each move, and all of its tabs share it. A tab that hasn't yet heard of another's move drops its own move, take-back, replay, undo, new game, logged review or opening of the book, and catches up.
 - If the browser can't save, the game goes on, and a notice says so until it's dismissed or a save works. A save that's spoiled while the page is open isn't announced, since the game on the screen goes on and replaces it.
 - The tab that moved last runs the clock and the computer's moves. Another takes over if it's 0.4 seconds late.
 - A left bid lasts while its lot's price falls. A purchase, a take-back or a new game ends it, in whichever tab, and so does a reload.
-- A replay can be undone for ten seconds, and longer while the pointer is on Undo, but not once a new game begins or another tab moves.
+- A replay can be undone for ten seconds, and longer while the pointer is on Undo, but not once a new game begins, a logged match is reviewed or another tab moves.
+- Open the book only asks when that gives up a match. Before your first bid, or between friends, it opens at once. A left bid starts a match when the clock first waits or buys for you.
+- The clock goes on while a question shows. A match that ends meanwhile is won or lost, and a yes does nothing if another tab has changed to a different game.
+- A match's date is the day that it ended or was given up, in the reader's time zone. The list is in the order entered, whatever the device's clock said.
+- The logbook keeps a random number for each match that it has counted, even after it's cleared, so that none is counted again. That's about 17 bytes a match.
+- A logbook that couldn't be saved is tried again at each move, and is lost if the page closes first. One that's spoiled while the page is open goes on, as a game does.
 - The bid buttons stay in one place throughout a game, at any width from 320 px up.
 - Notices appear in the sky over the market, where they cover no stall or bid button while the page is scrolled to its top, as it is after a replay. A phone has room for two, and a third comes into view when one of those goes.
 - If the solver can't be loaded, or runs out of memory, the page says so. Two friends can still play, without needs, hints or a review, and a computer rival waits.
@@ -68,6 +73,12 @@ The rules, in game.stet, board.stet and record.stet:
 - A side has won just when it has an unbroken row, as rows.stet defines that in rows and columns. The two can't both have one, and a full market always has a winner.
 - A saved game's positions are those that its moves lead to by these rules. Adding a move or going back keeps its setup and its earlier moves.
 - The move that Take back is given is the last one in which a person had a choice.
+- The book counts as closed just when the game began so, hasn't been opened, and has no row yet. Going back is refused just then, and otherwise leads to an open game. No move closes an opened book.
+
+The logbook, in logbook.stet:
+- A match is picked for entry at the move that ends it, and at no earlier move. Another game or an opened book gives it up just if it's under way, and there's no other way out of one that leaves it uncounted. Practice, open games, games between friends and games that are already over are never picked.
+- Entering a match puts it first, keeps the newest 50, and adds one to the right count for its own rival and market, by who has the row. A win lowers the fewest coins if it began with fewer, and no other score changes.
+- Entering a match that was ever counted changes nothing, even after a clearing, which empties the list and the score. No match is listed twice, and adding the figures later changes no match and no score.
 
 The analysis, against a short definition of best play under those same rules, in best_play.stet:
 - The need that the book gives is exactly the fewest coins with which that side can force a win (book.stet).
@@ -76,27 +87,33 @@ The analysis, against a short definition of best play under those same rules, in
 - The review is given every lot that was placed, in order, with its real buyer, price and stall. Each has all the mistakes that were made in that lot, once and in order, and no others (lots.stet, remarks.stet).
 - A purchase wastes no coins if it was free, finished the row or was the only way to win, or if waiting would have let the rival buy at the very next price and finish a row.
 - A late wait that's noted was at a price that its lot fell past. The rules didn't force it, it wasn't a mistake, and its cost is exactly the rise in that side's need, by the book. A lot notes at most one for each side, in the order played, and leaves one out only for a costlier one by the same side, or an equal one that came first (late_waits.stet).
+- A lot's findings are sorted by the move that each is about. That they're all there is only tested.
 - The prices and stalls that the hints and the review find to be winning are just those that force a win. The advice on a bid says which of buying and waiting does, and says that there's no forced win just when that's so (hints.stet).
 
 Where the proofs stop:
 - They're about the values that the views are given. None says what's drawn, or that a view asks about the right position.
-- "Always has an answer" supposes that memory and the stack don't run out. It covers the solver, the book and the rivals. The claims about saved games, the review and the hints hold whenever those give an answer, and that they do is only tested.
+- "Always has an answer" supposes that memory and the stack don't run out. It covers the solver, the book and the rivals. The claims about saved games, the logbook, the review and the hints hold whenever those give an answer, and that they do is only tested.
 
 ## What's checked as it runs
 - A saved game's moves are checked against the rules whenever it's read or changed. One that fails to read gives way to a new game.
+- A logbook is checked as it's read: each entry is a legal game against the computer, and there are at most 50, with none twice.
 - A book is checked to be for the game's own market, whenever it's asked for a need.
-- A save is checked against what another tab may have saved. The compiler makes sure that every save of a game goes through the one function that checks, and the check itself is only tested.
+- A save is checked against what another tab may have saved. The compiler makes sure that nothing writes to storage but the one function that checks, and those that keep the settings and the logbook. The check itself is only tested.
 
 ## What's only tested
 - A lot's worth, the figure on each hinted stall, which other purchases are high prices and what they cost, and which stalls light up as the winning row.
 - The review's sentences, and the purses and needs that they quote. The expected figures come from a separate search, and include a 4 × 4 game of twelve lots.
 - All that the page draws and saves, including the chart, the ledger, left bids, taking back, and a tab that acts just before it hears of another tab's move.
-- That the bid buttons stay put, and that notices cover neither them nor the stalls. quay.tests measures that in Chromium, at a sample of sizes from 320 px wide up.
+- That the page shows nothing of a closed book. Its views are given no book until the game ends or the book is opened.
+- That the page asks before giving up or clearing, and enters each match that the rules pick. One test has two tabs press buttons at random, and checks the count after each press.
+- A logged match's mistakes and costly bids, and a logbook that can't be read or saved.
+- That the ledger and the logbook need no sideways scrolling, at a sample of widths from 320 px up.
+- That the bid buttons stay put, even as the book is opened, and that notices cover neither them nor the stalls. quay.tests measures that in Chromium, at a sample of sizes from 320 px wide up.
 - The two opening needs that New game quotes, which are written out in record.stet.
 - How well Pip and Morag play.
 - A solver that fails. test/solver_faults.py runs the built site in Chromium with the solver's files missing or garbled, and with too little memory.
 
-The book is also compared with a plain search of the game, the finding of a row with a plain walk, and the late waits with a pass through the saved moves.
+The book is also compared with a plain search of the game, the finding of a row with a plain walk, the late waits with a pass through the saved moves, and the logbook with a plain list of every match.
 
 ## The code
 It's all in site/src.
@@ -106,8 +123,9 @@ It's all in site/src.
 | rows, board, game, record, lots | The rules, and a game as its list of moves |
 | best_play, needs, numbering, solver, book | The price book and its proof. The solver runs as Wasm, in a worker |
 | rival, hints, mistakes, late_waits, remarks | What's read from the book |
-| session, clerk, settings, commands | The page's state, its worker and its keys |
+| logbook | Which matches are entered, their list and the score |
+| session, log_keeper, clerk, settings, commands | The page's state, its worker and its keys |
 | those ending in _lemmas | The steps of the longer proofs |
 | app, quay and the rest | The views, most with a style sheet of the same name |
 
-The dialogs, tabs, toasts, shortcuts, icons and table are Stet's own. extra/undo is left out, since the saved list of moves is already the history, and taking back only shortens it. The chart is drawn by hand, as this copy of Stet has no part for charts.
+The dialogs, tabs, toasts, shortcuts, icons and tables are Stet's own. extra/undo is left out, since the saved list of moves is already the history, and taking back only shortens it. The chart is drawn by hand, as this copy of Stet has no part for charts.
