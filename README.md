@@ -104,7 +104,7 @@ Where the proofs stop:
 - A lot's worth, the figure on each hinted stall, which other purchases are high prices and what they cost, and which stalls light up as the winning row.
 - The review's sentences, and the purses and needs that they quote. The expected figures come from a separate search, and include a 4 × 4 game of twelve lots.
 - All that the page draws and saves, including the chart, the ledger, left bids, taking back, and a tab that acts just before it hears of another tab's move.
-- That the page shows nothing of a closed book. Its views are given no book until the game ends or the book is opened.
+- That the page shows nothing of a closed book, and that its buttons and keys take nothing back. Its views are given no book until the game ends or the book is opened.
 - That the page asks before giving up or clearing, and enters each match that the rules pick. One test has two tabs press buttons at random, and checks the count after each press.
 - A logged match's mistakes and costly bids, and a logbook that can't be read or saved.
 - That the ledger and the logbook need no sideways scrolling, at a sample of widths from 320 px up.
