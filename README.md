@@ -18,7 +18,7 @@ Stet's pages are experimental, and this one has only been tried in Chromium.
 
 Until a closed game ends, the page gives no need, framed coin, worth, star, stall figure or hint, to screen readers either. Hints, Take back and their keys do nothing, and the Hints setting is kept. The computer plays as usual, and the result and the review are the same. **Open the book** makes the rest of the game an open one, for good.
 
-A *match* is a closed game against the computer. It's *under way* from your first bid or stall until it ends, and waits that the rules force don't count. Opening the book, starting another game or reviewing a logged one *gives up* a match that's under way, so each asks first. Reloading or closing the page gives up nothing. After a closed game ends, Take back and Replay work, but what follows is practice, with the book open.
+A *match* is a closed game against the computer. It's *under way* from your first bid or stall until it ends, and waits that the rules force don't count. Opening the book, starting another game, reviewing a logged one or opening a link *gives up* a match that's under way, so each asks first. Reloading or closing the page gives up nothing. After a closed game ends, Take back and Replay work, but what follows is practice, with the book open.
 
 ## The logbook
 **Logbook** lists the newest 50 matches, newest first. A match is entered when it ends or is given up, with its date, rival, market, your starting coins, and Won, Lost or Gave up. Practice, other open games and games between friends are never logged.
@@ -33,6 +33,17 @@ These must always hold:
 - Until a closed game ends or its book is opened, the page gives away nothing that the book knows about it, and no move can be taken back.
 - Each match that ends or is given up is counted exactly once, and only clearing the logbook changes that, in any tab.
 - The bid buttons never move during a game, even when the book is opened.
+
+## Links
+**Copy link** copies an address that holds the game as it stands, in play or over: its market, starting coins, rival and moves. A notice says that it's copied, and if the browser refuses, the page shows the address to copy by hand. A link needs no server, and is at most 100 characters longer than the page's own address.
+
+Opening a link, in a new tab or over a page that's showing, puts its game in place of the current one, with the price book open. It asks first if the current game is unfinished and a person has made a choice in it. An unfinished game plays on, and Take back goes through its earlier choices. A finished one opens at its review. The address then goes back to the plain one, as it does if you decline. A link that's cut short, can't be read or breaks the rules changes nothing, and a notice says so.
+
+**A game has no link while its book is closed,** since the link would show that game's needs and hints in another browser. So there Copy link asks to open the book first, which gives up a match that's under way. The owner hasn't settled this: the ticket asked for a link to any game in play, and the closed book's rule above was put first.
+
+These must always hold:
+- A link opens just the game that was copied, move for move, however either game has gone on since.
+- No link leads to a position that the rules don't allow, or replaces an unfinished game in which a person has made a choice without asking.
 
 ## Settled with the owner
 - **"Mistake" has a strict meaning.** Only a move that gives up a forced win is one, so a side that never had one makes none, however it bids.
