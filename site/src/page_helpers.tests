@@ -9,6 +9,15 @@ pub const against_gannet = Setup { hall: :small, rival: :gannet }
 pub const gannet_match = Setup { ..against_gannet, is_closed: true }
 pub const pip_match = Setup { ..gannet_match, rival: :pip }
 
+// B2 at 2, B3 at 4, C3 at 10, B1 at 4, A1 at 9 and C1 at 6, which Blue wins.
+pub const six_lots: List<(Coins, Stall)> = [(2, 4), (4, 7), (10, 8), (4, 1), (9, 0), (6, 2)]
+
+// No game has more moves than this one on the large market, where every lot falls to 0.
+pub const sixteen_lots: List<(Coins, Stall)> = [
+  (0, 12), (0, 8), (0, 13), (0, 9), (0, 2), (0, 5), (0, 15), (0, 1), (0, 6), (0, 0), (0, 4), (0, 7),
+  (0, 14), (0, 10), (0, 3), (0, 11),
+]
+
 // A game in which each lot sold at the given price, and its buyer took the given stall.
 pub fn record_of(setup: Setup, sales: [(Coins, Stall)]) -> Record {
   var record = Record { setup }
@@ -82,7 +91,7 @@ pub fn drop_to(tab: BrowserTab, wanted: Coins) {
 // Blue lets the first lot go too cheaply, and wins because Red overpays for the third. A separate
 // search gave Red's needs along the way as 13, 9, 13, 5, 10 and 19.
 pub fn open_review() -> BrowserTab {
-  tab = open_game(friends, [(2, 4), (4, 7), (10, 8), (4, 1), (9, 0), (6, 2)])
+  tab = open_game(friends, six_lots)
   tab.click("Review the game")
   tab
 }

@@ -96,6 +96,12 @@ fn replay(setup: Setup, moves: [Move]) -> List<Game> {
   positions
 }
 
+// This is none if the rules don't allow one of the moves.
+pub fn Record.if_legal(setup: Setup, seed: u16, moves: List<Move>, id: Int) -> Record? {
+  if replay(setup, moves).size <= moves.size { return none }
+  Record { setup, seed, moves, id }
+}
+
 // The position before each move, and then the one after the last.
 pub fn Record.positions(self) -> List<Game> {
   claim result.size == @moves.size + 1
