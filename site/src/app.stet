@@ -1,4 +1,5 @@
 import icons { Icon }
+import router
 import site
 import widgets/dialog
 import widgets/shortcuts
@@ -27,6 +28,22 @@ var is_setting_up = false
 var shows_help = false
 var shows_logbook = false
 var listener = shortcuts.Listener()
+
+// The page has no other use for a fragment, so any is taken for a link, even a stub of one.
+task follow_link {
+  restart on router.fragment()
+
+  if router.fragment().is_empty() { return }
+
+  // A pasted link arrives as Back does, which would decline a question that was asked at once. On a
+  // new page, this also lets an unreadable save be announced before it's replaced.
+  await sleep(1ms)
+  if await session.open_link(router.fragment()) {
+    (@is_setting_up, @shows_help, @shows_logbook) = (false, false, false)
+  }
+
+  router.replace(router.with_current_query("?"))
+}
 
 view Page() {
   <div

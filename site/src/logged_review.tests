@@ -1,14 +1,13 @@
 import json
 import test_tabs { BrowserTab, css, wait }
 import ./page_helpers {
-  against_gannet, answer, end_game, friends, headline, is_asking, let_it_drop, logged, open_game,
-  open_two_wins, pip_match, price, purses, record_of, review_logged, scores, start_game,
+  against_gannet, answer, end_game, friends, headline, is_asking, let_it_drop, logged,
+  lots_reviewed, open_game, open_two_wins, pip_match, price, purses, record_of, review_logged,
+  scores, start_game,
 }
 import ./record { Record }
 
 with test_tabs
-
-fn lots_reviewed(tab: BrowserTab) -> Int { tab.count(css("[role=tab]")) }
 
 // You buy at each of your calls, and take the last free stall.
 fn play_to_the_end(tab: BrowserTab) {

@@ -80,6 +80,8 @@ pub fn headline(tab: BrowserTab) -> Text { tab.texts(css(".call h2")).join("") }
 
 pub fn purses(tab: BrowserTab) -> List<Text> { tab.texts(css(".held")) }
 
+pub fn lots_reviewed(tab: BrowserTab) -> Int { tab.count(css("[role=tab]")) }
+
 // Two friends let the price fall.
 pub fn drop_to(tab: BrowserTab, wanted: Coins) {
   while price(tab) != "{wanted}" {

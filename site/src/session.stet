@@ -6,6 +6,7 @@ import ./board { Side, Stall }
 import ./book { Book }
 import ./clerk { Clerk }
 import ./game { Coins, Game, Move }
+import ./link { game_in }
 import ./log_keeper
 import ./logbook { is_match_under_way, match_to_enter }
 import ./lots { lots_of }
@@ -182,11 +183,13 @@ pub action replay(mistake: Mistake) {
   }
 }
 
+fn new_id() -> Int { Random.below(1 << 52) }
+
 // Returns false if the person would rather go on with their match.
 pub fn start(chosen: Setup) -> Bool {
   if not await may_give_up("Start another game?") { return false }
   replay.stop()
-  fresh = Record { setup: chosen, seed: u16(Random.below(65_536)), id: Random.below(1 << 52) }
+  fresh = Record { setup: chosen, seed: u16(Random.below(65_536)), id: new_id() }
   if not save(fresh) {
     toasts.show("Another tab has played on, so here’s its game in place of a new one.")
   }
@@ -203,18 +206,17 @@ pub fn begin_review() { @reviewed = @record }
 
 pub fn end_review() { @reviewed = none }
 
+// Asks first if this game is unfinished, and a person has made a choice in it.
+fn may_leave(question: Str) -> Bool {
+  if is_match_under_way(@record) { return await may_give_up(question) }
+  @game.stage == :won
+    or @record.last_choice() is none
+    or await agrees(question, "It takes the place of your unfinished game.", "Leave this game")
+}
+
 // Puts a logged match in place of this game. Returns false if the person would rather go on.
 pub fn review_logged(logged: Record) -> Bool {
-  question = "Review that match?"
-  may_leave = if is_match_under_way(@record) {
-    await may_give_up(question)
-  } else {
-    @game.stage == :won
-      or @record.last_choice() is none
-      or await agrees(question, "It takes the place of your unfinished game.", "Leave this game")
-  }
-
-  if not may_leave { return false }
+  if not await may_leave("Review that match?") { return false }
   replay.stop()
   if save(logged) {
     begin_review()
@@ -222,6 +224,24 @@ pub fn review_logged(logged: Record) -> Bool {
     toasts.show("Another tab has played on, so here’s its game in place of the review.")
   }
 
+  true
+}
+
+// Puts a link's game in place of this one. Returns false if this one stays.
+pub fn open_link(link: Str) -> Bool {
+  linked = game_in(link, new_id()) else {
+    toasts.show("That link couldn’t be opened. It may be cut short or mistyped.", duration: 10s)
+    return false
+  }
+
+  if not await may_leave("Open the link’s game?") { return false }
+  replay.stop()
+  if not save(linked) {
+    toasts.show("Another tab has played on, so here’s its game in place of the link’s.")
+    return false
+  }
+
+  if @game.stage == :won { begin_review() }
   true
 }
 

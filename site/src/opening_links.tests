@@ -1,0 +1,158 @@
+import json
+import test_tabs { BrowserTab, css, open_blank_tab, open_tab, wait }
+import ./link { link_to }
+import ./page_helpers {
+  against_gannet, answer, end_game, friends, gannet_match, headline, is_asking, let_it_drop, logged,
+  lots_reviewed, open_game, open_review, pip_match, price, record_of, six_lots,
+}
+import ./record { Record, Setup }
+
+with test_tabs
+
+const refusal = "That link couldn’t be opened. It may be cut short or mistyped."
+const given_up = "Mar 1, 2027 | Old Gannet | 3 × 3 | 12 | Gave up"
+
+fn address_of(record: Record) -> Text { "/#{link_to(record) else panic("the book is open")}" }
+
+fn finished_game() -> Text { address_of(record_of(pip_match, six_lots)) }
+
+// Its clock stops at Red's call at 14.
+fn unfinished_game() -> Text { address_of(record_of(friends, six_lots[..2])) }
+
+fn paste(tab: BrowserTab, address: Str) {
+  tab.visit(address)
+  wait(2s)
+}
+
+// Opens the address over this page, or else in a new tab of the same browser.
+fn follow(tab: BrowserTab, address: Str) -> BrowserTab {
+  shown = if each(true, false) { tab } else { open_blank_tab() }
+  paste(shown, address)
+  shown
+}
+
+fn open_blues_call() -> BrowserTab {
+  tab = open_game(friends)
+  tab.press("d")
+  tab
+}
+
+fn is_blues_call(tab: BrowserTab) -> Bool {
+  not is_asking(tab) and headline(tab) == "Blue’s call" and price(tab) == "11"
+}
+
+test "a pasted link asks first, and once it's declined, a reload doesn't ask again" {
+  tab = open_blues_call()
+  saved = tab.stored(:local, "game")
+  paste(tab, finished_game())
+  expect is_asking(tab)
+  if each(true, false) { answer(tab, false) } else { tab.press("escape") }
+  expect tab.address() == "/"
+  tab.reload()
+  wait(2s)
+  expect is_blues_call(tab) and tab.stored(:local, "game") == saved
+
+  paste(tab, finished_game())
+  answer(tab, true)
+  expect lots_reviewed(tab) == 6 and tab.address() == "/"
+}
+
+test "a link that's cut short or can't be read changes nothing, and a notice says so" {
+  tab = open_blues_call()
+  (saved, whole) = (tab.stored(:local, "game"), finished_game())
+  shown = follow(tab, each(whole[..whole.size - 1], "/#gam", "/#game=%ff%🐟"))
+  expect shown.is_visible(refusal) and is_blues_call(shown)
+  expect shown.stored(:local, "game") == saved and shown.address() == "/"
+}
+
+test "a link asks first just if the game is unfinished, and a person has made a choice in it" {
+  set_time_limit(120s)
+  (tab, asks) = match each(0..5) {
+    0 => (open_game(friends), false)
+    1 => (open_game(pip_match), false)
+    2 => (open_game(friends, six_lots), false)
+    3 => (open_game(friends, [(2, 4)]), true)
+    else => (open_game(against_gannet, [(2, 4)]), true)
+  }
+
+  shown = follow(tab, unfinished_game())
+  expect is_asking(shown) == asks
+  if asks { answer(shown, true) }
+  expect tab.is_visible("Lot 3") and price(tab) == "14" and shown.address() == "/"
+  expect not shown.is_visible(refusal) and tab.stored(:local, "logbook") is none
+}
+
+test "a link gives up a match that's under way, once, and its own game is never logged" {
+  set_time_limit(120s)
+  tab = open_game(gannet_match)
+  let_it_drop(tab)
+  paste(tab, finished_game())
+  expect tab.has_text(css("dialog"), "That gives up this match")
+  answer(tab, false)
+  expect tab.is_visible("Open the book") and tab.stored(:local, "logbook") is none
+
+  won = record_of(pip_match, [(2, 4), (3, 7), (7, 1), (13, 0)])
+  shown = follow(tab, address_of(won.rewound(won.moves.size - 1).opened()))
+  answer(shown, true)
+  expect shown.count(css(".need")) == 2
+  shown.click("A1, free")
+  expect headline(shown) == "You win!" and logged(shown) == [given_up]
+}
+
+test "a link doesn't replace a game that another tab has begun, heard of or not" {
+  newer = json.encode(Record { setup: friends, id: 1, moves: List.filled(15, :wait) })
+  tab = open_game(friends)
+  if each(true, false) {
+    tab.store(:local, "game", newer, is_heard: false)
+    paste(tab, finished_game())
+    expect tab.is_visible("Another tab has played on, so here’s its game in place of the link’s.")
+  } else {
+    tab.press("d")
+    paste(tab, finished_game())
+    tab.store(:local, "game", newer, is_heard: each(true, false))
+    answer(tab, true)
+  }
+
+  expect tab.stored(:local, "game") == newer and price(tab) == "9"
+}
+
+test "a link that's pasted over another's question takes its place" {
+  tab = open_blues_call()
+  paste(tab, finished_game())
+  paste(tab, unfinished_game())
+  answer(tab, true)
+  expect tab.is_visible("Lot 3") and price(tab) == "14" and tab.count(css("dialog")) == 0
+}
+
+test "a link that opens closes the dialog that was showing" {
+  tab = open_game(friends)
+  tab.click(each("How to play", "Logbook", "New game"))
+  paste(tab, unfinished_game())
+  expect tab.is_visible("Lot 3") and tab.count(css("dialog")) == 0
+}
+
+test "a replay can't be undone over a link's game" {
+  tab = open_review()
+  tab.click("Replay")
+  paste(tab, unfinished_game())
+  expect tab.is_visible("Undo")
+  answer(tab, true)
+  expect price(tab) == "14" and not tab.is_visible("Undo")
+}
+
+test "a left bid doesn't carry over to a link's game, even a later point of the same one" {
+  tab = open_game(against_gannet)
+  tab.click("Leave a bid of 0")
+  tab.visit(address_of(Record { setup: against_gannet, moves: List.filled(16, :wait) }))
+  wait(5s)
+  expect headline(tab) == "Your call" and price(tab) == "8"
+}
+
+test "a link opens over a save that can't be read, even if the browser can't save" {
+  tab = open_blank_tab()
+  tab.store(:local, "game", "fish")
+  tab.set_storage_full(each(true, false))
+  paste(tab, address_of(Record { setup: friends, moves: List.filled(14, :wait) }))
+  expect tab.is_visible("Your saved game couldn’t be read, so this is a new one.")
+  expect headline(tab) == "Red’s call" and price(tab) == "10"
+}
