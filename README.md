@@ -39,7 +39,7 @@ These must always hold:
 
 Opening a link, in a new tab or over a page that's showing, puts its game in place of the current one, with the price book open. It asks first if the current game is unfinished and a person has made a choice in it. An unfinished game plays on, and Take back goes through its earlier choices. A finished one opens at its review. The address then goes back to the plain one, as it does if you decline. A link that's cut short, can't be read or breaks the rules changes nothing, and a notice says so.
 
-**A game has no link while its book is closed,** since the link would show that game's needs and hints in another browser. So there Copy link asks to open the book first, which gives up a match that's under way. The owner hasn't settled this: the ticket asked for a link to any game in play, and the closed book's rule above was put first.
+**A game has no link while its book is closed,** since the link would show that game's needs and hints in another browser. So until it ends or its book is opened, Copy link only says to open the book first. The owner hasn't settled this: the ticket asked for a link to any game in play, and the closed book's rule above was put first.
 
 These must always hold:
 - A link opens just the game that was copied, move for move, however either game has gone on since.

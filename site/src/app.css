@@ -13,9 +13,18 @@ nav { display: flex }
 
 main { display: grid; grid-template-columns: minmax(0, 1fr) 24rem; gap: 1rem }
 
+/* At these widths, the title would otherwise take another line beside the five buttons. */
+@media (52rem < width < 58rem) {
+  nav button { padding-inline: 0.25rem }
+}
+
 @media (max-width: 52rem) {
   .page { max-width: 34rem; padding: 0.5rem }
   h1 { font-size: 1.3rem }
   hgroup p, .words { display: none }
   main { grid-template-columns: minmax(0, 1fr); gap: 0.5rem }
+}
+
+@media (max-width: 21rem) {
+  header { gap: 0 }
 }

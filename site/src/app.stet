@@ -13,10 +13,12 @@ import ./new_game { NewGame }
 import ./quay { Quay }
 import ./session
 import ./settings
+import ./share { Copier, CopyByHand }
 
 const config = site.Config { base: "./", wasm: ["site/src/solver"] }
 
 with Clerk = clerk.InWorker {}
+with Copier = share.ToClipboard {}
 
 // No game is saved without first checking that another tab hasn't moved.
 claim never uses Storage.set except [
@@ -40,6 +42,7 @@ task follow_link {
   await sleep(1ms)
   if await session.open_link(router.fragment()) {
     (@is_setting_up, @shows_help, @shows_logbook) = (false, false, false)
+    share.put_away()
   }
 
   router.replace(router.with_current_query("?"))
@@ -66,6 +69,7 @@ view Page() {
           disabled={session.before_last_choice is none}
           on.click={session.take_back()}
         />
+        <Tool icon={icons.link} label="Copy link" on.click={await share.copy_link()}/>
         <Tool icon={icons.book_open} label="Logbook" on.click={@shows_logbook = true}/>
         <Tool icon={icons.info} label="How to play" on.click={@shows_help = true}/>
         <Tool icon={icons.circle_plus} label="New game" on.click={@is_setting_up = true}/>
@@ -75,6 +79,7 @@ view Page() {
     <toasts.ToastList/>
     if @shows_help { <Help on.close={@shows_help = false}/> }
     if @shows_logbook { <LogPages on.close={@shows_logbook = false}/> }
+    if share.uncopied is some(address) { <CopyByHand address={address}/> }
     if @is_setting_up {
       <NewGame
         current={session.setup}
