@@ -31,7 +31,11 @@ pub view Help(on.close) {
     </p>
     <h3>"Matches and the logbook"</h3>
     <p>
-      "A closed game against the computer is a match. Once you’ve bid, opening the book, starting another game or reviewing a logged one gives it up. The logbook keeps your score, and lists the newest {most_listed} matches with your mistakes and costly bids. Whatever you take back or replay after a match is practice, and isn’t logged."
+      "A closed game against the computer is a match. Once you’ve bid, opening the book, starting another game, reviewing a logged one or opening a link gives it up. The logbook keeps your score, and lists the newest {most_listed} matches with your mistakes and costly bids. Whatever you take back or replay after a match is practice, and isn’t logged."
+    </p>
+    <h3>"Links"</h3>
+    <p>
+      "Copy link gives you an address that holds the game as it stands, to show someone or to ask what they’d do. Opening it puts that game in place of the current one, with the price book open. So a closed game has no link until it ends or you open the book."
     </p>
     <div class="wide-only">
       <h3>"Keys"</h3>

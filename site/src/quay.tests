@@ -79,6 +79,16 @@ test "on any screen, the notice that a game can't be saved covers nothing that's
   expect_notices_out_of_the_way(tab, 1)
 }
 
+test "on any screen, the notices about links cover nothing that's played with" {
+  set_time_limit(120s)
+  tab = open_game(gannet_match)
+  tab.visit("/#game=")
+  wait(1s)
+  expect_notices_out_of_the_way(tab, 1)
+  tab.click("Copy link")
+  expect_notices_out_of_the_way(tab, 2)
+}
+
 test "on a narrow phone, the bid buttons are in the same place in lot 2 as in lot 1" {
   (width, height) = each((360, 740), (320, 640))
   tab = open_game(against_gannet)

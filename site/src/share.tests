@@ -143,3 +143,9 @@ test "a link keeps the rest of the page's address, and so does opening it" {
   other = open_elsewhere(tab.copied() else "")
   expect other.address() == "/index.html?from=quay" and other.count(css(".pitch")) == 9
 }
+
+test "How to play explains links" {
+  tab = open_game(friends)
+  tab.click("How to play")
+  expect tab.has_text(css(".help"), "Copy link gives you an address that holds the game")
+}
