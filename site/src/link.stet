@@ -7,7 +7,7 @@
 import crc
 import ./board { Stall }
 import ./game { Coins, Move }
-import ./record { Hall, Record, Setup }
+import ./record { Hall, Record, Setup, each_lot_takes_a_stall, is_legal_when_open, moves_lot_along }
 import ./rival { Rival }
 
 // With its #, a link adds at most 100 characters to the page's address.
@@ -29,10 +29,24 @@ fn moves_of(symbol: u8) -> List<Move> {
   if Stall.of(Int(symbol) - 'A') is some(stall) { [:place(stall)] } else { [] }
 }
 
+fn is_move(symbol: u8) -> Bool { symbol is 'a'..='y' | 'A'..='P' }
+
 // The symbols for the lots that have sold, and the drops since.
 fn write_moves(record: Record) -> (Text, Coins) {
+  claim result.0.bytes.flat_map(moves_of) + waits(result.1) == record.moves
+  claim result.0.size <= 33 and result.0.bytes.all(is_move)
+
   var symbols = "", drops: Coins = 0
-  for move in record.moves {
+  proof each_lot_takes_a_stall(record, 0)
+  for at, move in record.moves {
+    invariant symbols.bytes.flat_map(moves_of) + waits(drops) == record.moves[..at]
+    invariant symbols.bytes.all(is_move)
+    invariant record.position(at).stage != :placing or drops == 0
+    invariant symbols.size
+      == 2 * record.position(at).board.taken_count()
+        + if record.position(at).stage == :placing { 1 } else { 0 }
+
+    proof moves_lot_along(record, at)
     match move {
       :wait => drops += 1
       :buy => {
@@ -47,6 +61,9 @@ fn write_moves(record: Record) -> (Text, Coins) {
 }
 
 fn write_head(setup: Setup, seed: u16, drops: Coins) -> Text {
+  claim result.size == head_size and not result.bytes.has('z')
+  claim read_head(result) == some((Setup { ..setup, is_closed: false }, seed, drops))
+
   var head = ""
   head.push(letter(Int(setup.hall)))
   head.push(letter(if setup.rival is some(rival) { Int(rival) + 1 } else { 0 }))
@@ -77,24 +94,64 @@ fn read_head(head: [u8]) -> (Setup, u16, Coins)? {
 
 fn tail_for(body: [u8]) -> Text { "{crc.crc32(0, body).hex(8)}z" }
 
+fn sealed(body: Str) -> Text {
+  claim unsealed(result) == body.bytes
+
+  label + body + tail_for(body)
+}
+
+fn unsealed(link: Str) -> [u8]? {
+  rest = try link.bytes.strip_prefix(label)
+  if rest.size < tail_size { return none }
+  body = rest[..rest.size - tail_size]
+  if rest[body.size..] == tail_for(body).bytes { body } else { none }
+}
+
 // A link opens with the price book open, so a game has none while its own is closed.
 pub fn link_to(record: Record) -> Text? {
+  claim (result is none) == record.is_book_closed()
+  claim if result is some(link) { "#".size + link.size <= 100 }
+  claim if result is some(link) { link.bytes.find('z') == link.size - 1 }
+
   if record.is_book_closed() { return none }
   (symbols, drops) = write_moves(record)
-  body = write_head(record.setup, record.seed, drops) + symbols
-  label + body + tail_for(body)
+  sealed(write_head(record.setup, record.seed, drops) + symbols)
 }
 
 // The game that a link holds, as a new one with this id.
 pub fn game_in(link: Str, id: Int) -> Record? {
-  if link.size > longest { return none }
-  rest = try link.bytes.strip_prefix(label)
-  if rest.size < head_size + tail_size { return none }
-  body = rest[..rest.size - tail_size]
-  (setup, seed, drops) = try read_head(body[..head_size])
-  moves = body[head_size..].flat_map(moves_of) + waits(drops)
-  record = try Record.if_legal(setup, seed, moves, id)
+  // Its book is open, so it's never a match.
+  claim if result is some(record) { not record.setup.is_closed and record.id == id }
 
-  // This checks the tail, and refuses any symbol that meant nothing.
-  if link_to(record) == link { record } else { none }
+  if link.size > longest { return none }
+  body = try unsealed(link)
+  if body.size < head_size { return none }
+  symbols = body[head_size..]
+  if not symbols.all(is_move) { return none }
+  (setup, seed, drops) = try read_head(body[..head_size])
+  Record.if_legal(setup, seed, symbols.flat_map(moves_of) + waits(drops), id)
+}
+
+// A link opens just the game that was copied, move for move.
+pub proof fn opens_what_was_copied(copied: Record, link: Text, id: Int) {
+  require link_to(copied) == link
+  claim game_in(link, id) is some(opened)
+    and opened.setup == Setup { ..copied.setup, is_closed: false }
+    and opened.seed == copied.seed
+    and opened.moves == copied.moves
+
+  (symbols, drops) = write_moves(copied)
+  head = write_head(copied.setup, copied.seed, drops)
+  prove unsealed(link) == head.bytes + symbols.bytes
+  body = unsealed(link) else never
+  prove body[..head_size] == head.bytes and body[head_size..] == symbols.bytes
+  prove body[head_size..].flat_map(moves_of) + waits(drops) == copied.moves
+  prove body[head_size..].all(is_move)
+  prove read_head(body[..head_size]) == read_head(head)
+  proof is_legal_when_open(copied)
+}
+
+pub proof fn cut_short_opens_nothing(copied: Record, link: Text, stub: Text, id: Int) {
+  require link_to(copied) == link, stub.size < link.size, link.starts_with(stub)
+  claim game_in(stub, id) is none
 }
