@@ -7,7 +7,7 @@
 import crc
 import ./board { Stall }
 import ./game { Coins, Move }
-import ./record { Hall, Record, Setup, each_lot_takes_a_stall, is_legal_when_open, moves_lot_along }
+import ./record { Hall, Record, Setup, moves_lot_along }
 import ./rival { Rival }
 
 // With its #, a link adds at most 100 characters to the page's address.
@@ -37,11 +37,11 @@ fn write_moves(record: Record) -> (Text, Coins) {
   claim result.0.size <= 33 and result.0.bytes.all(is_move)
 
   var symbols = "", drops: Coins = 0
-  proof each_lot_takes_a_stall(record, 0)
   for at, move in record.moves {
     invariant symbols.bytes.flat_map(moves_of) + waits(drops) == record.moves[..at]
-    invariant symbols.bytes.all(is_move)
     invariant record.position(at).stage != :placing or drops == 0
+
+    // Each lot takes two symbols, and there are at most 16 lots.
     invariant symbols.size
       == 2 * record.position(at).board.taken_count()
         + if record.position(at).stage == :placing { 1 } else { 0 }
@@ -140,15 +140,12 @@ pub proof fn opens_what_was_copied(copied: Record, link: Text, id: Int) {
     and opened.seed == copied.seed
     and opened.moves == copied.moves
 
+  // The reader takes the link apart just where the writer joined it.
   (symbols, drops) = write_moves(copied)
   head = write_head(copied.setup, copied.seed, drops)
   prove unsealed(link) == head.bytes + symbols.bytes
   body = unsealed(link) else never
   prove body[..head_size] == head.bytes and body[head_size..] == symbols.bytes
-  prove body[head_size..].flat_map(moves_of) + waits(drops) == copied.moves
-  prove body[head_size..].all(is_move)
-  prove read_head(body[..head_size]) == read_head(head)
-  proof is_legal_when_open(copied)
 }
 
 pub proof fn cut_short_opens_nothing(copied: Record, link: Text, stub: Text, id: Int) {

@@ -96,7 +96,7 @@ fn replay(setup: Setup, moves: [Move]) -> List<Game> {
   positions
 }
 
-pub spec fn are_legal(setup: Setup, moves: [Move]) -> Bool {
+spec fn are_legal(setup: Setup, moves: [Move]) -> Bool {
   every at, move in moves { played(setup, moves[..at]).allows(move) }
 }
 
@@ -133,25 +133,6 @@ pub proof fn follows_the_rules(record: Record, at: Int) {
   require 0 <= at < record.moves.size
   claim record.position(at).allows(record.moves[at])
   claim record.position(at + 1) == record.position(at).after(record.moves[at])
-}
-
-// Whether the book is closed makes no difference to where moves lead.
-proof fn book_changes_no_play(setup: Setup, moves: [Move]) {
-  decreases moves.size
-  claim played(Setup { ..setup, is_closed: false }, moves) == played(setup, moves)
-
-  if moves.size > 0 { book_changes_no_play(setup, moves[..moves.size - 1]) }
-}
-
-pub proof fn is_legal_when_open(record: Record) {
-  claim are_legal(Setup { ..record.setup, is_closed: false }, record.moves)
-
-  prove every at in 0..record.moves.size {
-    played(Setup { ..record.setup, is_closed: false }, record.moves[..at]).allows(record.moves[at])
-  } by {
-    book_changes_no_play(record.setup, record.moves[..at])
-    follows_the_rules(record, at)
-  }
 }
 
 // All that the proofs about lots need to know of a move. They're much slower with the whole rules.
