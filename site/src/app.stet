@@ -45,7 +45,8 @@ task follow_link {
     share.put_away()
   }
 
-  router.replace(router.with_current_query("?"))
+  // A path that starts with two slashes can't be an Href, so that page goes by its folder.
+  router.replace(Href.on_this_site(router.url.cut('#').0) else "./")
 }
 
 view Page() {

@@ -136,12 +136,17 @@ test "a closed game gives no link until its book is opened, and asking gives not
   expect price(other) == price(tab) and other.count(css(".need")) == 2
 }
 
-test "a link keeps the rest of the page's address, and so does opening it" {
+// A tab's `address` hides an empty query, but a second link would show it.
+test "a link keeps the rest of the page's address, and opening it leaves just that" {
+  plain = each("/", "/index.html?from=the%20quay&new")
   tab = open_game(friends)
-  tab.visit("/index.html?from=quay")
+  tab.visit(plain)
+  wait(2s)
   tab.click("Copy link")
-  other = open_elsewhere(tab.copied() else "")
-  expect other.address() == "/index.html?from=quay" and other.count(css(".pitch")) == 9
+  address = tab.copied() else panic("the browser allows it")
+  other = open_elsewhere(address)
+  other.click("Copy link")
+  expect other.address() == plain and path_of(other.copied() else "") == path_of(address)
 }
 
 test "How to play explains links" {
