@@ -60,16 +60,18 @@ These must always hold:
 - Red hears the first lot's opening price, and the sides then take turns to open, whoever bought.
 - "Waiting was better" means that waiting forces a win and buying doesn't. A purchase that only wastes coins is called "a high price, but not a mistake". Waits and stalls are judged in the same way.
 - A lot's "worth" is only a guide: half the difference that the placement makes to the need, rounded down.
-- The game is saved in the browser at each move, and all of its tabs share it. A tab that hasn't yet heard of another's move drops its own move, take-back, replay, undo, new game, logged review or opening of the book, and catches up.
+- The game is saved in the browser at each move, and all of its tabs share it. A tab that hasn't yet heard of another's move drops its own move, take-back, replay, undo, new game, logged review, link or opening of the book, and catches up.
 - If the browser can't save, the game goes on, and a notice says so until it's dismissed or a save works. A save that's spoiled while the page is open isn't announced, since the game on the screen goes on and replaces it.
 - The tab that moved last runs the clock and the computer's moves. Another takes over if it's 0.4 seconds late.
 - A left bid lasts while its lot's price falls. A purchase, a take-back or a new game ends it, in whichever tab, and so does a reload.
-- A replay can be undone for ten seconds, and longer while the pointer is on Undo, but not once a new game begins, a logged match is reviewed or another tab moves.
+- A replay can be undone for ten seconds, and longer while the pointer is on Undo, but not once a new game begins, a logged match is reviewed, a link is opened or another tab moves.
 - Open the book only asks when that gives up a match. Before your first bid, or between friends, it opens at once. A left bid starts a match when the clock first waits or buys for you.
 - The clock goes on while a question shows. A match that ends meanwhile is won or lost, and a yes does nothing if another tab has changed to a different game.
 - A match's date is the day that it ended or was given up, in the reader's time zone. The list is in the order entered, whatever the device's clock said.
 - The logbook keeps a random number for each match that it has counted, even after it's cleared, so that none is counted again. That's about 17 bytes a match.
 - A logbook that couldn't be saved is tried again at each move, and is lost if the page closes first. One that's spoiled while the page is open goes on, as a game does.
+- A link's game is never a match, and Play again after it is open. It keeps the computer's whims, so the same play gets the same replies. It may share the 24 coins in any way, as a save may.
+- Anything after a # in the address is taken for a link, and is cleared even if it can't be opened. A link has a checksum, against slips in copying it by hand. One that opens closes any dialog that was showing.
 - The bid buttons stay in one place throughout a game, at any width from 320 px up.
 - Notices appear in the sky over the market, where they cover no stall or bid button while the page is scrolled to its top, as it is after a replay. A phone has room for two, and a third comes into view when one of those goes.
 - If the solver can't be loaded, or runs out of memory, the page says so. Two friends can still play, without needs, hints or a review, and a computer rival waits.
@@ -91,6 +93,11 @@ The logbook, in logbook.stet:
 - Entering a match puts it first, keeps the newest 50, and adds one to the right count for its own rival and market, by who has the row. A win lowers the fewest coins if it began with fewer, and no other score changes.
 - Entering a match that was ever counted changes nothing, even after a clearing, which empties the list and the score. No match is listed twice, and adding the figures later changes no match and no score.
 
+Links, in link.stet:
+- A game has a link just when its book isn't closed. With its #, that adds at most 100 characters to an address.
+- Reading a game's link gives the same market, starting coins, rival and moves. No link that's cut short gives any game.
+- Whatever text is read, any game that it gives has only legal moves, and an open book.
+
 The analysis, against a short definition of best play under those same rules, in best_play.stet:
 - The need that the book gives is exactly the fewest coins with which that side can force a win (book.stet).
 - The solver ends, and leaves out no board that a game can reach. So the book has a need for every position of its market, and the computer has a legal move in every unfinished one. Old Gannet never gives up a forced win (solver.stet, rival.stet).
@@ -103,7 +110,7 @@ The analysis, against a short definition of best play under those same rules, in
 
 Where the proofs stop:
 - They're about the values that the views are given. None says what's drawn, or that a view asks about the right position.
-- "Always has an answer" supposes that memory and the stack don't run out. It covers the solver, the book and the rivals. The claims about saved games, the logbook, the review and the hints hold whenever those give an answer, and that they do is only tested.
+- "Always has an answer" supposes that memory and the stack don't run out. It covers the solver, the book and the rivals. The claims about saved games, the logbook, links, the review and the hints hold whenever those give an answer, and that they do is only tested.
 
 ## What's checked as it runs
 - A saved game's moves are checked against the rules whenever it's read or changed. One that fails to read gives way to a new game.
@@ -117,6 +124,7 @@ Where the proofs stop:
 - All that the page draws and saves, including the chart, the ledger, left bids, taking back, and a tab that acts just before it hears of another tab's move.
 - That the page shows nothing of a closed book, and that its buttons and keys take nothing back. Its views are given no book until the game ends or the book is opened.
 - That the page asks before giving up or clearing, and enters each match that the rules pick. One test has two tabs press buttons at random, and checks the count after each press.
+- That the page copies a game's link, opens it, asks first and clears the address, and that a link with one character wrong is refused. The tests fake the browser's refusal to copy.
 - A logged match's mistakes and costly bids, and a logbook that can't be read or saved.
 - That the ledger and the logbook need no sideways scrolling, at a sample of widths from 320 px up.
 - That the bid buttons stay put, even as the book is opened, and that notices cover neither them nor the stalls. quay.tests measures that in Chromium, at a sample of sizes from 320 px wide up.
@@ -135,6 +143,7 @@ It's all in site/src.
 | best_play, needs, numbering, solver, book | The price book and its proof. The solver runs as Wasm, in a worker |
 | rival, hints, mistakes, late_waits, remarks | What's read from the book |
 | logbook | Which matches are entered, their list and the score |
+| link | A game as the end of an address |
 | session, log_keeper, clerk, settings, commands | The page's state, its worker and its keys |
 | those ending in _lemmas | The steps of the longer proofs |
 | app, quay and the rest | The views, most with a style sheet of the same name |
