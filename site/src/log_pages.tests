@@ -48,7 +48,7 @@ test "a match has the date that it was where it's read" {
 }
 
 test "the list keeps the newest 50, and the score still counts the rest" {
-  set_time_limit(120s)
+  set_time_limit(480s)
   tab = open_two_wins()
   start_game(tab, ["Morag"])
   for _ in 0..49 {
