@@ -85,32 +85,32 @@ The rules, in game.stet, board.stet and record.stet:
 - The buyer may pick any free stall. That gives them the stall, changes no other, and never wins the game for the rival.
 - A side has won just when it has an unbroken row, as rows.stet defines that in rows and columns. The two can't both have one, and a full market always has a winner.
 - A saved game's positions are those that its moves lead to by these rules. Adding a move or going back keeps its setup and its earlier moves.
-- The move that Take back is given is the last one in which a person had a choice.
-- The book counts as closed just when the game began so, hasn't been opened, and has no row yet. Going back is refused just then, and otherwise leads to an open game. No move closes an opened book.
+- Take back leads to the last move in which a person had a choice.
+- A book that began closed stays so until it's opened or the game ends, and no move closes it again. Going back is refused just while it's closed, and always leads to an open game.
 
 The logbook, in logbook.stet:
-- A match is picked for entry at the move that ends it, and at no earlier move. Another game or an opened book gives it up just if it's under way, and there's no other way out of one that leaves it uncounted. Practice, open games, games between friends and games that are already over are never picked.
+- A match is due to be entered at the move that ends it, and at no earlier move. One that's under way is also due when its book is opened or another game takes its place. Nothing else is ever due: not practice, an open game, a game between friends or one that was already over.
 - Entering a match puts it first, keeps the newest 50, and adds one to the right count for its own rival and market, by who has the row. A win lowers the fewest coins if it began with fewer, and no other score changes.
 - Entering a match that was ever counted changes nothing, even after a clearing, which empties the list and the score. No match is listed twice, and adding the figures later changes no match and no score.
 
 Links, in link.stet:
 - A game has a link just when its book isn't closed. With its #, that adds at most 100 characters to an address.
 - Reading a game's link gives the same market, starting coins, rival and moves. No link that's cut short gives any game.
-- Whatever text is read, any game that it gives has only legal moves, and an open book.
+- Any game that a link gives has an open book and only legal moves, since each is checked as the link is read.
 
 The analysis, against a short definition of best play under those same rules, in best_play.stet:
 - The need that the book gives is exactly the fewest coins with which that side can force a win (book.stet).
 - The solver ends, and leaves out no board that a game can reach. So the book has a need for every position of its market, and the computer has a legal move in every unfinished one. Old Gannet never gives up a forced win (solver.stet, rival.stet).
 - A purchase is judged a mistake only if waiting would have forced a win and buying can't, and the other way round for a wait. No forced bid is a mistake, and nor is any move in a game that's already lost. A forced win changes hands at each mistake, and nowhere else (mistakes.stet).
 - The review is given every lot that was placed, in order, with its real buyer, price and stall. Each has all the mistakes that were made in that lot, once and in order, and no others (lots.stet, remarks.stet).
-- A purchase wastes no coins if it was free, finished the row or was the only way to win, or if waiting would have let the rival buy at the very next price and finish a row.
+- A purchase is never a high price if it was free, finished the row or was the only way to win, or if waiting would have let the rival buy at the very next price and finish a row.
 - A late wait that's noted was at a price that its lot fell past. The rules didn't force it, it wasn't a mistake, and its cost is exactly the rise in that side's need, by the book. A lot notes at most one for each side, in the order played, and leaves one out only for a costlier one by the same side, or an equal one that came first (late_waits.stet).
-- A lot's findings are sorted by the move that each is about. That they're all there is only tested.
 - The prices and stalls that the hints and the review find to be winning are just those that force a win. The advice on a bid says which of buying and waiting does, and says that there's no forced win just when that's so (hints.stet).
 
 Where the proofs stop:
-- They're about the values that the views are given. None says what's drawn, or that a view asks about the right position.
-- "Always has an answer" supposes that memory and the stack don't run out. It covers the solver, the book and the rivals. The claims about saved games, the logbook, links, the review and the hints hold whenever those give an answer, and that they do is only tested.
+- They're about the rules, and not the page that uses them. None says what's drawn, what a button does, or that the page asks about the right position.
+- None covers saving, or keeping tabs in step. So it's proved that a logbook counts no match twice, but not that every match reaches the saved one. REVIEWS.md has a case where matches are lost.
+- The solver, the book and the rivals are proved always to give an answer, unless memory or the stack runs out. The claims about saved games, the logbook, links, the review and the hints hold whenever those give an answer, and that they do is only tested.
 
 ## What's checked as it runs
 - A saved game's moves are checked against the rules whenever it's read or changed. One that fails to read gives way to a new game.
@@ -120,12 +120,13 @@ Where the proofs stop:
 
 ## What's only tested
 - A lot's worth, the figure on each hinted stall, which other purchases are high prices and what they cost, and which stalls light up as the winning row.
+- That a lot's report has all of its findings, in the order played. The proof that they're sorted trusts the code's own count of when each was played.
 - The review's sentences, and the purses and needs that they quote. The expected figures come from a separate search, and include a 4 × 4 game of twelve lots.
 - All that the page draws and saves, including the chart, the ledger, left bids, taking back, and a tab that acts just before it hears of another tab's move.
 - That the page shows nothing of a closed book, and that its buttons and keys take nothing back. Its views are given no book until the game ends or the book is opened.
-- That the page asks before giving up or clearing, and enters each match that the rules pick. One test has two tabs press buttons at random, and checks the count after each press.
+- That the page asks before giving up or clearing, and enters each match that's due. One test has two tabs press buttons at random, and checks the count after each press.
 - That the page copies a game's link, opens it, asks first and clears the address, and that a link with one character wrong is refused. The tests fake the browser's refusal to copy.
-- A logged match's mistakes and costly bids, and a logbook that can't be read or saved.
+- A logged match's mistakes and costly bids, and a logbook that can't be read or saved. No test has a second tab save after a save has failed.
 - That the ledger and the logbook need no sideways scrolling, at a sample of widths from 320 px up.
 - That the bid buttons stay put, even as the book is opened, and that notices cover neither them nor the stalls. quay.tests measures that in Chromium, at a sample of sizes from 320 px wide up.
 - The two opening needs that New game quotes, which are written out in record.stet.
