@@ -1,0 +1,114 @@
+// What becomes of a change that the browser refuses to save.
+import test_tabs { BrowserTab, css, open_tab, wait }
+import ./page_helpers {
+  answer, friends, gannet_match, headline, let_it_drop, logged, open_game, price, purses, scores,
+  start_game,
+}
+
+with test_tabs
+
+const lost = "Mar 1, 2027 | Old Gannet | 3 × 3 | 12 | Lost | 0 | "
+const given_up = "Mar 1, 2027 | Old Gannet | 3 × 3 | 12 | Gave up"
+
+fn give_up_for(tab: BrowserTab, rival: Str) {
+  start_game(tab, [rival])
+  answer(tab, true)
+}
+
+fn play_to_the_end(tab: BrowserTab) {
+  while not headline(tab).contains("win") {
+    if tab.count(css(".wait[aria-disabled=false]")) > 0 { tab.click("Let it drop") }
+    wait(2s)
+  }
+}
+
+fn clear_logbook(tab: BrowserTab) {
+  tab.click("Logbook")
+  tab.click("Clear the logbook")
+  answer(tab, true)
+  tab.click("Close")
+}
+
+// Chromium has room for this many characters of keys and values. Stet uses about 100 for each slot,
+// under keys that a test doesn't see.
+const quota = 5 * 1024 * 1024
+
+fn leave_room_for(tab: BrowserTab, characters: Int) {
+  used = tab.stored_keys(:local).sum(key => key.size + (tab.stored(:local, key) else "").size)
+  tab.store(:local, "filler", "x".repeat(quota - used - "filler".size - characters))
+}
+
+test "a tab whose logbook didn't fit adds its match to another tab's, and goes on saving" {
+  set_time_limit(180s)
+  tab = open_game(gannet_match)
+  other = open_tab("/")
+  let_it_drop(tab)
+  leave_room_for(tab, 250)
+  give_up_for(tab, "Pip")
+  tab.click("OK")
+  expect tab.stored(:local, "logbook") is none and other.is_visible("Pip")
+  tab.store(:local, "filler", none)
+  let_it_drop(other)
+  give_up_for(other, "Old Gannet")
+  other.close()
+  play_to_the_end(tab)
+  for _ in 0..2 {
+    rows = logged(tab)
+    expect rows.size == 3 and rows[0].starts_with(lost)
+    expect scores(tab) == ["Pip | 3 × 3 | 0 | 0 | 1", "Old Gannet | 3 × 3 | 0 | 1 | 1"]
+    tab.reload()
+    wait(2s)
+  }
+}
+
+test "a match that two tabs gave up counts once, or not at all if the logbook is then cleared" {
+  set_time_limit(120s)
+  is_cleared = each(false, true)
+  tab = open_game(gannet_match)
+  other = open_tab("/")
+  let_it_drop(tab)
+  tab.set_storage_full(true)
+  give_up_for(tab, "Pip")
+  tab.click("OK")
+  tab.set_storage_full(false)
+  let_it_drop(other)
+  give_up_for(other, "Old Gannet")
+  if is_cleared { clear_logbook(other) }
+  other.close()
+  earlier: List<Text> = if is_cleared { [] } else { [given_up] }
+  expect logged(tab) == earlier
+  play_to_the_end(tab)
+  for _ in 0..2 {
+    rows = logged(tab)
+    expect rows[0].starts_with(lost) and rows[1..] == earlier
+    expect scores(tab) == ["Old Gannet | 3 × 3 | 0 | 1 | {earlier.size}"]
+    tab.reload()
+    wait(2s)
+  }
+}
+
+test "a tab drops its unsaved moves for another tab's, and saves again from there" {
+  tab = open_game(friends, [(2, 4), (4, 7)])
+  other = open_tab("/")
+  while price(tab) != "10" {
+    tab.click(css(".wait[aria-disabled=false]"))
+    wait(1s)
+  }
+
+  tab.set_storage_full(true)
+  tab.click("Buy for 10")
+  tab.click("C3, free")
+  tab.click("OK")
+  wait(2s)
+  tab.set_storage_full(false)
+  other.click(css(".side-red .wait"))
+  wait(2s)
+  for shown in [tab, other] {
+    expect headline(shown) == "Blue’s call" and price(shown) == "9" and shown.is_visible("Lot 3")
+    expect purses(shown) == ["14 coins", "10 coins"]
+  }
+
+  tab.click(css(".side-blue .wait"))
+  tab.reload()
+  expect headline(tab) == "Red’s call" and price(tab) == "8"
+}
