@@ -1,9 +1,11 @@
 // What becomes of a change that the browser refuses to save.
+import random
 import test_tabs { BrowserTab, css, open_tab, wait }
 import ./page_helpers {
   answer, friends, gannet_match, headline, let_it_drop, logged, open_game, price, purses, scores,
   start_game,
 }
+import ./record { Setup }
 
 with test_tabs
 
@@ -111,4 +113,52 @@ test "a tab drops its unsaved moves for another tab's, and saves again from ther
   tab.click(css(".side-blue .wait"))
   tab.reload()
   expect headline(tab) == "Red’s call" and price(tab) == "8"
+}
+
+// Bids, and gives up the match for one with these coins. Returns the coins that it began with.
+fn give_up_for_coins(tab: BrowserTab, coins: Int) -> Text {
+  tab.press("d")
+  tab.click("New game")
+  given_up_coins = tab.value(css("input[type=range]"))
+  tab.type(css("input[type=range]"), "{coins}")
+  tab.click("Open the market")
+  answer(tab, true)
+  given_up_coins
+}
+
+fn logged_coins(tab: BrowserTab) -> List<Text> {
+  logged(tab).map(row => "{row.split_text(" | ").list()[3]}").sorted()
+}
+
+fn position(tab: BrowserTab) -> List<Text> { purses(tab) + [price(tab), headline(tab)] }
+
+// No two of these matches start with the same coins, so that tells them apart. `due` has each that
+// a tab has given up since the last clearing, whether or not that could be saved.
+test "whenever storage fills, a move with room brings all tabs together, with each match once" {
+  set_time_limit(180s)
+  var dice = random.new(each(1, 2, 3, 4)), due = Set<Text>(), is_full = false, coins = 4
+  tabs = [open_game(Setup { ..gannet_match, red_coins: 20 }), open_tab("/")]
+  while coins < 20 {
+    if dice.below(2) == 0 { is_full = not is_full }
+    tab = tabs[dice.below(2)]
+    tab.set_storage_full(is_full)
+    if not is_full and dice.below(5) == 0 and not logged(tab).is_empty() {
+      clear_logbook(tab)
+      due = Set()
+      expect tabs.all(shown => logged(shown) == [])
+      continue
+    }
+
+    due.add(give_up_for_coins(tab, coins))
+    coins += 1
+    wait(10s)
+    if is_full { continue }
+    fresh = open_tab("/")
+    for shown in [fresh, tabs[0], tabs[1]] {
+      expect position(shown) == position(tab)
+      expect logged_coins(shown) == due.keys().sorted()
+    }
+
+    fresh.close()
+  }
 }
