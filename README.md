@@ -32,6 +32,7 @@ The logbook outlasts a reload, and all tabs share it. One that can't be read is 
 These must always hold:
 - Until a closed game ends or its book is opened, the page gives away nothing that the book knows about it, and no move can be taken back.
 - Each match that ends or is given up is counted exactly once, and only clearing the logbook changes that, in any tab.
+- Once there's room, every tab saves again, and each match that it holds is counted exactly once, unless the logbook has been cleared since.
 - The bid buttons never move during a game, even when the book is opened.
 
 ## Links
@@ -53,6 +54,7 @@ These must always hold:
 - **A save that can't be read is announced,** once, and gives way to a new game. Its text is kept in the browser, under "game.unread".
 - **A killed browser may lose its last moves,** up to a minute of them. A game does outlast a reload.
 - **New game, Play again and Take back are final.** Only Replay can be undone.
+- **What another tab has saved stands.** A tab whose save failed catches up with it, drops its unsaved moves, and saves again from there. It adds its unsaved matches to the logbook, unless that has since been cleared. A match that both tabs entered counts once, as first saved.
 - **A press may be lost when two tabs save within milliseconds,** since a browser has no lock on its storage.
 
 ## Where the brief was silent
@@ -69,7 +71,9 @@ These must always hold:
 - The clock goes on while a question shows. A match that ends meanwhile is won or lost, and a yes does nothing if another tab has changed to a different game.
 - A match's date is the day that it ended or was given up, in the reader's time zone. The list is in the order entered, whatever the device's clock said.
 - The logbook keeps a random number for each match that it has counted, even after it's cleared, so that none is counted again. That's about 17 bytes a match.
-- A logbook that couldn't be saved is tried again at each move, and is lost if the page closes first. One that's spoiled while the page is open goes on, as a game does.
+- A logbook that couldn't be saved is tried again at each move, and within a second of a pause in another tab's moves. A match that's added late goes to the top of the list, with its own date. A logbook that's spoiled while the page is open goes on, as a game does.
+- A clearing that couldn't be saved spares the matches that another tab has saved since, and is dropped if those are more than the list holds. For other tabs' unsaved matches, it counts from when it's saved.
+- A match that began and was still in play among a tab's dropped moves isn't logged. One that the tab gave up or finished is, even if another tab plays on in it.
 - A link's game is never a match, and Play again after it is open. It keeps the computer's whims, so the same play gets the same replies. It may share the 24 coins in any way, as a save may.
 - Anything after a # in the address is taken for a link, and is cleared even if it can't be opened. A link has a checksum, against slips in copying it by hand. One that opens closes any dialog that was showing.
 - The bid buttons stay in one place throughout a game, at any width from 320 px up.
@@ -109,7 +113,7 @@ The analysis, against a short definition of best play under those same rules, in
 
 Where the proofs stop:
 - They're about the rules, and not the page that uses them. None says what's drawn, what a button does, or that the page asks about the right position.
-- None covers saving, or keeping tabs in step. So it's proved that a logbook counts no match twice, but not that every match reaches the saved one. REVIEWS.md has a case where matches are lost.
+- None covers saving, or keeping tabs in step. So it's proved that a logbook counts no match twice, but not that every match reaches the saved one.
 - The solver, the book and the rivals are proved always to give an answer, unless memory or the stack runs out. The claims about saved games, the logbook, links, the review and the hints hold whenever those give an answer, and that they do is only tested.
 
 ## What's checked as it runs
@@ -126,7 +130,8 @@ Where the proofs stop:
 - That the page shows nothing of a closed book, and that its buttons and keys take nothing back. Its views are given no book until the game ends or the book is opened.
 - That the page asks before giving up or clearing, and enters each match that's due. One test has two tabs press buttons at random, and checks the count after each press.
 - That the page copies a game's link, opens it, asks first and clears the address, and that a link with one character wrong is refused. The tests fake the browser's refusal to copy.
-- A logged match's mistakes and costly bids, and a logbook that can't be read or saved. No test has a second tab save after a save has failed.
+- A logged match's mistakes and costly bids, and a logbook that can't be read or saved.
+- That a tab saves again after a failure. One test has two tabs give up matches and clear the logbook at random while storage fills and empties, and compares them after each move that had room.
 - That the ledger and the logbook need no sideways scrolling, at a sample of widths from 320 px up.
 - That the bid buttons stay put, even as the book is opened, and that notices cover neither them nor the stalls. quay.tests measures that in Chromium, at a sample of sizes from 320 px wide up.
 - The two opening needs that New game quotes, which are written out in record.stet.
@@ -145,7 +150,7 @@ It's all in site/src.
 | rival, hints, mistakes, late_waits, remarks | What's read from the book |
 | logbook | Which matches are entered, their list and the score |
 | link | A game as the end of an address |
-| session, log_keeper, clerk, settings, commands | The page's state, its worker and its keys |
+| session, log_keeper, keeping, clerk, settings, commands | The page's state, its worker and its keys |
 | those ending in _lemmas | The steps of the longer proofs |
 | app, quay and the rest | The views, most with a style sheet of the same name |
 

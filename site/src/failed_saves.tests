@@ -1,9 +1,11 @@
 // What becomes of a change that the browser refuses to save.
+import json
 import random
 import test_tabs { BrowserTab, css, open_tab, wait }
+import ./logbook { Entry, Logbook }
 import ./page_helpers {
-  answer, friends, gannet_match, headline, let_it_drop, logged, open_game, price, purses, scores,
-  start_game,
+  answer, friends, gannet_match, headline, let_it_drop, logged, open_game, open_two_wins, record_of,
+  price, purses, scores, start_game,
 }
 import ./record { Setup }
 
@@ -161,4 +163,65 @@ test "whenever storage fills, a move with room brings all tabs together, with ea
 
     fresh.close()
   }
+}
+
+test "a match that one tab gave up and another lost counts as first saved" {
+  set_time_limit(120s)
+  tab = open_game(gannet_match)
+  let_it_drop(tab)
+  tab.set_storage_full(true)
+  give_up_for(tab, "Pip")
+  tab.set_storage_full(false)
+
+  // Another tab played it out, and this one was frozen until then.
+  whole = record_of(gannet_match, [(3, 0), (9, 1), (7, 4), (10, 5)])
+  var theirs = Logbook()
+  theirs.enter(Entry { at: Clock.now(), record: whole })
+  is_heard = each(true, false)
+  tab.store(:local, "game", json.encode(whole), is_heard: is_heard)
+  tab.store(:local, "logbook", json.encode(theirs), is_heard: is_heard)
+  tab.press("d")
+  wait(2s)
+  expect headline(tab) == "Old Gannet wins!" and tab.count(css(".toast")) == 0
+  expect scores(tab) == ["Old Gannet | 3 × 3 | 0 | 1 | 0"]
+}
+
+test "a clearing that couldn't be saved spares a match that another tab has saved since" {
+  set_time_limit(120s)
+  tab = open_two_wins()
+  other = open_tab("/")
+  start_game(other, ["Old Gannet"])
+  let_it_drop(other)
+  tab.set_storage_full(true)
+  clear_logbook(tab)
+  tab.set_storage_full(false)
+  give_up_for(other, "Pip")
+  wait(2s)
+  for shown in [tab, other] {
+    expect logged(shown) == [given_up] and scores(shown) == ["Old Gannet | 3 × 3 | 0 | 0 | 1"]
+  }
+}
+
+test "a tab that couldn't save Hints follows another tab's, and saves them again" {
+  tab = open_game(friends)
+  other = open_tab("/")
+  tab.set_storage_full(true)
+  tab.press("h")
+  tab.set_storage_full(false)
+  other.press("h")
+  other.press("h")
+  expect not tab.is_checked("Hints") and tab.count(css(".toast")) == 0
+  tab.press("h")
+  expect other.is_checked("Hints")
+}
+
+test "making room by emptying the browser's storage loses no unsaved move" {
+  tab = open_game(friends)
+  tab.set_storage_full(true)
+  tab.press("b")
+  tab.set_storage_full(false)
+  tab.store(:local, "game", none)
+  tab.click("B2, free")
+  tab.reload()
+  expect tab.is_visible("B2, Red")
 }

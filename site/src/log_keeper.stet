@@ -3,21 +3,32 @@ import storage
 import widgets/dialog
 import widgets/toasts
 import ./clerk
-import ./logbook { Entry, Logbook }
+import ./keeping { kept }
+import ./logbook { Backlog, Entry, Logbook }
 import ./record { Record }
 
-live saved = storage.slot("logbook", Logbook(), shows_notice: false)
+// This only counts while a save has failed.
+var backlog = Backlog { base: Logbook() }
+
+live slot = storage.slot("logbook", Logbook(), shows_notice: false)
+live saved = kept(@slot, "logbook", Logbook(), redo: newer => @backlog.redone_on(newer))
 
 pub live logbook = @saved.value
 pub live has_save_failed = @saved.has_failed
 
+// Comes before each change, any of which may be the first to fail.
+fn begin_change() {
+  @saved.catch_up()
+  if not @saved.has_failed { @backlog = Backlog { base: @saved.stored } }
+}
+
 // A match gets its slips in the same save if it can, so that no other tab has a reason to write.
 pub fn enter(record: Record) {
-  (entry, book) = (Entry { at: Clock.now(), record }, clerk.latest_book)
-  @saved.change(it => {
-    it.enter(entry)
-    if book is some(known) { it.add_slips(known) }
-  })
+  var entry = Entry { at: Clock.now(), record }
+  if clerk.latest_book is some(book) { entry.add_slips(book) }
+  begin_change()
+  @backlog.entries.push(entry)
+  @saved.change(it => it.enter(entry))
 }
 
 live awaits_latest_book =
@@ -27,6 +38,7 @@ task add_slips {
   run while @awaits_latest_book
 
   book = clerk.latest_book else return
+  begin_change()
   @saved.change(it => it.add_slips(book))
 }
 
@@ -38,7 +50,10 @@ pub fn clear() {
     is_destructive: true,
   )
 
-  if is_sure { @saved.change(it => it.clear()) }
+  if not is_sure { return }
+  @saved.catch_up()
+  @backlog = Backlog { base: @saved.stored, is_cleared: true }
+  @saved.change(it => it.clear())
 }
 
 // Only saving a change moves the old text to "logbook.unread", where a reload won't announce it.
@@ -49,8 +64,4 @@ task announce_unreadable {
 }
 
 // A match that couldn't be saved would otherwise stay only in this tab until the next was entered.
-pub fn retry_save() {
-  if @saved.has_failed {
-    @saved.change(_ => {})
-  }
-}
+pub fn retry_save() { @saved.retry() }

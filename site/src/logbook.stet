@@ -37,9 +37,10 @@ pub fn Entry.awaits_book(self, width: Width) -> Bool {
   @slips is none and @record.setup.hall.width == width and @outcome() != :gave_up
 }
 
-fn slips_in(book: Book, record: Record) -> Slips {
-  sales = sales_of(book, record)
-  Slips { mistakes: mistake_count(sales, :red), coins: cost_of_bids(book, sales, :red) }
+pub fn Entry.add_slips(edit self, book: Book) {
+  if not @awaits_book(book.width) { return }
+  sales = sales_of(book, @record)
+  @slips = Slips { mistakes: mistake_count(sales, :red), coins: cost_of_bids(book, sales, :red) }
 }
 
 // `fewest_coins` is the least that a won match was started with.
@@ -133,9 +134,7 @@ pub fn Logbook.add_slips(edit self, book: Book) {
     entry.record == (old @entries)[at].record and entry.at == (old @entries)[at].at
   }
 
-  for edit entry in @entries {
-    if entry.awaits_book(book.width) { entry.slips = slips_in(book, entry.record) }
-  }
+  for edit entry in @entries { entry.add_slips(book) }
 }
 
 pub fn Logbook.clear(edit self) {
@@ -143,6 +142,33 @@ pub fn Logbook.clear(edit self) {
 
   @entries = []
   @scores = Map()
+}
+
+// How many matches have ever been cleared away. It rises with a clearing, and with nothing else.
+fn Logbook.cleared_count(self) -> Int {
+  @counted.size - @scores.values().sum(score => Int(score.won) + score.lost + score.gave_up)
+}
+
+// This logbook as it would be if the earlier one had been cleared before the rest were entered.
+fn Logbook.without(self, earlier: Logbook) -> Logbook {
+  var rest = earlier
+  rest.clear()
+  for entry in reverse @entries { rest.enter(entry) }
+
+  // A match that has already left the list can't be scored again, and mustn't be lost.
+  if rest.counted == @counted { rest } else { self }
+}
+
+// What a tab has done since the saved logbook was `base`, and couldn't save: perhaps a clearing,
+// and then these matches.
+pub data Backlog { base: Logbook, is_cleared: Bool = false, entries: List<Entry> = [] }
+
+// What another tab has saved in the meantime, with these changes made to it.
+pub fn Backlog.redone_on(self, saved: Logbook) -> Logbook {
+  if saved.cleared_count() > @base.cleared_count() { return saved }
+  var logbook = if @is_cleared { saved.without(@base) } else { saved }
+  for entry in @entries { logbook.enter(entry) }
+  logbook
 }
 
 fn is_match_in_play(game: Record) -> Bool { game.setup.rival is not none and game.is_book_closed() }

@@ -6,6 +6,7 @@ import ./board { Side, Stall }
 import ./book { Book }
 import ./clerk { Clerk }
 import ./game { Coins, Game, Move }
+import ./keeping { kept }
 import ./link { game_in }
 import ./log_keeper
 import ./logbook { is_match_under_way, match_to_enter }
@@ -21,8 +22,10 @@ const rival_bid_time = 450ms
 const rival_placing_time = 1200ms
 const takeover_time = 400ms
 
+live slot = storage.slot("game", Record {}, shows_notice: false)
+
 live saved =
-  storage.slot("game", Record {}, shows_notice: false, on.outside_change: hear_other_tab())
+  kept(@slot, "game", Record {}, redo: newer => newer, on.outside_change: hear_other_tab())
 
 pub live record = @saved.value
 pub live setup = @record.setup
@@ -92,6 +95,17 @@ fn hear_other_tab() {
   @is_watching = true
   replay.stop()
   carry_bid()
+  retry_saves_soon()
+}
+
+// Another tab's move shows that there may be room again. That tab may be about to save the logbook
+// too, and so may a third, so this one waits for a time of its own.
+action retry_saves_soon() {
+  restart if running
+
+  if not log_keeper.has_save_failed { return }
+  await sleep(takeover_time + 1ms * Random.below(400))
+  log_keeper.retry_save()
 }
 
 // Saves what follows from the game that this tab has seen. If another tab has moved in the
