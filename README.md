@@ -96,6 +96,7 @@ The logbook, in logbook.stet:
 - A match is due to be entered at the move that ends it, and at no earlier move. One that's under way is also due when its book is opened or another game takes its place. Nothing else is ever due: not practice, an open game, a game between friends or one that was already over.
 - Entering a match puts it first, keeps the newest 50, and adds one to the right count for its own rival and market, by who has the row. A win lowers the fewest coins if it began with fewer, and no other score changes.
 - Entering a match that was ever counted changes nothing, even after a clearing, which empties the list and the score. No match is listed twice, and adding the figures later changes no match and no score.
+- When a tab's unsaved matches are added to another tab's logbook, it then counts the matches of both and no others, or if it has been cleared since, stays just as it was saved. Unless the tab has an unsaved clearing too, the score rises by one for each match that's new to it, and matches that were all saved first change nothing.
 
 Links, in link.stet:
 - A game has a link just when its book isn't closed. With its #, that adds at most 100 characters to an address.
@@ -131,7 +132,7 @@ Where the proofs stop:
 - That the page asks before giving up or clearing, and enters each match that's due. One test has two tabs press buttons at random, and checks the count after each press.
 - That the page copies a game's link, opens it, asks first and clears the address, and that a link with one character wrong is refused. The tests fake the browser's refusal to copy.
 - A logged match's mistakes and costly bids, and a logbook that can't be read or saved.
-- That a tab saves again after a failure. One test has two tabs give up matches and clear the logbook at random while storage fills and empties, and compares them after each move that had room.
+- That a tab saves again after a failure, and which matches its unsaved clearing spares. One test has two tabs give up matches and clear the logbook at random while storage fills and empties, and compares them after each move that had room.
 - That the ledger and the logbook need no sideways scrolling, at a sample of widths from 320 px up.
 - That the bid buttons stay put, even as the book is opened, and that notices cover neither them nor the stalls. quay.tests measures that in Chromium, at a sample of sizes from 320 px wide up.
 - The two opening needs that New game quotes, which are written out in record.stet.

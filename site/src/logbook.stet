@@ -118,6 +118,9 @@ pub fn Logbook.enter(edit self, take entry: Entry) {
     }
   }
 
+  // Every match that's counted here gets a place in the score.
+  claim @cleared_count() == old @cleared_count()
+
   if @counted.has(entry.record.id) { return }
   @counted.add(entry.record.id)
   (rival, setup) = (entry.rival(), entry.record.setup)
@@ -139,18 +142,24 @@ pub fn Logbook.add_slips(edit self, book: Book) {
 
 pub fn Logbook.clear(edit self) {
   claim @entries.is_empty() and @scores.is_empty()
+  claim @counted == old @counted and @cleared_count() == @counted.size
 
   @entries = []
   @scores = Map()
 }
 
 // How many matches have ever been cleared away. It rises with a clearing, and with nothing else.
-fn Logbook.cleared_count(self) -> Int {
-  @counted.size - @scores.values().sum(score => Int(score.won) + score.lost + score.gave_up)
+fn Logbook.cleared_count(self) -> i128 {
+  claim never panics
+  claim terminates
+
+  @counted.size - @scores.values().sum(score => i128(score.won) + score.lost + score.gave_up)
 }
 
 // This logbook as it would be if the earlier one had been cleared before the rest were entered.
 fn Logbook.without(self, earlier: Logbook) -> Logbook {
+  claim every id: Int { result.counted.has(id) == @counted.has(id) }
+
   var rest = earlier
   rest.clear()
   for entry in reverse @entries { rest.enter(entry) }
@@ -165,9 +174,41 @@ pub data Backlog { base: Logbook, is_cleared: Bool = false, entries: List<Entry>
 
 // What another tab has saved in the meantime, with these changes made to it.
 pub fn Backlog.redone_on(self, saved: Logbook) -> Logbook {
+  spec was_cleared_since = saved.cleared_count() > @base.cleared_count()
+
+  // No match comes back after another tab's clearing.
+  claim if was_cleared_since { identical(result, saved) }
+
+  // Otherwise it counts the saved matches and the unsaved ones, and no others.
+  claim if not was_cleared_since {
+    every id: Int {
+      result.counted.has(id)
+        == (saved.counted.has(id) or @entries.any(entry => entry.record.id == id))
+    }
+  }
+
+  // Unless this tab cleared it, each match that's new to it adds just one to the score, and those
+  // that another tab saved first change nothing.
+  claim if not @is_cleared { result.cleared_count() == saved.cleared_count() }
+  claim if not @is_cleared and @entries.all(entry => saved.counted.has(entry.record.id)) {
+    identical(result, saved)
+  }
+
   if saved.cleared_count() > @base.cleared_count() { return saved }
   var logbook = if @is_cleared { saved.without(@base) } else { saved }
-  for entry in @entries { logbook.enter(entry) }
+  spec start = logbook
+  for at, entry in @entries {
+    invariant logbook.cleared_count() == start.cleared_count()
+    invariant every id: Int {
+      logbook.counted.has(id)
+        == (saved.counted.has(id) or @entries[..at].any(done => done.record.id == id))
+    }
+
+    invariant if @entries.all(it => saved.counted.has(it.record.id)) { identical(logbook, start) }
+
+    logbook.enter(entry)
+  }
+
   logbook
 }
 
