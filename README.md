@@ -33,6 +33,7 @@ These must always hold:
 - Until a closed game ends or its book is opened, the page gives away nothing that the book knows about it, and no move can be taken back.
 - Each match that ends or is given up is counted exactly once, and only clearing the logbook changes that, in any tab.
 - Once there's room, every tab saves again, and each match that it holds is counted exactly once, unless the logbook has been cleared since.
+- Nothing fails to save without a notice having said so.
 - The bid buttons never move during a game, even when the book is opened.
 
 ## Links
@@ -54,6 +55,7 @@ These must always hold:
 - **A save that can't be read is announced,** once, and gives way to a new game. Its text is kept in the browser, under "game.unread".
 - **A killed browser may lose its last moves,** up to a minute of them. A game does outlast a reload.
 - **New game, Play again and Take back are final.** Only Replay can be undone.
+- **Whatever couldn't be saved is tried again at each move,** Hints included. A notice says so, and goes by itself once all is saved. After OK, it returns whenever the game, the logbook or Hints newly fails to save, but not for a failure that merely goes on.
 - **What another tab has saved stands.** A tab whose save failed catches up with it, drops its unsaved moves, and saves again from there. It adds its unsaved matches to the logbook, unless that has since been cleared. A match that both tabs entered counts once, as first saved.
 - **A press may be lost when two tabs save within milliseconds,** since a browser has no lock on its storage.
 
@@ -63,7 +65,7 @@ These must always hold:
 - "Waiting was better" means that waiting forces a win and buying doesn't. A purchase that only wastes coins is called "a high price, but not a mistake". Waits and stalls are judged in the same way.
 - A lot's "worth" is only a guide: half the difference that the placement makes to the need, rounded down.
 - The game is saved in the browser at each move, and all of its tabs share it. A tab that hasn't yet heard of another's move drops its own move, take-back, replay, undo, new game, logged review, link or opening of the book, and catches up.
-- If the browser can't save, the game goes on, and a notice says so until it's dismissed or a save works. A save that's spoiled while the page is open isn't announced, since the game on the screen goes on and replaces it.
+- If the browser can't save, the game goes on. Hints that another tab has saved stand, as its moves do. A save that's spoiled while the page is open isn't announced, since the game on the screen goes on and replaces it.
 - The tab that moved last runs the clock and the computer's moves. Another takes over if it's 0.4 seconds late.
 - A left bid lasts while its lot's price falls. A purchase, a take-back or a new game ends it, in whichever tab, and so does a reload.
 - A replay can be undone for ten seconds, and longer while the pointer is on Undo, but not once a new game begins, a logged match is reviewed, a link is opened or another tab moves.
@@ -71,7 +73,7 @@ These must always hold:
 - The clock goes on while a question shows. A match that ends meanwhile is won or lost, and a yes does nothing if another tab has changed to a different game.
 - A match's date is the day that it ended or was given up, in the reader's time zone. The list is in the order entered, whatever the device's clock said.
 - The logbook keeps a random number for each match that it has counted, even after it's cleared, so that none is counted again. That's about 17 bytes a match.
-- A logbook that couldn't be saved is tried again at each move, and within a second of a pause in another tab's moves. A match that's added late goes to the top of the list, with its own date. A logbook that's spoiled while the page is open goes on, as a game does.
+- A logbook or Hints that couldn't be saved are also tried again within a second of a pause in another tab's moves. A match that's added late goes to the top of the list, with its own date. A logbook that's spoiled while the page is open goes on, as a game does.
 - A clearing that couldn't be saved spares the matches that another tab has saved since, and is dropped if those are more than the list holds. For other tabs' unsaved matches, it counts from when it's saved.
 - A match that began and was still in play among a tab's dropped moves isn't logged. One that the tab gave up or finished is, even if another tab plays on in it.
 - A link's game is never a match, and Play again after it is open. It keeps the computer's whims, so the same play gets the same replies. It may share the 24 coins in any way, as a save may.
@@ -133,6 +135,7 @@ Where the proofs stop:
 - That the page copies a game's link, opens it, asks first and clears the address, and that a link with one character wrong is refused. The tests fake the browser's refusal to copy.
 - A logged match's mistakes and costly bids, and a logbook that can't be read or saved.
 - That a tab saves again after a failure, and which matches its unsaved clearing spares. One test has two tabs give up matches and clear the logbook at random while storage fills and empties, and compares them after each move that had room.
+- That each new failure to save is announced. One test compares the notice with a plain list of what's unsaved, after each of many random presses.
 - That the ledger and the logbook need no sideways scrolling, at a sample of widths from 320 px up.
 - That the bid buttons stay put, even as the book is opened, and that notices cover neither them nor the stalls. quay.tests measures that in Chromium, at a sample of sizes from 320 px wide up.
 - The two opening needs that New game quotes, which are written out in record.stet.

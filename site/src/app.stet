@@ -23,7 +23,7 @@ with Copier = share.ToClipboard {}
 // No game is saved without first checking that another tab hasn't moved.
 claim never uses Storage.set except [
   session.save, settings.toggle_hints, log_keeper.enter, log_keeper.add_slips, log_keeper.clear,
-  log_keeper.announce_unreadable, log_keeper.retry_save,
+  log_keeper.announce_unreadable, log_keeper.retry_save, settings.retry_save,
 ]
 
 var is_setting_up = false

@@ -1,6 +1,28 @@
-// A value that's saved in the browser and shared by all tabs, and that recovers from a failed save.
+// Values that are saved in the browser and shared by all tabs. A failed save is announced, and can
+// be made good.
 import json { Json }
 import storage
+import widgets/toasts
+
+var unsaved_keys = Set<Text>()
+var is_dismissed = false
+
+pub live has_unsaved = not @unsaved_keys.is_empty()
+
+// Stet's own notice would cover the bid buttons. A toast that has a button goes when its task
+// stops, which is once all is saved.
+task announce_failed_save {
+  run while @has_unsaved and not @is_dismissed
+
+  _ = await toasts.show_with_button(
+    "Your changes couldn’t be saved on this device.",
+    "OK",
+    kind: :error,
+    duration: 0s,
+  )
+
+  @is_dismissed = true
+}
 
 // `writer` is the slot for `key`. Its owner makes it, so that `stet accept` sees the key's name.
 //
@@ -46,7 +68,19 @@ pub helper kept<T: Json + Copy + Owned + Equal>(
     @is_writing = true
     catch_up()
     @is_writing = false
-    @unsaved = if writer.has_failed { next } else { none }
+    hold(if writer.has_failed { next } else { none })
+  }
+
+  // A new failure brings the notice back, and one that merely goes on doesn't.
+  fn hold(unsaved: T?) {
+    if unsaved is none {
+      _ = @unsaved_keys.swap_remove(key)
+    } else if not @has_failed {
+      @unsaved_keys.add(key)
+      @is_dismissed = false
+    }
+
+    @unsaved = unsaved
   }
 
   fn hear() {
@@ -55,7 +89,7 @@ pub helper kept<T: Json + Copy + Owned + Equal>(
     // Emptying the browser's storage is no reason to drop what's unsaved.
     if @has_failed and @reader.found is some(saved) {
       redone = redo(saved)
-      @unsaved = if redone == saved { none } else { redone }
+      hold(if redone == saved { none } else { redone })
     }
 
     on.outside_change()

@@ -14,7 +14,6 @@ live slot = storage.slot("logbook", Logbook(), shows_notice: false)
 live saved = kept(@slot, "logbook", Logbook(), redo: newer => @backlog.redone_on(newer))
 
 pub live logbook = @saved.value
-pub live has_save_failed = @saved.has_failed
 
 // Comes before each change, any of which may be the first to fail.
 fn begin_change() {

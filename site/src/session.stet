@@ -103,9 +103,14 @@ fn hear_other_tab() {
 action retry_saves_soon() {
   restart if running
 
-  if not log_keeper.has_save_failed { return }
+  if not keeping.has_unsaved { return }
   await sleep(takeover_time + 1ms * Random.below(400))
+  retry_saves()
+}
+
+fn retry_saves() {
   log_keeper.retry_save()
+  settings.retry_save()
 }
 
 // Saves what follows from the game that this tab has seen. If another tab has moved in the
@@ -118,7 +123,7 @@ fn save(next: Record) -> Bool {
     true
   })
 
-  log_keeper.retry_save()
+  retry_saves()
 
   // Only the tab whose save stands enters a match.
   if is_saved and match_to_enter(seen, next) is some(decided) { log_keeper.enter(decided) }
@@ -133,19 +138,6 @@ task announce_unreadable_save {
   if not @saved.is_unreadable { return }
   toasts.show("Your saved game couldn’t be read, so this is a new one.", duration: 10s)
   make(:wait)
-}
-
-// Stet's own notice would cover the bid buttons. A toast that has a button goes when its task
-// stops, which is once a save works.
-task announce_failed_save {
-  run while @saved.has_failed or settings.has_save_failed or log_keeper.has_save_failed
-
-  _ = await toasts.show_with_button(
-    "Your changes couldn’t be saved on this device.",
-    "OK",
-    kind: :error,
-    duration: 0s,
-  )
 }
 
 const giving_up = "That gives up this match, and the logbook will say so."

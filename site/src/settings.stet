@@ -9,6 +9,7 @@ live slot = storage.slot("settings", Settings {}, shows_notice: false)
 live saved = kept(@slot, "settings", Settings {}, redo: newer => newer)
 
 pub live shows_hints = @saved.value.shows_hints
-pub live has_save_failed = @saved.has_failed
 
 pub fn toggle_hints() { @saved.change(it => it.shows_hints = not it.shows_hints) }
+
+pub fn retry_save() { @saved.retry() }
