@@ -38,6 +38,16 @@ pub fn open_game(setup: Setup, sales: [(Coins, Stall)] = []) -> BrowserTab {
   tab
 }
 
+pub fn open_on_touch_screen(setup: Setup, width: Int, height: Int) -> BrowserTab {
+  tab = open_blank_tab()
+  tab.add_touch_screen()
+  tab.resize(width, height)
+  tab.store(:local, "game", json.encode(Record { setup }))
+  tab.visit("/")
+  wait(3s)
+  tab
+}
+
 // Opens a save just before its last stall is picked, and plays on from there.
 pub fn end_game(tab: BrowserTab, setup: Setup, sales: [(Coins, Stall)]) {
   whole = Record { ..record_of(setup, sales), id: Clock.now().ms() }
