@@ -1,6 +1,9 @@
 // The bid buttons stay where the player left them on the screen. These tests need Chromium.
+import json
+import random
 import test_tabs { BoundingBox, BrowserTab, css, wait }
-import ./page_helpers { friends, headline, open_on_touch_screen, price, purses }
+import ./page_helpers { against_gannet, friends, headline, open_on_touch_screen, price, purses }
+import ./record { Record }
 
 with test_tabs
 
@@ -37,5 +40,61 @@ test "on a short phone, the buttons come back after a purchase, and a double tap
     expect headline(tab) == "Red’s call" and price(tab) == "23" and tab.is_visible("Lot 2")
     expect purses(tab) == ["23 coins", "1 coin"] and buttons(tab) == places
     wait(5s)
+  }
+}
+
+fn saved_game(tab: BrowserTab) -> Record {
+  json.decode<Record>(tab.stored(:local, "game") else panic("a game is always saved"))
+}
+
+// Prefers a stall that's now where a button was, since a second tap there could bid.
+fn double_tap_a_stall(tab: BrowserTab, places: [BoundingBox], height: Int) {
+  stalls = tab.bounding_boxes(css(".pitch.open")).map(box => {
+    BoundingBox { x: box.x + box.width / 2.0, y: box.y + box.height / 2.0, width: 1.0, height: 1.0 }
+  })
+
+  expect stalls.all(stall => 0.0 < stall.y < F64(height))
+  stall = stalls.first_where(it => places.any(place => place.overlaps(it))) else stalls[0]
+  move_count = saved_game(tab).moves.size
+  tap_at(tab, stall)
+  wait(300ms)
+  if not headline(tab).contains("win") { tap_at(tab, stall) }
+  expect saved_game(tab).last_choice() == move_count and not tab.is_visible("Withdraw")
+
+  // A second tap that's still on the stall brings the advice to buy first, which goes after a
+  // while.
+  wait(5s)
+}
+
+// The page is scrolled to the buttons or to its very end, where it would slip if it got shorter.
+test "at every call of a game, on any screen, the buttons are where the player left them" {
+  set_time_limit(180s)
+  (width, height) = each((320, 568), (375, 553), (667, 375), (844, 390))
+  setup = each(friends, against_gannet)
+  tab = open_on_touch_screen(setup, width, height)
+  tab.press("h")
+  scroll_buttons_to(tab, each(height, -1000))
+  places = buttons(tab)
+  var dice = random.new(width)
+  loop {
+    game = saved_game(tab).latest()
+    if game.stage == :won { break }
+    if not setup.is_person(game.turn) or game.forced_move() == :wait {
+      wait(1s)
+    } else if game.stage == :placing {
+      double_tap_a_stall(tab, places, height)
+    } else {
+      expect buttons(tab) == places
+      match (dice.below(4), game.turn) {
+        (0, :red) if setup.rival is not none =>
+          tab.fire_event("Leave a bid of {price(tab)}", "click")
+        (0 | 1, :red) => tab.press("b")
+        (0 | 1, :blue) => tab.press("k")
+        (_, :red) => tab.press("d")
+        (_, :blue) => tab.press("l")
+      }
+
+      wait(200ms)
+    }
   }
 }
