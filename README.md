@@ -34,7 +34,7 @@ These must always hold:
 - Each match that ends or is given up is counted exactly once, and only clearing the logbook changes that, in any tab.
 - Once there's room, every tab saves again, and each match that it holds is counted exactly once, unless the logbook has been cleared since.
 - Nothing fails to save without a notice having said so.
-- The bid buttons never move during a game, even when the book is opened.
+- The bid buttons never move during a game, even when the book is opened. At each call, they're where the player left them on the screen.
 
 ## Links
 **Copy link** copies an address that holds the game as it stands, in play or over: its market, starting coins, rival and moves. A notice says that it's copied, and if the browser refuses, the page shows the address to copy by hand. A link needs no server, and is at most 100 characters longer than the page's own address.
@@ -56,6 +56,7 @@ These must always hold:
 - **A killed browser may lose its last moves,** up to a minute of them. A game does outlast a reload.
 - **New game, Play again and Take back are final.** Only Replay can be undone.
 - **Whatever couldn't be saved is tried again at each move,** Hints included. A notice says so, and goes by itself once all is saved. After OK, it returns whenever the game, the logbook or Hints newly fails to save, but not for a failure that merely goes on.
+- **The page may bring the market into view for picking a stall.** By a person's next call, the bid buttons are back where they were on the screen, unless the player has scrolled since. That goes for a left bid's purchase too. A double tap on a stall never bids.
 - **What another tab has saved stands.** A tab whose save failed catches up with it, drops its unsaved moves, and saves again from there. It adds its unsaved matches to the logbook, unless that has since been cleared. A match that both tabs entered counts once, as first saved.
 - **A press may be lost when two tabs save within milliseconds,** since a browser has no lock on its storage.
 
@@ -79,6 +80,7 @@ These must always hold:
 - A link's game is never a match, and Play again after it is open. It keeps the computer's whims, so the same play gets the same replies. It may share the 24 coins in any way, as a save may.
 - Anything after a # in the address is taken for a link, and is cleared even if it can't be opened. A link has a checksum, against slips in copying it by hand. One that opens closes any dialog that was showing.
 - The bid buttons stay in one place throughout a game, at any width from 320 px up.
+- The page scrolls back as soon as the next lot opens, and also after a take-back or Play again. For 0.6 seconds after it has, the auction's panel takes no tap or click, though the keys work.
 - Notices appear in the sky over the market, where they cover no stall or bid button while the page is scrolled to its top, as it is after a replay. A phone has room for two, and a third comes into view when one of those goes.
 - If the solver can't be loaded, or runs out of memory, the page says so. Two friends can still play, without needs, hints or a review, and a computer rival waits.
 
@@ -138,6 +140,7 @@ Where the proofs stop:
 - That each new failure to save is announced. One test compares the notice with a plain list of what's unsaved, after each of many random presses.
 - That the ledger and the logbook need no sideways scrolling, at a sample of widths from 320 px up.
 - That the bid buttons stay put, even as the book is opened, and that notices cover neither them nor the stalls. quay.tests measures that in Chromium, at a sample of sizes from 320 px wide up.
+- That the buttons come back after a purchase, and that a double tap on a stall doesn't bid. scrolling.tests plays whole games on four short touch screens, which Chromium emulates.
 - The two opening needs that New game quotes, which are written out in record.stet.
 - How well Pip and Morag play.
 - A solver that fails. test/solver_faults.py runs the built site in Chromium with the solver's files missing or garbled, and with too little memory.
@@ -154,7 +157,7 @@ It's all in site/src.
 | rival, hints, mistakes, late_waits, remarks | What's read from the book |
 | logbook | Which matches are entered, their list and the score |
 | link | A game as the end of an address |
-| session, log_keeper, keeping, clerk, settings, commands | The page's state, its worker and its keys |
+| session, log_keeper, keeping, clerk, settings, commands, scrolling | The page's state and how it's saved, its worker, its keys and its place on the screen |
 | those ending in _lemmas | The steps of the longer proofs |
 | app, quay and the rest | The views, most with a style sheet of the same name |
 

@@ -54,6 +54,9 @@ html, body {
 /* This is the panel beside the market. */
 .corner { display: flex; flex-direction: column; gap: 0.75rem; padding: 1.1rem }
 
+/* The second half of a double tap on a stall may land here, once the page has scrolled back. */
+.corner.settling { pointer-events: none }
+
 @media (max-width: 52rem), (max-height: 46rem) {
   .corner { --dial-size: 16rem; gap: 0.5rem; padding: 0.75rem }
 }

@@ -11,6 +11,7 @@ import ./log_keeper
 import ./log_pages { LogPages }
 import ./new_game { NewGame }
 import ./quay { Quay }
+import ./scrolling
 import ./session
 import ./settings
 import ./share { Copier, CopyByHand }
@@ -52,6 +53,7 @@ task follow_link {
 view Page() {
   <div
     class="page light"
+    style.min-height={if scrolling.held_top is some(top) { "calc({top}px + 100dvh)" } else { none }}
     on.keydown={
       if @listener.press(event, commands.all) is some(chosen) { commands.run(chosen, event.repeat) }
     }

@@ -5,6 +5,7 @@ import ./board { Stall }
 import ./harbor { Harbor }
 import ./result { Result }
 import ./review { Review }
+import ./scrolling
 import ./session
 import ./settings
 
@@ -25,7 +26,7 @@ view Play() {
     shows_hints={settings.shows_hints}
     on.pick={pick(value)}
   />
-  <section class="panel corner" aria-label="The auction">
+  <section class="panel corner" class.settling={scrolling.is_settling} aria-label="The auction">
     <Auction/>
     if game.stage == :won { <Result on.review={session.begin_review()}/> }
   </section>

@@ -2,7 +2,9 @@
 import json
 import random
 import test_tabs { BoundingBox, BrowserTab, css, wait }
-import ./page_helpers { against_gannet, friends, headline, open_on_touch_screen, price, purses }
+import ./page_helpers {
+  against_gannet, friends, headline, open_on_touch_screen, price, purses, record_of, six_lots,
+}
 import ./record { Record }
 
 with test_tabs
@@ -97,4 +99,58 @@ test "at every call of a game, on any screen, the buttons are where the player l
       wait(200ms)
     }
   }
+}
+
+test "a second tap that strays onto a bid button doesn't bid, and a later one does" {
+  tab = open_on_touch_screen(friends, 667, 375)
+  scroll_buttons_to(tab, 230)
+  red_buy = buttons(tab)[0]
+  tab.press("d")
+  tab.press("k")
+  tap_at(tab, tab.bounding_box("B2, free"))
+  wait(300ms)
+  tap_at(tab, red_buy)
+  expect headline(tab) == "Red’s call"
+  wait(500ms)
+  tap_at(tab, red_buy)
+  expect headline(tab) == "Red, pick a stall"
+}
+
+test "the page stays where the player scrolled it to while picking a stall" {
+  tab = open_on_touch_screen(friends, 667, 375)
+  scroll_buttons_to(tab, 375)
+  tab.press("b")
+  tab.scroll_by(css("html"), 0.0, 30.0)
+  wait(1s)
+  places = buttons(tab)
+  tap_at(tab, tab.bounding_box("B2, free"))
+  wait(2s)
+  expect headline(tab) == "Blue’s call" and buttons(tab) == places
+}
+
+test "the buttons also come back when a purchase, a stall or the end of a game is taken back" {
+  tab = open_on_touch_screen(friends, 667, 375)
+  whole = record_of(friends, six_lots)
+  tab.store(:local, "game", json.encode(whole.rewound(whole.moves.size - 2)))
+  scroll_buttons_to(tab, 375)
+  places = buttons(tab)
+  tab.press("k")
+  expect buttons(tab) != places
+  if each(none, some("A3, free"), some("C1, free")) is some(stall) {
+    tap_at(tab, tab.bounding_box(stall))
+    tab.press("u")
+  }
+
+  tab.press("u")
+  expect headline(tab) == "Blue’s call" and price(tab) == "6" and buttons(tab) == places
+}
+
+test "turning a phone that's scrolled to the end leaves no empty space under the page" {
+  tab = open_on_touch_screen(friends, 390, 844)
+  scroll_buttons_to(tab, -1000)
+  tab.press("d")
+  tab.resize(844, 390)
+  scroll_buttons_to(tab, -1000)
+  panel = tab.bounding_box(css(".corner"))
+  expect panel.y + panel.height > 370.0
 }
