@@ -34,7 +34,7 @@ These must always hold:
 - Each match that ends or is given up is counted exactly once, and only clearing the logbook changes that, in any tab.
 - Once there's room, every tab saves again, and each match that it holds is counted exactly once, unless the logbook has been cleared since.
 - Nothing fails to save without a notice having said so.
-- The bid buttons never move during a game, even when the book is opened. At each call, they're where the player left them on the screen.
+- The bid buttons never move during a game, even when the book is opened. At each call, they're where the player left them on the screen, and hide none of the auctioneer's words.
 
 ## Links
 **Copy link** copies an address that holds the game as it stands, in play or over: its market, starting coins, rival and moves. A notice says that it's copied, and if the browser refuses, the page shows the address to copy by hand. A link needs no server, and is at most 100 characters longer than the page's own address.
@@ -140,6 +140,7 @@ Where the proofs stop:
 - That each new failure to save is announced. One test compares the notice with a plain list of what's unsaved, after each of many random presses.
 - That the ledger and the logbook need no sideways scrolling, at a sample of widths from 320 px up.
 - That the bid buttons stay put, even as the book is opened, and that notices cover neither them nor the stalls. quay.tests measures that in Chromium, at a sample of sizes from 320 px wide up.
+- That the auctioneer's words can all be read, for every rival, with touch or a mouse. auction.tests measures that at a sample of widths from 320 px up, in one set of fonts.
 - That the buttons come back after a purchase, and that a double tap on a stall doesn't bid. scrolling.tests plays whole games on four short touch screens, which Chromium emulates.
 - The two opening needs that New game quotes, which are written out in record.stet.
 - How well Pip and Morag play.

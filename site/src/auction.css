@@ -1,7 +1,12 @@
-/* The words keep their room as they change, so that the buttons never move under a finger. */
-.call { height: 5.2rem; text-align: center }
+.call { display: grid; align-content: start; min-height: 5.2rem; font-variant-numeric: tabular-nums; text-align: center }
 .call h2 { margin: 0 0 0.2rem; font-size: 1.6rem }
-.call p { margin: 0; text-wrap: balance }
+.call p { grid-area: 2 / 1; align-self: start; margin: 0 0 -0.25rem; text-wrap: balance }
+
+/* Unseen copies of the longest words keep their room, in any font, so that the buttons neither hide
+   them nor move under a finger. */
+.call::before, .call::after { grid-area: 2 / 1; margin-bottom: -0.25rem; visibility: hidden }
+.call::before { content: attr(data-red) }
+.call::after { content: attr(data-blue) }
 
 .paddle { display: grid; grid-template-columns: 1fr 1fr; gap: 0.6rem }
 
@@ -24,5 +29,5 @@
 /* On a phone, the buttons have to share the screen with the market, so they go above the clock. */
 @media (max-width: 52rem) {
   .call, .paddle { order: -1 }
-  .call { height: 4.9rem }
+  .call { min-height: 4.9rem }
 }

@@ -2,7 +2,7 @@
 import ./board { Side }
 import ./book_notes { BookNotes }
 import ./dial { Dial }
-import ./game { Coins, Game }
+import ./game { Coins, Game, total_coins }
 import ./hints
 import ./record { Setup }
 import ./session
@@ -27,7 +27,12 @@ pub view Auction() {
     above="Lot {lot.number()}"
     below={if game.stage is :offered(_) { "Going down" } else { "Sold" }}
   />
-  <div class="call side-{game.turn.name}" role="status">
+  <div
+    class="call side-{game.turn.name}"
+    role="status"
+    data-red={longest_advice(setup, :red)}
+    data-blue={longest_advice(setup, :blue)}
+  >
     <h2>{headline(setup, game)}</h2>
     <p>{advice(setup, game, lot.price)}</p>
   </div>
@@ -68,6 +73,14 @@ fn advice(setup: Setup, game: Game, price: Coins) -> Text {
     :placing =>
       "{name} paid {rival} {price.with_noun("coin", "coins")}, and can take any free stall."
     :won => "The {game.turn.name} stalls run unbroken from the boats to the street."
+  }
+}
+
+// The most that's ever said to a side is when it holds every coin, so its rival can't pay.
+fn longest_advice(setup: Setup, side: Side) -> Text {
+  match side {
+    :red => advice(setup, Game(setup.hall.width, total_coins), total_coins)
+    :blue => advice(setup, Game(setup.hall.width, 0).after(:wait), total_coins - 1)
   }
 }
 
