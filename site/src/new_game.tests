@@ -1,4 +1,4 @@
-import test_tabs { css, open_tab, wait }
+import test_tabs { BrowserTab, css, open_tab, wait }
 import ./page_helpers { friends, headline, open_game, price, purses }
 
 with test_tabs
@@ -38,4 +38,23 @@ test "the first game is on the large market, and the rival plays on after a chan
   tab.click("Let it drop")
   wait(1s)
   expect tab.count(css(".pitch")) == 9 and price(tab) == "10"
+}
+
+// The slider and the words show this share, and the game that's then opened begins with it.
+fn expect_new_game_to_start_with(tab: BrowserTab, coins: Int) {
+  tab.click("New game")
+  expect tab.value(css("input[type=range]")) == "{coins}"
+  expect tab.texts(css(".shares span")) == ["You: {coins}", "Pip: {24 - coins}"]
+  tab.click("Open the market")
+  expect purses(tab) == ["{coins} coins", "{24 - coins} coins"]
+}
+
+test "after a link in which one side has every coin, New game starts from the nearest share" {
+  (link, linked, offered) =
+    each(("game=abaaaaaa8e6c9adbz", 0, 4), ("game=abyaaaaa61e91a2dz", 24, 20))
+  tab = open_game(friends)
+  tab.visit("/#{link}")
+  wait(10ms)
+  expect purses(tab) == ["{linked} coins", "{24 - linked} coins"]
+  expect_new_game_to_start_with(tab, offered)
 }
