@@ -57,6 +57,7 @@ These must always hold:
 - **New game, Play again and Take back are final.** Only Replay can be undone.
 - **Whatever couldn't be saved is tried again at each move,** Hints included. A notice says so, and goes by itself once all is saved. After OK, it returns whenever the game, the logbook or Hints newly fails to save, but not for a failure that merely goes on.
 - **The page may bring the market into view for picking a stall.** By a person's next call, the bid buttons are back where they were on the screen, unless the player has scrolled since. That goes for a left bid's purchase too. A double tap on a stall never bids.
+- **New game starts from the nearest share that it offers,** which is 4 to 20 coins. A link keeps its own purses, and so does Play again after it.
 - **What another tab has saved stands.** A tab whose save failed catches up with it, drops its unsaved moves, and saves again from there. It adds its unsaved matches to the logbook, unless that has since been cleared. A match that both tabs entered counts once, as first saved.
 - **A press may be lost when two tabs save within milliseconds,** since a browser has no lock on its storage.
 

@@ -3,8 +3,12 @@ import ./game { total_coins }
 import ./record { Hall, Setup }
 import ./rival { Rival }
 
+const least_share = 4
+const most_share = total_coins - least_share
+
 pub view NewGame(current: Setup, on.start: Setup, on.close) {
-  var draft = current
+  // A link's game may have begun with a share that isn't offered here.
+  var draft = Setup { ..current, red_coins: current.red_coins.clamp(least_share, most_share) }
 
   <dialog.Dialog aria-label="Set up a game" on.close={on.close()}>
     <form on.submit={on.start(@draft)}>
@@ -59,7 +63,7 @@ pub view NewGame(current: Setup, on.start: Setup, on.close) {
       </fieldset>
       <label>
         "How the {total_coins} coins are shared"
-        <input type="range" min="4" max={total_coins - 4} value={edit @draft.red_coins}/>
+        <input type="range" min={least_share} max={most_share} value={edit @draft.red_coins}/>
       </label>
       <p class="shares">
         <span class="side-red">"{@draft.name(:red)}: {@draft.red_coins}"</span>
