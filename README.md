@@ -41,7 +41,7 @@ These must always hold:
 
 Opening a link, in a new tab or over a page that's showing, puts its game in place of the current one, with the price book open. It asks first if the current game is unfinished and a person has made a choice in it. An unfinished game plays on, and Take back goes through its earlier choices. A finished one opens at its review. The address then goes back to the plain one, as it does if you decline. A link that's cut short, can't be read or breaks the rules changes nothing, and a notice says so.
 
-**A game has no link while its book is closed,** since the link would show that game's needs and hints in another browser. So until it ends or its book is opened, Copy link only says to open the book first. The owner hasn't settled this: the ticket asked for a link to any game in play, and the closed book's rule above was put first.
+**A game has no link while its book is closed,** since the link would show that game's needs and hints in another browser. So until it ends or its book is opened, Copy link only says to open the book first.
 
 These must always hold:
 - A link opens just the game that was copied, move for move, however either game has gone on since.
@@ -54,6 +54,9 @@ These must always hold:
 - **A late wait** is letting a price drop that the side could have paid, where that raises its need and isn't a mistake. Its cost is the rise, with "no purse is enough" counted as 25. Each lot notes the costliest late wait of each side, the computer included, and the earlier one on a tie.
 - **A save that can't be read is announced,** once, and gives way to a new game. Its text is kept in the browser, under "game.unread".
 - **A killed browser may lose its last moves,** up to a minute of them. A game does outlast a reload.
+- **A match may be lost from the logbook** if the browser is killed, or if the page closes or reloads before an announced failure to save is made good.
+- **A game has no link while its book is closed.**
+- **A link replaces a finished game without asking,** even when Back leads to that link.
 - **New game, Play again and Take back are final.** Only Replay can be undone.
 - **Whatever couldn't be saved is tried again at each move,** Hints included. A notice says so, and goes by itself once all is saved. After OK, it returns whenever the game, the logbook or Hints newly fails to save, but not for a failure that merely goes on.
 - **The page may bring the market into view for picking a stall.** By a person's next call, the bid buttons are back where they were on the screen, unless the player has scrolled since. That goes for a left bid's purchase too. A double tap on a stall never bids.
@@ -101,7 +104,7 @@ The logbook, in logbook.stet:
 - A match is due to be entered at the move that ends it, and at no earlier move. One that's under way is also due when its book is opened or another game takes its place. Nothing else is ever due: not practice, an open game, a game between friends or one that was already over.
 - Entering a match puts it first, keeps the newest 50, and adds one to the right count for its own rival and market, by who has the row. A win lowers the fewest coins if it began with fewer, and no other score changes.
 - Entering a match that was ever counted changes nothing, even after a clearing, which empties the list and the score. No match is listed twice, and adding the figures later changes no match and no score.
-- When a tab's unsaved matches are added to another tab's logbook, it then counts the matches of both and no others, or if it has been cleared since, stays just as it was saved. Unless the tab has an unsaved clearing too, the score rises by one for each match that's new to it, and matches that were all saved first change nothing.
+- When a tab's unsaved matches are added to another tab's logbook, it then counts the matches of both and no others, or stays just as it was saved if more matches have been cleared from it since. Unless the tab has an unsaved clearing too, the score's total rises by one for each match that's new to it, and matches that were all saved first change nothing.
 
 Links, in link.stet:
 - A game has a link just when its book isn't closed. With its #, that adds at most 100 characters to an address.
@@ -119,7 +122,7 @@ The analysis, against a short definition of best play under those same rules, in
 
 Where the proofs stop:
 - They're about the rules, and not the page that uses them. None says what's drawn, what a button does, or that the page asks about the right position.
-- None covers saving, or keeping tabs in step. So it's proved that a logbook counts no match twice, but not that every match reaches the saved one.
+- None covers saving, or keeping tabs in step. So it's proved that a logbook counts no match twice, but not that every match reaches the saved one, or that a tab keeps track of those that haven't.
 - The solver, the book and the rivals are proved always to give an answer, unless memory or the stack runs out. The claims about saved games, the logbook, links, the review and the hints hold whenever those give an answer, and that they do is only tested.
 
 ## What's checked as it runs
