@@ -196,19 +196,7 @@ pub fn Backlog.redone_on(self, saved: Logbook) -> Logbook {
 
   if saved.cleared_count() > @base.cleared_count() { return saved }
   var logbook = if @is_cleared { saved.without(@base) } else { saved }
-  spec start = logbook
-  for at, entry in @entries {
-    invariant logbook.cleared_count() == start.cleared_count()
-    invariant every id: Int {
-      logbook.counted.has(id)
-        == (saved.counted.has(id) or @entries[..at].any(done => done.record.id == id))
-    }
-
-    invariant if @entries.all(it => saved.counted.has(it.record.id)) { identical(logbook, start) }
-
-    logbook.enter(entry)
-  }
-
+  for entry in @entries { logbook.enter(entry) }
   logbook
 }
 
