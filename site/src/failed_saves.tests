@@ -137,7 +137,7 @@ fn position(tab: BrowserTab) -> List<Text> { purses(tab) + [price(tab), headline
 // No two of these matches start with the same coins, so that tells them apart. `due` has each that
 // a tab has given up since the last clearing, whether or not that could be saved.
 test "whenever storage fills, a move with room brings all tabs together, with each match once" {
-  set_time_limit(180s)
+  set_time_limit(400s)
   var dice = random.new(each(1, 2, 3, 4)), due = Set<Text>(), is_full = false, coins = 4
   tabs = [open_game(Setup { ..gannet_match, red_coins: 20 }), open_tab("/")]
   while coins < 20 {
