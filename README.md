@@ -13,80 +13,93 @@ The page solves the whole game as it opens. That *price book* gives each positio
 
 Stet's pages are experimental, and this one has only been tried in Chromium.
 
-## The closed book
-**New game** offers the price book Open or Closed. A first visit and older saves are open, and New game and Play again start from the choice that the current game began with.
-
-Until a closed game ends, the page gives no need, framed coin, worth, star, stall figure or hint, to screen readers either. Hints, Take back and their keys do nothing, and the Hints setting is kept. The computer plays as usual, and the result and the review are the same. **Open the book** makes the rest of the game an open one, for good.
-
-A *match* is a closed game against the computer. It's *under way* from your first bid or stall until it ends, and waits that the rules force don't count. Opening the book, starting another game, reviewing a logged one or opening a link *gives up* a match that's under way, so each asks first. Reloading or closing the page gives up nothing. After a closed game ends, Take back and Replay work, but what follows is practice, with the book open.
-
-## The logbook
-**Logbook** lists the newest 50 matches, newest first. A match is entered when it ends or is given up, with its date, rival, market, your starting coins, and Won, Lost or Gave up. Practice, other open games and games between friends are never logged.
-
-A won or lost match also has the count of your mistakes, and the total cost of your late waits and high prices, as its review lists them. If the price book wasn't ready when it ended, it gets these by the time it's reviewed. Its **Review** puts it in place of the current game, and asks first if that's unfinished and a person has made a choice in it.
-
-Above the list is the score for each rival and market that you've played: won, lost, given up, and the fewest starting coins that you've won with. It includes the matches that have left the list. **Clear the logbook** asks first, and empties both for good.
-
-The logbook outlasts a reload, and all tabs share it. One that can't be read is announced once, and its text is kept under "logbook.unread".
-
-These must always hold:
+## Rules that must always hold
 - Until a closed game ends or its book is opened, the page gives away nothing that the book knows about it, and no move can be taken back.
 - Each match that ends or is given up is counted exactly once, and only clearing the logbook changes that, in any tab.
 - Once there's room, every tab saves again, and each match that it holds is counted exactly once, unless the logbook has been cleared since.
 - Nothing fails to save without a notice having said so.
-- The bid buttons never move during a game, even when the book is opened. At each call, they're where the player left them on the screen, and hide none of the auctioneer's words.
-
-## Links
-**Copy link** copies an address that holds the game as it stands, in play or over: its market, starting coins, rival and moves. A notice says that it's copied, and if the browser refuses, the page shows the address to copy by hand. A link needs no server, and is at most 100 characters longer than the page's own address.
-
-Opening a link, in a new tab or over a page that's showing, puts its game in place of the current one, with the price book open. It asks first if the current game is unfinished and a person has made a choice in it. An unfinished game plays on, and Take back goes through its earlier choices. A finished one opens at its review. The address then goes back to the plain one, as it does if you decline. A link that's cut short, can't be read or breaks the rules changes nothing, and a notice says so.
-
-**A game has no link while its book is closed,** since the link would show that game's needs and hints in another browser. So until it ends or its book is opened, Copy link only says to open the book first.
-
-These must always hold:
 - A link opens just the game that was copied, move for move, however either game has gone on since.
 - No link leads to a position that the rules don't allow, or replaces an unfinished game in which a person has made a choice without asking.
+- The bid buttons never move during a game, even when the book is opened, at any width from 320 px up. At each call, they're where the player left them on the screen, and hide none of the auctioneer's words.
 
-## Settled with the owner
-- **"Mistake" has a strict meaning.** Only a move that gives up a forced win is one, so a side that never had one makes none, however it bids.
-- **The review also shows the bids that only cost coins,** which are late waits and high prices. A lot's report explains them, and its row in the ledger lists them in the order played. They get no dot on the lot's tab, no Replay and no place in the result's count.
-- **A lot's report gives its findings in the order played.** The ledger's sentences and the logbook can be read without scrolling sideways, from 320 px up.
-- **A late wait** is letting a price drop that the side could have paid, where that raises its need and isn't a mistake. Its cost is the rise, with "no purse is enough" counted as 25. Each lot notes the costliest late wait of each side, the computer included, and the earlier one on a tie.
-- **A save that can't be read is announced,** once, and gives way to a new game. Its text is kept in the browser, under "game.unread".
-- **A killed browser may lose its last moves,** up to a minute of them. A game does outlast a reload.
-- **A match may be lost from the logbook** if the browser is killed, or if the page closes or reloads before an announced failure to save is made good.
-- **A game has no link while its book is closed.**
-- **A link replaces a finished game without asking,** even when Back leads to that link.
-- **New game, Play again and Take back are final.** Only Replay can be undone.
-- **Whatever couldn't be saved is tried again at each move,** Hints included. A notice says so, and goes by itself once all is saved. After OK, it returns whenever the game, the logbook or Hints newly fails to save, but not for a failure that merely goes on.
-- **The page may bring the market into view for picking a stall.** By a person's next call, the bid buttons are back where they were on the screen, unless the player has scrolled since. That goes for a left bid's purchase too. A double tap on a stall never bids.
-- **New game starts from the nearest share that it offers,** which is 4 to 20 coins. A link keeps its own purses, and so does Play again after it.
-- **What another tab has saved stands.** A tab whose save failed catches up with it, drops its unsaved moves, and saves again from there. It adds its unsaved matches to the logbook, unless that has since been cleared. A match that both tabs entered counts once, as first saved.
-- **A press may be lost when two tabs save within milliseconds,** since a browser has no lock on its storage.
+## The other rules, by subject
+SPEC.md has the owner's brief, and these rules add to it.
 
-## Where the brief was silent
+### The auction
 - There are 24 coins, and every lot opens at 24. The clock skips a price that its side can't pay.
 - Red hears the first lot's opening price, and the sides then take turns to open, whoever bought.
-- "Waiting was better" means that waiting forces a win and buying doesn't. A purchase that only wastes coins is called "a high price, but not a mistake". Waits and stalls are judged in the same way.
-- A lot's "worth" is only a guide: half the difference that the placement makes to the need, rounded down.
-- The game is saved in the browser at each move, and all of its tabs share it. A tab that hasn't yet heard of another's move drops its own move, take-back, replay, undo, new game, logged review, link or opening of the book, and catches up.
-- If the browser can't save, the game goes on. Hints that another tab has saved stand, as its moves do. A save that's spoiled while the page is open isn't announced, since the game on the screen goes on and replaces it.
-- The tab that moved last runs the clock and the computer's moves. Another takes over if it's 0.4 seconds late.
 - A left bid lasts while its lot's price falls. A purchase, a take-back or a new game ends it, in whichever tab, and so does a reload.
-- A replay can be undone for ten seconds, and longer while the pointer is on Undo, but not once a new game begins, a logged match is reviewed, a link is opened or another tab moves.
-- Open the book only asks when that gives up a match. Before your first bid, or between friends, it opens at once. A left bid starts a match when the clock first waits or buys for you.
-- The clock goes on while a question shows. A match that ends meanwhile is won or lost, and a yes does nothing if another tab has changed to a different game.
-- A match's date is the day that it ended or was given up, in the reader's time zone. The list is in the order entered, whatever the device's clock said.
-- The logbook keeps a random number for each match that it has counted, even after it's cleared, so that none is counted again. That's about 17 bytes a match.
-- A logbook or Hints that couldn't be saved are also tried again within a second of a pause in another tab's moves. A match that's added late goes to the top of the list, with its own date. A logbook that's spoiled while the page is open goes on, as a game does.
-- A clearing that couldn't be saved spares the matches that another tab has saved since, and is dropped if those are more than the list holds. For other tabs' unsaved matches, it counts from when it's saved.
-- A match that began and was still in play among a tab's dropped moves isn't logged. One that the tab gave up or finished is, even if another tab plays on in it.
-- A link's game is never a match, and Play again after it is open. It keeps the computer's whims, so the same play gets the same replies. It may share the 24 coins in any way, as a save may.
-- Anything after a # in the address is taken for a link, and is cleared even if it can't be opened. A link has a checksum, against slips in copying it by hand. One that opens closes any dialog that was showing.
-- The bid buttons stay in one place throughout a game, at any width from 320 px up.
-- The page scrolls back as soon as the next lot opens, and also after a take-back or Play again. For 0.6 seconds after it has, the auction's panel takes no tap or click, though the keys work.
-- Notices appear in the sky over the market, where they cover no stall or bid button while the page is scrolled to its top, as it is after a replay. A phone has room for two, and a third comes into view when one of those goes.
+
+### The price book
+- A lot's *worth* is only a guide. It's half the difference that the placement makes to the need, rounded down.
 - If the solver can't be loaded, or runs out of memory, the page says so. Two friends can still play, without needs, hints or a review, and a computer rival waits.
+
+### The review
+- Only a move that gives up a forced win is a *mistake*, so a side that never had one makes none, however it bids. A purchase is one when waiting forces a win and buying doesn't, which is what the brief's "waiting was better" means. Waits and stalls are judged in the same way.
+- A purchase that only wastes coins is a *high price*, and the review calls it "a high price, but not a mistake".
+- A *late wait* is letting a price drop that the side could have paid, where that raises its need and isn't a mistake. Its cost is the rise, with "no purse is enough" counted as 25. Each lot notes the costliest late wait of each side, the computer included, and the earlier one on a tie.
+- Late waits and high prices are the *costly bids*. A lot's report explains them, and its row in the ledger lists them. They get no dot on the lot's tab, no Replay and no place in the result's count.
+- A lot's report and its row in the ledger give their findings in the order played.
+- The ledger's sentences can be read without scrolling sideways, from 320 px up.
+
+### Starting again and going back
+- New game, Play again and Take back are final. Only Replay can be undone.
+- A replay can be undone for ten seconds, and longer while the pointer is on Undo, but not once a new game begins, a logged match is reviewed, a link is opened or another tab moves.
+- New game starts from the nearest share of the coins that it offers, which is 4 to 20. A link's game may share the 24 coins in any way, as a save may, and Play again keeps that share.
+- Reviewing a logged match or opening a link puts that game in place of the current one. Each asks first if the current game is unfinished and a person has made a choice in it. A finished game is replaced without asking, even when Back leads to the link.
+
+### The closed book
+- New game offers the price book Open or Closed. A first visit and older saves are open, and New game and Play again start from the choice that the current game began with.
+- Until a closed game ends, the page gives no need, framed coin, worth, star, stall figure or hint, to screen readers either. Hints, Take back and their keys do nothing, and the Hints setting is kept. The book is only closed to people, so the computer still plays by it.
+- **Open the book** makes the rest of the game an open one, for good. It only asks when that gives up a match, so before your first bid, or between friends, it opens at once.
+- After a closed game ends, Take back and Replay work, but what follows is *practice*, with the book open.
+
+### Matches
+- A *match* is a closed game against the computer. It's *under way* from your first bid or stall until it ends, and waits that the rules force don't count. A left bid starts it when the clock first waits or buys for you.
+- Opening the book, starting another game, reviewing a logged one or opening a link *gives up* a match that's under way, so each asks first. Reloading or closing the page gives up nothing.
+- The clock goes on while a question shows. A match that ends meanwhile is won or lost, and a yes does nothing if another tab has changed to a different game.
+
+### The logbook
+- A match is entered when it ends or is given up, with its date, rival, market, your starting coins, and Won, Lost or Gave up. Practice, other open games and games between friends are never logged.
+- **Logbook** lists the newest 50 matches, newest first. That's by the order in which they were entered, whatever the device's clock said. A match's date is the day that it ended or was given up, in the reader's time zone.
+- A won or lost match also has a **Review** button, the count of your mistakes, and the total cost of your costly bids, as its review lists them. If the price book wasn't ready when it ended, it gets these figures by the time it's reviewed.
+- Above the list is the score for each rival and market that you've played: won, lost, given up, and the fewest starting coins that you've won with. It includes the matches that have left the list.
+- **Clear the logbook** asks first, and empties the list and the score for good. The logbook keeps a random number for each match that it has counted, even after it's cleared, so that none is counted again. That's about 17 bytes a match.
+- The logbook can be read without scrolling sideways, from 320 px up.
+
+### Links
+- **Copy link** copies an address that holds the game as it stands, in play or over: its market, starting coins, rival and moves. A notice says that it's copied, and if the browser refuses, the page shows the address to copy by hand.
+- A game has no link while its book is closed, since the link would show that game's needs and hints in another browser. So until it ends or its book is opened, Copy link only says to open the book first.
+- A link needs no server, and is at most 100 characters longer than the page's own address. It has a checksum, against slips in copying it by hand.
+- A link opens in a new tab or over a page that's showing, and then closes any dialog that was showing. An unfinished game plays on, and Take back goes through its earlier choices. A finished one opens at its review.
+- A link's game has its price book open, so it's never a match, and Play again after it is open too. It keeps the computer's whims, so the same play gets the same replies.
+- A link that's cut short, can't be read or breaks the rules changes nothing, and a notice says so.
+- Anything after a # in the address is taken for a link. The address then goes back to the plain one, even if you decline or the link can't be opened.
+
+### Saving
+- The game is saved in the browser at each move. It outlasts a reload, as the logbook does.
+- A killed browser may lose its last moves, up to a minute of them, and may lose a match from the logbook.
+- A game or a logbook that can't be read is announced once, and gives way to a new one. Its text is kept in the browser, under "game.unread" or "logbook.unread".
+- One that's spoiled while the page is open isn't announced, since what's on the screen goes on and replaces it.
+
+### When a save fails
+- If the browser can't save, the game goes on. A notice says so, and goes by itself once all is saved. After OK, it returns whenever the game, the logbook or Hints newly fails to save, but not for a failure that merely goes on.
+- Whatever couldn't be saved is tried again at each move. The logbook and Hints are also tried again within a second of a pause in another tab's moves.
+- A match may be lost from the logbook if the page closes or reloads before an announced failure is made good.
+- What another tab has saved stands, whether that's moves, Hints or the logbook. A tab whose save failed catches up with it, drops its unsaved moves, and saves again from there.
+- That tab adds its unsaved matches to the logbook, unless that has since been cleared. They go to the top of the list, with their own dates. A match that both tabs entered counts once, as first saved.
+- A match that began and was still in play among a tab's dropped moves isn't logged. One that the tab gave up or finished is, even if another tab plays on in it.
+- A clearing that couldn't be saved spares the matches that another tab has saved since, and is dropped if those are more than the list holds. For other tabs' unsaved matches, it counts from when it's saved.
+
+### Several tabs
+- All of a browser's tabs share the game and the logbook. A tab that hasn't yet heard of another's move drops its own move, take-back, replay, undo, new game, logged review, link or opening of the book, and catches up.
+- The tab that moved last runs the clock and the computer's moves. Another takes over if it's 0.4 seconds late.
+- A press may be lost when two tabs save within milliseconds, since a browser has no lock on its storage.
+
+### The bid buttons and notices
+- The page may bring the market into view for picking a stall. It scrolls back as soon as the next lot opens, so that by a person's next call the bid buttons are where they were on the screen, unless the player has scrolled since. That goes for a left bid's purchase too, and for a take-back or Play again.
+- A double tap on a stall never bids. For 0.6 seconds after the page has scrolled back, the auction's panel takes no tap or click, though the keys work.
+- Notices appear in the sky over the market, where they cover no stall or bid button while the page is scrolled to its top, as it is after a replay. A phone has room for two, and a third comes into view when one of those goes.
 
 ## What's proved
 The rules, in game.stet, board.stet and record.stet:
