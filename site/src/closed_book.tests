@@ -1,10 +1,10 @@
 import json
-import test_tabs { BrowserTab, css, open_blank_tab, open_tab, wait }
+import test_tabs { BrowserTab, css, wait }
 import ./page_helpers {
   against_gannet, answer, end_game, friends, gannet_match, headline, let_it_drop, open_game,
-  pip_match, price, purses, record_of, start_game,
+  pip_match, price, record_of, red_wins_in_four, six_lots, start_game,
 }
-import ./record { Record, Setup }
+import ./record { Setup }
 
 with test_tabs
 
@@ -58,7 +58,7 @@ test "a closed game shows nothing of the book and takes nothing back, until the 
 }
 
 test "friends see nothing of a closed book until the last stall is picked, and then the review" {
-  played = record_of(Setup { ..friends, is_closed: true }, [(2, 4), (3, 7), (7, 1), (13, 0)])
+  played = record_of(Setup { ..friends, is_closed: true }, red_wins_in_four)
   tab = open_game(friends)
   tab.click("Hints")
   for move_count in 0..played.moves.size {
@@ -92,7 +92,7 @@ test "the computer plays a closed game as it does an open one" {
 
 test "after a closed game, Take back and Replay lead to practice, with the book open" {
   tab = open_game(against_gannet)
-  end_game(tab, pip_match, [(2, 4), (4, 7), (10, 8), (4, 1), (9, 0), (6, 2)])
+  end_game(tab, pip_match, six_lots)
   expect headline(tab) == "Pip wins!"
   buttons: List<Text> = each(["Take back"], ["Review the game", "Replay"])
   for button in buttons { tab.click(button) }

@@ -4,8 +4,8 @@ import random
 import test_tabs { BrowserTab, css, open_tab, wait }
 import ./logbook { Entry, Logbook }
 import ./page_helpers {
-  answer, friends, gannet_match, headline, let_it_drop, logged, open_game, open_two_wins, record_of,
-  price, purses, scores, start_game,
+  answer, blue_wins_in_four, friends, gannet_match, headline, let_it_drop, logged, open_game,
+  open_two_wins, price, purses, record_of, scores, start_game,
 }
 import ./record { Setup }
 
@@ -174,7 +174,7 @@ test "a match that one tab gave up and another lost counts as first saved" {
   tab.set_storage_full(false)
 
   // Another tab played it out, and this one was frozen until then.
-  whole = record_of(gannet_match, [(3, 0), (9, 1), (7, 4), (10, 5)])
+  whole = record_of(gannet_match, blue_wins_in_four)
   var theirs = Logbook()
   theirs.enter(Entry { at: Clock.now(), record: whole })
   is_heard = each(true, false)

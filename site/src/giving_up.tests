@@ -1,8 +1,8 @@
 import json
 import test_tabs { BrowserTab, css, open_tab, wait }
 import ./page_helpers {
-  against_gannet, answer, friends, gannet_match, headline, is_asking, let_it_drop, logged,
-  open_game, price, record_of, start_game,
+  against_gannet, answer, blue_wins_in_four, friends, gannet_match, headline, is_asking,
+  let_it_drop, logged, open_game, price, record_of, red_wins_in_four, start_game,
 }
 import ./record { Record, Setup }
 
@@ -97,7 +97,7 @@ test "a yes doesn't give up a different match, which another tab has begun meanw
 }
 
 test "a match that ends while the question shows is lost, and not given up" {
-  whole = record_of(gannet_match, [(3, 0), (9, 1), (7, 4), (10, 5)])
+  whole = record_of(gannet_match, blue_wins_in_four)
   tab = open_game(against_gannet)
   tab.store(:local, "game", json.encode(whole.rewound(whole.moves.size - 1)))
   ask_to_give_up(tab, each(true, false))
@@ -108,7 +108,7 @@ test "a match that ends while the question shows is lost, and not given up" {
 
 test "a match that two tabs end before either hears of the other is counted once" {
   tab = open_game(against_gannet)
-  whole = record_of(gannet_match, [(2, 4), (3, 7), (7, 1), (13, 0)])
+  whole = record_of(gannet_match, red_wins_in_four)
   for _ in 0..2 {
     tab.store(:local, "game", json.encode(whole.rewound(whole.moves.size - 1)))
     tab.click("A1, free")

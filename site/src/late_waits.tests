@@ -2,7 +2,7 @@ import ./board { Stall }
 import ./helpers { random_moves }
 import ./lots { lots_of }
 import ./mistakes { mistakes_of }
-import ./page_helpers { friends, record_of }
+import ./page_helpers { friends, record_of, red_wins_in_three, six_lots }
 import ./record { Record, Setup }
 
 // Each lot's late waits, as the side, the price and the two needs.
@@ -16,8 +16,7 @@ fn noted(red_coins: Coins, sales: [(Coins, Stall)]) -> List<Text> {
 }
 
 test "a wait that's a mistake isn't also a late wait" {
-  expect noted(12, [(2, 4), (4, 7), (10, 8), (4, 1), (9, 0), (6, 2)])
-    == ["Red at 4: 13-14", "", "", "", "", ""]
+  expect noted(12, six_lots) == ["Red at 4: 13-14", "", "", "", "", ""]
 }
 
 // Red's mistake at 2 raises its need by 5.
@@ -26,7 +25,7 @@ test "a side's costlier mistake doesn't hide its late wait" {
 }
 
 test "only each side's costliest late wait is noted, in the order played" {
-  expect noted(20, [(0, 4), (1, 1), (0, 7)]) == [
+  expect noted(20, red_wins_in_three) == [
     "Red at 2: 11-16, Blue at 1: 9-16",
     "Red at 3: 7-11, Blue at 2: 14-20",
     "Red at 2: 2-8, Blue at 1: 17-25",

@@ -1,7 +1,10 @@
 import test_tabs { BrowserTab, css }
 import ./board { Stall }
 import ./game { Coins }
-import ./page_helpers { against_gannet, expect_to_fit, friends, open_game, open_review }
+import ./page_helpers {
+  against_gannet, blue_wins_in_four, expect_to_fit, friends, open_game, open_review,
+  red_wins_in_four, red_wins_in_three,
+}
 
 with test_tabs
 
@@ -52,17 +55,17 @@ fn open_ledger(setup: Setup, sales: [(Coins, Stall)]) -> BrowserTab {
 fn notes(tab: BrowserTab) -> List<Text> { tab.texts(css("tbody tr > :nth-child(9)")) }
 
 test "a block gets no note" {
-  expect notes(open_ledger(friends, [(2, 4), (3, 7), (7, 1), (13, 0)]))
+  expect notes(open_ledger(friends, red_wins_in_four))
     == ["Red’s late wait at 4 cost 1 coin.", "Blue’s late wait at 4 cost 2 coins.", "", ""]
 }
 
 test "a side that never had a forced win is shown what its bids cost" {
-  expect notes(open_ledger(against_gannet, [(3, 0), (9, 1), (7, 4), (10, 5)]))
+  expect notes(open_ledger(against_gannet, blue_wins_in_four))
     == ["Your late wait at 4 cost 1 coin.", "Your high price of 9 cost 4 coins.", "", ""]
 }
 
 test "both sides' late waits are listed in the order played, and the review still fits a phone" {
-  tab = open_ledger(Setup { ..friends, red_coins: 20 }, [(0, 4), (1, 1), (0, 7)])
+  tab = open_ledger(Setup { ..friends, red_coins: 20 }, red_wins_in_three)
   expect tab.texts(css("tbody tr > :nth-child(8)")) == ["", "", ""]
   expect notes(tab) == [
     "Red’s late wait at 2 cost 5 coins. Blue’s late wait at 1 cost 7 coins.",
@@ -83,7 +86,7 @@ test "a high price is noted, and a wait that the side couldn't avoid isn't" {
 }
 
 test "a lot's mistakes don't push its notes out of sight on a laptop" {
-  tab = open_ledger(against_gannet, [(0, 4), (1, 1), (0, 7)])
+  tab = open_ledger(against_gannet, red_wins_in_three)
   tab.resize(1280, 720)
   expect notes(tab)[1]
     == "Your late wait at 3 cost 4 coins. Old Gannet’s late wait at 2 cost 6 coins."
@@ -94,7 +97,7 @@ test "a lot's mistakes don't push its notes out of sight on a laptop" {
 // The rows are cards up to about 850 px, and the table is tightest just above that.
 test "the ledger's sentences can be read without scrolling sideways, from 320 px up" {
   set_time_limit(120s)
-  tab = open_ledger(each(friends, against_gannet), [(0, 4), (1, 1), (0, 7)])
+  tab = open_ledger(each(friends, against_gannet), red_wins_in_three)
   for width in [320, 375, 600, 769, 832, 833, 850, 854, 860, 900, 1280] {
     tab.resize(width, 640)
     expect_to_fit(tab, ".ledger", "td.sentences")

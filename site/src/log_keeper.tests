@@ -2,17 +2,17 @@ import json
 import random
 import test_tabs { BrowserTab, css, open_blank_tab, open_tab, wait }
 import ./logbook { Score }
-import ./record { Setup }
 import ./page_helpers {
   against_gannet, answer, end_game, headline, is_asking, logged, open_game, open_two_wins,
-  pip_match, record_of, review_logged, scores,
+  pip_match, record_of, red_wins_in_four, review_logged, scores,
 }
+import ./record { Setup }
 
 with test_tabs
 
 const win = "Mar 1, 2027 | Pip | 3 × 3 | 12 | Won | 0 | 1 coin | Review"
 
-fn win_a_match(tab: BrowserTab) { end_game(tab, pip_match, [(2, 4), (3, 7), (7, 1), (13, 0)]) }
+fn win_a_match(tab: BrowserTab) { end_game(tab, pip_match, red_wins_in_four) }
 
 fn ask_to_clear(tab: BrowserTab, agrees: Bool) {
   tab.click("Logbook")
@@ -48,7 +48,7 @@ test "a tab that hasn't heard of a clearing doesn't bring the old matches back" 
 
 // That's so if the game's own last save was lost.
 test "a cleared match doesn't come back when it ends a second time" {
-  whole = record_of(pip_match, [(2, 4), (3, 7), (7, 1), (13, 0)])
+  whole = record_of(pip_match, red_wins_in_four)
   tab = open_game(against_gannet)
   for is_first in [true, false] {
     tab.store(:local, "game", json.encode(whole.rewound(whole.moves.size - 1)))
@@ -93,7 +93,7 @@ test "a logbook that can't be saved says so" {
 }
 
 test "a match that couldn't be saved is counted once, after a reload or when saving works again" {
-  whole = record_of(pip_match, [(2, 4), (3, 7), (7, 1), (13, 0)])
+  whole = record_of(pip_match, red_wins_in_four)
   tab = open_game(against_gannet)
   tab.store(:local, "game", json.encode(whole.rewound(whole.moves.size - 1)))
   tab.set_storage_full(true)

@@ -1,10 +1,11 @@
 import json
-import test_tabs { BrowserTab, css, open_blank_tab, open_tab, wait }
+import test_tabs { css, open_blank_tab, open_tab, wait }
 import ./page_helpers {
-  against_gannet, answer, end_game, expect_to_fit, friends, gannet_match, headline, let_it_drop,
-  logged, open_game, open_two_wins, pip_match, record_of, scores, start_game,
+  against_gannet, answer, blue_wins_in_four, end_game, expect_to_fit, friends, gannet_match,
+  headline, let_it_drop, logged, open_game, open_two_wins, pip_match, record_of, red_wins_in_four,
+  scores, start_game,
 }
-import ./record { Record, Setup }
+import ./record { Setup }
 
 with test_tabs
 
@@ -18,7 +19,7 @@ test "an empty logbook says how to begin a match" {
 test "a match that ends while two tabs are open is in both, once, even after they reload" {
   tab = open_game(against_gannet)
   other = open_tab("/")
-  end_game(tab, gannet_match, [(3, 0), (9, 1), (7, 4), (10, 5)])
+  end_game(tab, gannet_match, blue_wins_in_four)
   for _ in 0..2 {
     for shown in [tab, other] {
       expect logged(shown)
@@ -66,12 +67,12 @@ test "the list keeps the newest 50, and the score still counts the rest" {
 test "neither an open game nor one between friends is logged" {
   tab = open_game(against_gannet)
   setup = each(against_gannet, Setup { ..friends, is_closed: true })
-  end_game(tab, setup, [(2, 4), (3, 7), (7, 1), (13, 0)])
+  end_game(tab, setup, red_wins_in_four)
   expect tab.is_visible("Play again") and logged(tab) == []
 }
 
 test "a game that was saved before there was a logbook is open, and isn't logged" {
-  whole = record_of(against_gannet, [(2, 4), (3, 7), (7, 1), (13, 0)])
+  whole = record_of(against_gannet, red_wins_in_four)
   moves = json.encode(whole.rewound(whole.moves.size - 1).moves)
   setup = `{"setup":{"hall":"small","red_coins":12,"rival":"gannet"},"seed":7,"moves":`
   tab = open_blank_tab()
@@ -85,7 +86,7 @@ test "a game that was saved before there was a logbook is open, and isn't logged
 
 // In a test, a worker takes 10 ms.
 test "a match that ends before the book is ready is entered at once, and gets its figures later" {
-  whole = record_of(pip_match, [(2, 4), (3, 7), (7, 1), (13, 0)])
+  whole = record_of(pip_match, red_wins_in_four)
   tab = open_blank_tab()
   tab.store(:local, "game", json.encode(whole.rewound(whole.moves.size - 1)))
   tab.visit("/")
@@ -106,7 +107,7 @@ test "How to play explains the closed book and the logbook" {
 test "the logbook can be read without scrolling sideways, from 320 px up" {
   set_time_limit(120s)
   tab = open_two_wins()
-  end_game(tab, gannet_match, [(3, 0), (9, 1), (7, 4), (10, 5)])
+  end_game(tab, gannet_match, blue_wins_in_four)
   start_game(tab)
   let_it_drop(tab)
   tab.click("Open the book")

@@ -1,6 +1,6 @@
 import random
 import ./helpers { random_moves }
-import ./page_helpers { against_gannet, friends, gannet_match, record_of }
+import ./page_helpers { against_gannet, blue_wins_in_four, friends, gannet_match, record_of }
 import ./record { Setup }
 
 fn after_waits(setup: Setup, count: Size) -> Record {
@@ -19,7 +19,7 @@ test "a match is under way from the first bid, and not from a forced wait or the
 test "a new game, an opened book or a logged game gives up just a match that's under way" {
   waits: Size = each(12, 13)
   game = after_waits(gannet_match, waits)
-  logged = record_of(gannet_match, [(3, 0), (9, 1), (7, 4), (10, 5)])
+  logged = record_of(gannet_match, blue_wins_in_four)
   next = each(Record { setup: gannet_match, id: 1 }, game.opened(), Record { ..logged, id: 1 })
   expect match_to_enter(game, next) == if waits == 13 { game } else { none }
 }

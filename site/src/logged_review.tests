@@ -2,8 +2,8 @@ import json
 import test_tabs { BrowserTab, css, wait }
 import ./page_helpers {
   against_gannet, answer, end_game, friends, headline, is_asking, let_it_drop, logged,
-  lots_reviewed, open_game, open_two_wins, pip_match, price, purses, record_of, review_logged,
-  scores, start_game,
+  lots_reviewed, open_game, open_two_wins, pip_match, price, purses, record_of, red_wins_in_four,
+  review_logged, scores, six_lots, start_game,
 }
 import ./record { Record }
 
@@ -25,7 +25,7 @@ test "practice adds nothing to the logbook, whose Review still shows the match a
   set_time_limit(120s)
   entries: List<Text> = ["Mar 1, 2027 | Pip | 3 × 3 | 12 | Lost | 1 | 1 coin | Review"]
   tab = open_game(against_gannet)
-  end_game(tab, pip_match, [(2, 4), (4, 7), (10, 8), (4, 1), (9, 0), (6, 2)])
+  end_game(tab, pip_match, six_lots)
   expect logged(tab) == entries
   tab.click("Review the game")
   tab.click(css("[role=tab]", text: "Lot 1"))
@@ -80,7 +80,7 @@ test "Review asks first just if the game is unfinished, and a person has made a 
     (record_of(pip_match, []), false),
     (record_of(friends, [(2, 4)]), true),
     (record_of(against_gannet, [(2, 4)]), true),
-    (record_of(friends, [(2, 4), (3, 7), (7, 1), (13, 0)]), false),
+    (record_of(friends, red_wins_in_four), false),
   )
   tab = open_two_wins()
   tab.store(:local, "game", json.encode(game))
@@ -93,7 +93,7 @@ test "Review asks first just if the game is unfinished, and a person has made a 
 
 test "a replay can't be undone over a logged match's review" {
   tab = open_two_wins()
-  end_game(tab, friends, [(2, 4), (3, 7), (7, 1), (13, 0)])
+  end_game(tab, friends, red_wins_in_four)
   tab.click("Review the game")
   tab.click("Replay")
   review_logged(tab, 2)

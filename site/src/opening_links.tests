@@ -1,11 +1,11 @@
 import json
-import test_tabs { BrowserTab, css, open_blank_tab, open_tab, wait }
+import test_tabs { BrowserTab, css, open_blank_tab, wait }
 import ./link { link_to }
 import ./page_helpers {
-  against_gannet, answer, end_game, friends, gannet_match, headline, is_asking, let_it_drop, logged,
-  lots_reviewed, open_game, open_review, pip_match, price, record_of, six_lots,
+  against_gannet, answer, friends, gannet_match, headline, is_asking, let_it_drop, logged,
+  lots_reviewed, open_game, open_review, pip_match, price, record_of, red_wins_in_four, six_lots,
 }
-import ./record { Record, Setup }
+import ./record { Record }
 
 with test_tabs
 
@@ -91,7 +91,7 @@ test "a link gives up a match that's under way, once, and its own game is never 
   answer(tab, false)
   expect tab.is_visible("Open the book") and tab.stored(:local, "logbook") is none
 
-  won = record_of(pip_match, [(2, 4), (3, 7), (7, 1), (13, 0)])
+  won = record_of(pip_match, red_wins_in_four)
   shown = follow(tab, address_of(won.rewound(won.moves.size - 1).opened()))
   answer(shown, true)
   expect shown.count(css(".need")) == 2

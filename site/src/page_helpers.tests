@@ -9,6 +9,17 @@ pub const against_gannet = Setup { hall: :small, rival: :gannet }
 pub const gannet_match = Setup { ..against_gannet, is_closed: true }
 pub const pip_match = Setup { ..gannet_match, rival: :pip }
 
+// Whole games, as each lot's price and stall. "B2 at 2" sold at 2, and its buyer took B2.
+
+// B2 at 0, B1 at 1 and B3 at 0. Red buys them all.
+pub const red_wins_in_three: List<(Coins, Stall)> = [(0, 4), (1, 1), (0, 7)]
+
+// B2 at 2, B3 at 3, B1 at 7 and A1 at 13. Blue's only purchase is B1, which blocks Red's row.
+pub const red_wins_in_four: List<(Coins, Stall)> = [(2, 4), (3, 7), (7, 1), (13, 0)]
+
+// A1 at 3, B1 at 9, B2 at 7 and C2 at 10. Red never has a forced win.
+pub const blue_wins_in_four: List<(Coins, Stall)> = [(3, 0), (9, 1), (7, 4), (10, 5)]
+
 // B2 at 2, B3 at 4, C3 at 10, B1 at 4, A1 at 9 and C1 at 6, which Blue wins.
 pub const six_lots: List<(Coins, Stall)> = [(2, 4), (4, 7), (10, 8), (4, 1), (9, 0), (6, 2)]
 
@@ -122,8 +133,8 @@ pub fn expect_to_fit(tab: BrowserTab, panel: Str, cells: Str) {
 // Two wins against Pip, with 20 coins and then with 12.
 pub fn open_two_wins() -> BrowserTab {
   tab = open_game(against_gannet)
-  end_game(tab, Setup { ..pip_match, red_coins: 20 }, [(0, 4), (1, 1), (0, 7)])
-  end_game(tab, pip_match, [(2, 4), (3, 7), (7, 1), (13, 0)])
+  end_game(tab, Setup { ..pip_match, red_coins: 20 }, red_wins_in_three)
+  end_game(tab, pip_match, red_wins_in_four)
   tab
 }
 

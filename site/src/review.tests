@@ -1,5 +1,8 @@
 import test_tabs { css, open_tab, wait }
-import ./page_helpers { against_gannet, friends, headline, open_game, open_review, price, purses }
+import ./page_helpers {
+  against_gannet, blue_wins_in_four, friends, headline, open_game, open_review, price, purses,
+  red_wins_in_four, red_wins_in_three,
+}
 import ./record { Setup }
 
 with test_tabs
@@ -116,7 +119,7 @@ test "a long game on the large market has each mistake under its own lot" {
 
 // At 6, Red could have bought B1 and won.
 test "a purchase that blocks the rival's row isn't called a high price" {
-  tab = open_game(friends, [(2, 4), (3, 7), (7, 1), (13, 0)])
+  tab = open_game(friends, red_wins_in_four)
   tab.click("Review the game")
   tab.click(css("[role=tab]", text: "Lot 3"))
   expect tab.texts(css(".report strong")) == ["The purchase wasn’t a mistake"]
@@ -128,7 +131,7 @@ test "a purchase that blocks the rival's row isn't called a high price" {
 }
 
 test "late waits and high prices get no dot, no Replay and no place in the result's count" {
-  tab = open_game(against_gannet, [(3, 0), (9, 1), (7, 4), (10, 5)])
+  tab = open_game(against_gannet, blue_wins_in_four)
   expect tab.texts(css(".tally"))
     == ["You never had a forced win.", "Old Gannet never let a forced win slip."]
   tab.click("Review the game")
@@ -142,7 +145,7 @@ test "late waits and high prices get no dot, no Replay and no place in the resul
 test "both sides' late waits are reported, even the computer's, and one that no purse makes up for" {
   (setup, red, reds, blue) =
     each((friends, "Red", "Red’s", "Blue"), (against_gannet, "You", "Your", "Old Gannet"))
-  tab = open_game(Setup { ..setup, red_coins: 20 }, [(0, 4), (1, 1), (0, 7)])
+  tab = open_game(Setup { ..setup, red_coins: 20 }, red_wins_in_three)
   tab.click("Review the game")
   tab.click(css("[role=tab]", text: "Lot 3"))
   expect tab.texts(css(".late-wait p")) == [
