@@ -1,9 +1,9 @@
 // The auctioneer's words, and the room that they have. These tests need Chromium.
-import json
 import test_tabs { BrowserTab, css }
 import ./lots { lots_of }
 import ./page_helpers {
-  against_gannet, friends, let_it_drop, open_game, open_on_touch_screen, price, record_of,
+  against_gannet, bid_buttons, friends, let_it_drop, open_game, open_on_touch_screen, price,
+  record_of, store_game,
 }
 import ./record { Record }
 import ./rival { Rival }
@@ -22,9 +22,9 @@ test "on the narrowest phones, the words say that Old Gannet can't pay, clear of
   expect tab.texts(css(".call p"))
     == ["You can pay Old Gannet 20 for a stall, or drop it to 19, which Old Gannet can’t pay."]
   expect_words_readable(tab)
-  places = tab.bounding_boxes(css(".paddle button"))
+  places = bid_buttons(tab)
   let_it_drop(tab)
-  expect price(tab) == "18" and tab.bounding_boxes(css(".paddle button")) == places
+  expect price(tab) == "18" and bid_buttons(tab) == places
 }
 
 // The longest of each thing that's said to each side, whichever of them is rich.
@@ -52,7 +52,7 @@ test "for every rival, by touch or mouse, all the words can be read, and move no
     tab.resize(width, 640)
     var tops = Set<Text>()
     for record in positions {
-      tab.store(:local, "game", json.encode(record))
+      store_game(tab, record)
       expect_words_readable(tab)
       tops.add("{tab.bounding_box(css(".paddle.side-red")).y - tab.bounding_box(css(".page")).y}")
     }

@@ -1,5 +1,5 @@
 import test_tabs { css, wait }
-import ./page_helpers { against_gannet, friends, headline, open_game, price, purses }
+import ./page_helpers { against_gannet, bid_buttons, friends, headline, open_game, price, purses }
 import ./record { Setup }
 
 // The solver loads for the small market only.
@@ -43,11 +43,11 @@ test "the rival waits for its book, and the apology goes once the solver loads" 
 test "the apology moves no bid button, and covers no stall" {
   tab = open_game(friends)
   tab.resize(each(320, 833, 1280), 740)
-  places = tab.bounding_boxes(css(".paddle button"))
+  places = bid_buttons(tab)
   tab.click("New game")
   tab.click(css("input[aria-label='4 × 4']"))
   tab.click("Open the market")
-  expect tab.is_visible(apology) and tab.bounding_boxes(css(".paddle button")) == places
+  expect tab.is_visible(apology) and bid_buttons(tab) == places
   alert = tab.bounding_box(css(".alert"))
   expect not tab.bounding_boxes(css(".paddle button, .pitch")).any(box => box.overlaps(alert))
 }

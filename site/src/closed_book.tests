@@ -1,8 +1,7 @@
-import json
 import test_tabs { BrowserTab, css, wait }
 import ./page_helpers {
   against_gannet, answer, end_game, friends, gannet_match, headline, let_it_drop, open_game,
-  pip_match, price, record_of, red_wins_in_four, six_lots, start_game,
+  pip_match, price, record_of, red_wins_in_four, six_lots, start_game, store_game,
 }
 import ./record { Setup }
 
@@ -62,7 +61,7 @@ test "friends see nothing of a closed book until the last stall is picked, and t
   tab = open_game(friends)
   tab.click("Hints")
   for move_count in 0..played.moves.size {
-    tab.store(:local, "game", json.encode(played.rewound(move_count)))
+    store_game(tab, played.rewound(move_count))
     expect not shows_book(tab) and tab.is_disabled("Take back")
   }
 

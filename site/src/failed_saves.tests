@@ -4,33 +4,21 @@ import random
 import test_tabs { BrowserTab, css, open_tab, wait }
 import ./logbook { Entry, Logbook }
 import ./page_helpers {
-  answer, blue_wins_in_four, friends, gannet_match, headline, let_it_drop, logged, open_game,
-  open_two_wins, price, purses, record_of, scores, start_game,
+  answer, blue_wins_in_four, clear_logbook, friends, gannet_match, give_up_for, given_up, headline,
+  let_it_drop, logged, open_game, open_match_under_way, open_two_wins, price, purses, record_of,
+  scores, start_game, store_game,
 }
 import ./record { Setup }
 
 with test_tabs
 
 const lost = "Mar 1, 2027 | Old Gannet | 3 × 3 | 12 | Lost | 0 | "
-const given_up = "Mar 1, 2027 | Old Gannet | 3 × 3 | 12 | Gave up"
 
-fn give_up_for(tab: BrowserTab, rival: Str) {
-  start_game(tab, [rival])
-  answer(tab, true)
-}
-
-fn play_to_the_end(tab: BrowserTab) {
+fn drop_to_the_end(tab: BrowserTab) {
   while not headline(tab).contains("win") {
     if tab.count(css(".wait[aria-disabled=false]")) > 0 { tab.click("Let it drop") }
     wait(2s)
   }
-}
-
-fn clear_logbook(tab: BrowserTab) {
-  tab.click("Logbook")
-  tab.click("Clear the logbook")
-  answer(tab, true)
-  tab.click("Close")
 }
 
 // Chromium has room for this many characters of keys and values. Stet uses about 100 for each slot,
@@ -55,7 +43,7 @@ test "a tab whose logbook didn't fit adds its match to another tab's, and goes o
   let_it_drop(other)
   give_up_for(other, "Old Gannet")
   other.close()
-  play_to_the_end(tab)
+  drop_to_the_end(tab)
   for _ in 0..2 {
     rows = logged(tab)
     expect rows.size == 3 and rows[0].starts_with(lost)
@@ -81,7 +69,7 @@ test "a match that two tabs gave up counts once, or not at all if the logbook is
   other.close()
   earlier: List<Text> = if is_cleared { [] } else { [given_up] }
   expect logged(tab) == earlier
-  play_to_the_end(tab)
+  drop_to_the_end(tab)
   for _ in 0..2 {
     rows = logged(tab)
     expect rows[0].starts_with(lost) and rows[1..] == earlier
@@ -167,8 +155,7 @@ test "whenever storage fills, a move with room brings all tabs together, with ea
 
 test "a match that one tab gave up and another lost counts as first saved" {
   set_time_limit(120s)
-  tab = open_game(gannet_match)
-  let_it_drop(tab)
+  tab = open_match_under_way()
   tab.set_storage_full(true)
   give_up_for(tab, "Pip")
   tab.set_storage_full(false)
@@ -178,7 +165,7 @@ test "a match that one tab gave up and another lost counts as first saved" {
   var theirs = Logbook()
   theirs.enter(Entry { at: Clock.now(), record: whole })
   is_heard = each(true, false)
-  tab.store(:local, "game", json.encode(whole), is_heard: is_heard)
+  store_game(tab, whole, is_heard: is_heard)
   tab.store(:local, "logbook", json.encode(theirs), is_heard: is_heard)
   tab.press("d")
   wait(2s)

@@ -1,20 +1,12 @@
-import json
 import test_tabs { BrowserTab, css, open_tab, wait }
 import ./page_helpers {
-  against_gannet, answer, blue_wins_in_four, friends, gannet_match, headline, is_asking,
-  let_it_drop, logged, open_game, price, record_of, red_wins_in_four, start_game,
+  against_gannet, answer, before_last_stall, blue_wins_in_four, friends, gannet_match, given_up,
+  headline, is_asking, let_it_drop, logged, open_game, open_match_under_way, price, record_of,
+  red_wins_in_four, saved_game, start_game, store_game,
 }
 import ./record { Record, Setup }
 
 with test_tabs
-
-const given_up = "Mar 1, 2027 | Old Gannet | 3 × 3 | 12 | Gave up"
-
-fn open_match_under_way() -> BrowserTab {
-  tab = open_game(gannet_match)
-  let_it_drop(tab)
-  tab
-}
 
 fn ask_to_give_up(tab: BrowserTab, by_new_game: Bool) {
   if by_new_game { start_game(tab) } else { tab.click("Open the book") }
@@ -23,13 +15,13 @@ fn ask_to_give_up(tab: BrowserTab, by_new_game: Bool) {
 
 test "declining to give up changes nothing, and no key works from behind the question" {
   tab = open_match_under_way()
-  saved = tab.stored(:local, "game")
+  saved = saved_game(tab)
   by_new_game = each(true, false)
   ask_to_give_up(tab, by_new_game)
   tab.press("b")
   if each(true, false) { answer(tab, false) } else { tab.press("escape") }
   if by_new_game { tab.click("Cancel") }
-  expect tab.stored(:local, "game") == saved and tab.stored(:local, "logbook") is none
+  expect saved_game(tab) == saved and tab.stored(:local, "logbook") is none
   expect price(tab) == "10" and tab.is_visible("Open the book")
 }
 
@@ -90,16 +82,16 @@ test "a match that two tabs give up at the same time is counted once" {
 test "a yes doesn't give up a different match, which another tab has begun meanwhile" {
   tab = open_match_under_way()
   ask_to_give_up(tab, each(true, false))
-  newer = json.encode(Record { setup: gannet_match, id: 1, moves: List.filled(14, :wait) })
-  tab.store(:local, "game", newer, is_heard: each(true, false))
+  newer = Record { setup: gannet_match, id: 1, moves: List.filled(14, :wait) }
+  store_game(tab, newer, is_heard: each(true, false))
   answer(tab, true)
-  expect tab.stored(:local, "game") == newer and tab.stored(:local, "logbook") is none
+  expect saved_game(tab) == newer and tab.stored(:local, "logbook") is none
 }
 
 test "a match that ends while the question shows is lost, and not given up" {
   whole = record_of(gannet_match, blue_wins_in_four)
   tab = open_game(against_gannet)
-  tab.store(:local, "game", json.encode(whole.rewound(whole.moves.size - 1)))
+  store_game(tab, before_last_stall(whole))
   ask_to_give_up(tab, each(true, false))
   wait(2s)
   if is_asking(tab) { answer(tab, true) }
@@ -110,7 +102,7 @@ test "a match that two tabs end before either hears of the other is counted once
   tab = open_game(against_gannet)
   whole = record_of(gannet_match, red_wins_in_four)
   for _ in 0..2 {
-    tab.store(:local, "game", json.encode(whole.rewound(whole.moves.size - 1)))
+    store_game(tab, before_last_stall(whole))
     tab.click("A1, free")
   }
 

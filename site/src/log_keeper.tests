@@ -3,8 +3,9 @@ import random
 import test_tabs { BrowserTab, css, open_blank_tab, open_tab, wait }
 import ./logbook { Score }
 import ./page_helpers {
-  against_gannet, answer, end_game, headline, is_asking, logged, open_game, open_two_wins,
-  pip_match, record_of, red_wins_in_four, review_logged, scores,
+  against_gannet, before_last_stall, clear_logbook, end_game, headline, is_asking, logged,
+  open_game, open_two_wins, pip_match, record_of, red_wins_in_four, review_logged, saved_game,
+  scores, shows_save_notice, store_game,
 }
 import ./record { Setup }
 
@@ -14,20 +15,13 @@ const win = "Mar 1, 2027 | Pip | 3 × 3 | 12 | Won | 0 | 1 coin | Review"
 
 fn win_a_match(tab: BrowserTab) { end_game(tab, pip_match, red_wins_in_four) }
 
-fn ask_to_clear(tab: BrowserTab, agrees: Bool) {
-  tab.click("Logbook")
-  tab.click("Clear the logbook")
-  answer(tab, agrees)
-  tab.click("Close")
-}
-
 test "clearing asks first, and empties the logbook though a logged match is the current game" {
   tab = open_two_wins()
   other = open_tab("/")
   review_logged(tab, 2)
-  ask_to_clear(tab, false)
+  clear_logbook(tab, agrees: false)
   expect logged(tab).size == 2
-  ask_to_clear(tab, true)
+  clear_logbook(tab)
   for shown in [other, tab] {
     expect logged(shown) == [] and scores(shown) == []
     shown.reload()
@@ -51,22 +45,21 @@ test "a cleared match doesn't come back when it ends a second time" {
   whole = record_of(pip_match, red_wins_in_four)
   tab = open_game(against_gannet)
   for is_first in [true, false] {
-    tab.store(:local, "game", json.encode(whole.rewound(whole.moves.size - 1)))
+    store_game(tab, before_last_stall(whole))
     tab.click("A1, free")
-    if is_first { ask_to_clear(tab, true) }
+    if is_first { clear_logbook(tab) }
   }
 
   expect headline(tab) == "You win!" and logged(tab) == []
 }
 
 const unreadable = "Your logbook couldn’t be read, so this is a new one."
-const unsaved = "Your changes couldn’t be saved on this device."
 
 test "a logbook that can't be read is announced once and kept aside, and the game goes on" {
   friendly_entry = `{"entries":[{"at":"2027-03-01T09:00:00Z","record":{"setup":{}}}]}`
   text = each("fish", "", friendly_entry)
   tab = open_blank_tab()
-  tab.store(:local, "game", json.encode(record_of(against_gannet, [(2, 4)])))
+  store_game(tab, record_of(against_gannet, [(2, 4)]))
   tab.store(:local, "logbook", text)
   tab.visit("/")
   wait(each(0s, 3s))
@@ -88,17 +81,17 @@ test "a logbook that's spoiled while the page is open goes on, and replaces that
 test "a logbook that can't be saved says so" {
   tab = open_two_wins()
   tab.set_storage_full(true)
-  ask_to_clear(tab, true)
-  expect tab.is_visible(unsaved) and tab.count(css(".toast")) == 1
+  clear_logbook(tab)
+  expect shows_save_notice(tab) and tab.count(css(".toast")) == 1
 }
 
 test "a match that couldn't be saved is counted once, after a reload or when saving works again" {
   whole = record_of(pip_match, red_wins_in_four)
   tab = open_game(against_gannet)
-  tab.store(:local, "game", json.encode(whole.rewound(whole.moves.size - 1)))
+  store_game(tab, before_last_stall(whole))
   tab.set_storage_full(true)
   tab.click("A1, free")
-  expect tab.is_visible(unsaved) and tab.count(css(".toast")) == 1 and logged(tab) == [win]
+  expect shows_save_notice(tab) and tab.count(css(".toast")) == 1 and logged(tab) == [win]
   tab.set_storage_full(false)
   if each(true, false) {
     tab.click("Play again")
@@ -138,10 +131,6 @@ fn press_at_random(tab: BrowserTab, edit dice: random.Rng) {
   }
 
   if tab.count(css("dialog")) > 0 { tab.press("escape") }
-}
-
-fn saved_game(tab: BrowserTab) -> Record {
-  json.decode<Record>(tab.stored(:local, "game") else panic("a game is always saved"))
 }
 
 // This watches the page from outside: a match is under way while Open the book shows, once the

@@ -1,9 +1,9 @@
 import json
 import test_tabs { css, open_blank_tab, open_tab, wait }
 import ./page_helpers {
-  against_gannet, answer, blue_wins_in_four, end_game, expect_to_fit, friends, gannet_match,
-  headline, let_it_drop, logged, open_game, open_two_wins, pip_match, record_of, red_wins_in_four,
-  scores, start_game,
+  against_gannet, answer, before_last_stall, blue_wins_in_four, end_game, expect_to_fit, friends,
+  gannet_match, headline, let_it_drop, logged, open_game, open_two_wins, pip_match, record_of,
+  red_wins_in_four, scores, start_game, store_game,
 }
 import ./record { Setup }
 
@@ -73,7 +73,7 @@ test "neither an open game nor one between friends is logged" {
 
 test "a game that was saved before there was a logbook is open, and isn't logged" {
   whole = record_of(against_gannet, red_wins_in_four)
-  moves = json.encode(whole.rewound(whole.moves.size - 1).moves)
+  moves = json.encode(before_last_stall(whole).moves)
   setup = `{"setup":{"hall":"small","red_coins":12,"rival":"gannet"},"seed":7,"moves":`
   tab = open_blank_tab()
   tab.store(:local, "game", setup + moves + "}")
@@ -88,7 +88,7 @@ test "a game that was saved before there was a logbook is open, and isn't logged
 test "a match that ends before the book is ready is entered at once, and gets its figures later" {
   whole = record_of(pip_match, red_wins_in_four)
   tab = open_blank_tab()
-  tab.store(:local, "game", json.encode(whole.rewound(whole.moves.size - 1)))
+  store_game(tab, before_last_stall(whole))
   tab.visit("/")
   tab.click("A1, free")
   expect tab.is_disabled("Review the game")

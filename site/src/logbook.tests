@@ -99,17 +99,17 @@ test "an entry's figures add up what the review's sentences say of you" {
   }
 }
 
-fn given_up(id: Int) -> Entry {
+fn given_up_entry(id: Int) -> Entry {
   Entry { at: Clock.now(), record: Record { setup: gannet_match, id } }
 }
 
 test "an unsaved clearing loses none of the matches since, even if some have left the list" {
   var base = Logbook()
-  base.enter(given_up(0))
+  base.enter(given_up_entry(0))
   var saved = copy base
   later = each(0, 1, 50, 51)
-  for id in 1..=later { saved.enter(given_up(id)) }
-  redone = Backlog { base, is_cleared: true, entries: [given_up(-1)] }.redone_on(saved)
+  for id in 1..=later { saved.enter(given_up_entry(id)) }
+  redone = Backlog { base, is_cleared: true, entries: [given_up_entry(-1)] }.redone_on(saved)
   expect redone.score(:gannet, :small)
     == Score { gave_up: if later == 51 { 53 } else { later + 1 } }
   expect redone.entries[0].record.id == -1 and redone.entries.all(entry => entry.record.id != 0)

@@ -1,16 +1,15 @@
-import json
 import test_tabs { BrowserTab, css, wait }
 import ./page_helpers {
   against_gannet, answer, end_game, friends, headline, is_asking, let_it_drop, logged,
   lots_reviewed, open_game, open_two_wins, pip_match, price, purses, record_of, red_wins_in_four,
-  review_logged, scores, six_lots, start_game,
+  review_logged, saved_game, scores, six_lots, start_game, store_game,
 }
 import ./record { Record }
 
 with test_tabs
 
 // You buy at each of your calls, and take the last free stall.
-fn play_to_the_end(tab: BrowserTab) {
+fn buy_to_the_end(tab: BrowserTab) {
   while not tab.is_visible("Play again") {
     tab.press("b")
     if headline(tab) == "Pick your stall" {
@@ -45,7 +44,7 @@ test "practice adds nothing to the logbook, whose Review still shows the match a
   expect lots_reviewed(tab) == 6 and logged(tab) == entries
 
   tab.click("Replay")
-  play_to_the_end(tab)
+  buy_to_the_end(tab)
   expect logged(tab) == entries
   tab.click("Review the game")
   tab.click(css("[role=tab]", text: "Lot 1"))
@@ -61,11 +60,11 @@ test "reviewing a logged match gives up the one under way, even on the other mar
   wins = logged(tab)
   start_game(tab, ["Morag", "4 × 4"])
   let_it_drop(tab)
-  saved = tab.stored(:local, "game")
+  saved = saved_game(tab)
   review_logged(tab, 2)
   answer(tab, false)
   tab.click("Close")
-  expect tab.stored(:local, "game") == saved and logged(tab) == wins
+  expect saved_game(tab) == saved and logged(tab) == wins
 
   review_logged(tab, 2)
   answer(tab, true)
@@ -83,7 +82,7 @@ test "Review asks first just if the game is unfinished, and a person has made a 
     (record_of(friends, red_wins_in_four), false),
   )
   tab = open_two_wins()
-  tab.store(:local, "game", json.encode(game))
+  store_game(tab, game)
   wait(3s)
   review_logged(tab, 1)
   expect is_asking(tab) == asks
@@ -104,9 +103,9 @@ test "a replay can't be undone over a logged match's review" {
 
 test "a logged match doesn't replace a game that the tab hasn't heard of, and the page says why" {
   tab = open_two_wins()
-  newer = json.encode(Record { setup: pip_match, moves: List.filled(14, :wait) })
-  tab.store(:local, "game", newer, is_heard: false)
+  newer = Record { setup: pip_match, moves: List.filled(14, :wait) }
+  store_game(tab, newer, is_heard: false)
   review_logged(tab, 2)
   expect tab.is_visible("Another tab has played on, so here’s its game in place of the review.")
-  expect tab.stored(:local, "game") == newer and logged(tab).size == 2
+  expect saved_game(tab) == newer and logged(tab).size == 2
 }

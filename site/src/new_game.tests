@@ -1,7 +1,6 @@
-import json
 import test_tabs { BrowserTab, css, open_tab, wait }
 import ./helpers { random_moves }
-import ./page_helpers { friends, headline, open_game, price, purses }
+import ./page_helpers { friends, headline, open_game, price, purses, store_game }
 import ./record { Record }
 
 with test_tabs
@@ -67,7 +66,7 @@ test "whatever share a game began with, Play again keeps it, and New game offers
   red_coins = each(0..=24)
   setup = Setup { hall: :small, rival: :pip, red_coins }
   tab = open_game(friends)
-  tab.store(:local, "game", json.encode(Record { setup, moves: random_moves(3, red_coins, 1) }))
+  store_game(tab, Record { setup, moves: random_moves(3, red_coins, 1) })
   tab.click("Play again")
   expect purses(tab) == [red_coins, 24 - red_coins].map(it => it.with_noun("coin", "coins"))
   nearest = if red_coins < 4 { 4 } else if red_coins > 20 { 20 } else { red_coins }

@@ -1,16 +1,15 @@
-import json
 import test_tabs { BrowserTab, css, open_blank_tab, wait }
 import ./link { link_to }
 import ./page_helpers {
-  against_gannet, answer, friends, gannet_match, headline, is_asking, let_it_drop, logged,
-  lots_reviewed, open_game, open_review, pip_match, price, record_of, red_wins_in_four, six_lots,
+  against_gannet, answer, before_last_stall, friends, given_up, headline, is_asking, logged,
+  lots_reviewed, open_game, open_match_under_way, open_review, pip_match, price, record_of,
+  red_wins_in_four, saved_game, six_lots, store_game,
 }
 import ./record { Record }
 
 with test_tabs
 
 const refusal = "That link couldn’t be opened. It may be cut short or mistyped."
-const given_up = "Mar 1, 2027 | Old Gannet | 3 × 3 | 12 | Gave up"
 
 fn address_of(record: Record) -> Text { "/#{link_to(record) else panic("the book is open")}" }
 
@@ -43,14 +42,14 @@ fn is_blues_call(tab: BrowserTab) -> Bool {
 
 test "a pasted link asks first, and once it's declined, a reload doesn't ask again" {
   tab = open_blues_call()
-  saved = tab.stored(:local, "game")
+  saved = saved_game(tab)
   paste(tab, finished_game())
   expect is_asking(tab)
   if each(true, false) { answer(tab, false) } else { tab.press("escape") }
   expect tab.address() == "/"
   tab.reload()
   wait(2s)
-  expect is_blues_call(tab) and tab.stored(:local, "game") == saved
+  expect is_blues_call(tab) and saved_game(tab) == saved
 
   paste(tab, finished_game())
   answer(tab, true)
@@ -59,10 +58,10 @@ test "a pasted link asks first, and once it's declined, a reload doesn't ask aga
 
 test "a link that's cut short or can't be read changes nothing, and a notice says so" {
   tab = open_blues_call()
-  (saved, whole) = (tab.stored(:local, "game"), finished_game())
+  (saved, whole) = (saved_game(tab), finished_game())
   shown = follow(tab, each(whole[..whole.size - 1], "/#gam", "/#game=%ff%🐟"))
   expect shown.is_visible(refusal) and is_blues_call(shown)
-  expect shown.stored(:local, "game") == saved and shown.address() == "/"
+  expect saved_game(shown) == saved and shown.address() == "/"
 }
 
 test "a link asks first just if the game is unfinished, and a person has made a choice in it" {
@@ -84,15 +83,14 @@ test "a link asks first just if the game is unfinished, and a person has made a 
 
 test "a link gives up a match that's under way, once, and its own game is never logged" {
   set_time_limit(120s)
-  tab = open_game(gannet_match)
-  let_it_drop(tab)
+  tab = open_match_under_way()
   paste(tab, finished_game())
   expect tab.has_text(css("dialog"), "That gives up this match")
   answer(tab, false)
   expect tab.is_visible("Open the book") and tab.stored(:local, "logbook") is none
 
   won = record_of(pip_match, red_wins_in_four)
-  shown = follow(tab, address_of(won.rewound(won.moves.size - 1).opened()))
+  shown = follow(tab, address_of(before_last_stall(won).opened()))
   answer(shown, true)
   expect shown.count(css(".need")) == 2
   shown.click("A1, free")
@@ -100,20 +98,20 @@ test "a link gives up a match that's under way, once, and its own game is never 
 }
 
 test "a link doesn't replace a game that another tab has begun, heard of or not" {
-  newer = json.encode(Record { setup: friends, id: 1, moves: List.filled(15, :wait) })
+  newer = Record { setup: friends, id: 1, moves: List.filled(15, :wait) }
   tab = open_game(friends)
   if each(true, false) {
-    tab.store(:local, "game", newer, is_heard: false)
+    store_game(tab, newer, is_heard: false)
     paste(tab, finished_game())
     expect tab.is_visible("Another tab has played on, so here’s its game in place of the link’s.")
   } else {
     tab.press("d")
     paste(tab, finished_game())
-    tab.store(:local, "game", newer, is_heard: each(true, false))
+    store_game(tab, newer, is_heard: each(true, false))
     answer(tab, true)
   }
 
-  expect tab.stored(:local, "game") == newer and price(tab) == "9"
+  expect saved_game(tab) == newer and price(tab) == "9"
 }
 
 test "a link that's pasted over another's question takes its place" {

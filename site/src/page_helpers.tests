@@ -1,5 +1,5 @@
 import json
-import test_tabs { BrowserTab, css, open_blank_tab, wait }
+import test_tabs { BoundingBox, BrowserTab, css, open_blank_tab, wait }
 import ./board { Stall }
 import ./game { Coins }
 import ./record { Record, Setup }
@@ -40,10 +40,21 @@ pub fn record_of(setup: Setup, sales: [(Coins, Stall)]) -> Record {
   record
 }
 
+pub fn before_last_stall(whole: Record) -> Record { whole.rewound(whole.moves.size - 1) }
+
+// Saves a game as another tab would. If it isn't heard, this tab only finds it when it next saves.
+pub fn store_game(tab: BrowserTab, record: Record, is_heard: Bool = true) {
+  tab.store(:local, "game", json.encode(record), is_heard: is_heard)
+}
+
+pub fn saved_game(tab: BrowserTab) -> Record {
+  json.decode<Record>(tab.stored(:local, "game") else panic("a game is always saved"))
+}
+
 // Opens the page on a saved game, and waits for its clock to reach someone's decision.
 pub fn open_game(setup: Setup, sales: [(Coins, Stall)] = []) -> BrowserTab {
   tab = open_blank_tab()
-  tab.store(:local, "game", json.encode(record_of(setup, sales)))
+  store_game(tab, record_of(setup, sales))
   tab.visit("/")
   wait(3s)
   tab
@@ -53,7 +64,7 @@ pub fn open_on_touch_screen(setup: Setup, width: Int, height: Int) -> BrowserTab
   tab = open_blank_tab()
   tab.add_touch_screen()
   tab.resize(width, height)
-  tab.store(:local, "game", json.encode(Record { setup }))
+  store_game(tab, Record { setup })
   tab.visit("/")
   wait(3s)
   tab
@@ -62,8 +73,7 @@ pub fn open_on_touch_screen(setup: Setup, width: Int, height: Int) -> BrowserTab
 // Opens a save just before its last stall is picked, and plays on from there.
 pub fn end_game(tab: BrowserTab, setup: Setup, sales: [(Coins, Stall)]) {
   whole = Record { ..record_of(setup, sales), id: Clock.now().ms() }
-  unfinished = whole.rewound(whole.moves.size - 1)
-  tab.store(:local, "game", json.encode(unfinished))
+  store_game(tab, before_last_stall(whole))
   pick_last_stall(tab, whole)
 }
 
@@ -90,9 +100,28 @@ pub fn answer(tab: BrowserTab, agrees: Bool) {
   wait(2s)
 }
 
+pub fn give_up_for(tab: BrowserTab, rival: Str) {
+  start_game(tab, [rival])
+  answer(tab, true)
+}
+
 pub fn let_it_drop(tab: BrowserTab) {
   tab.click("Let it drop")
   wait(1s)
+}
+
+pub fn open_match_under_way() -> BrowserTab {
+  tab = open_game(gannet_match)
+  let_it_drop(tab)
+  tab
+}
+
+pub fn shows_save_notice(tab: BrowserTab) -> Bool {
+  tab.is_visible("Your changes couldn’t be saved on this device.")
+}
+
+pub fn bid_buttons(tab: BrowserTab) -> List<BoundingBox> {
+  tab.bounding_boxes(css(".paddle button"))
 }
 
 pub fn price(tab: BrowserTab) -> Text { tab.texts(css(".price")).join("") }
@@ -147,6 +176,9 @@ fn logbook_rows(tab: BrowserTab, table: Str) -> List<Text> {
   cells.chunks(cells.size / count).map(row => row.filter(cell => not cell.is_blank()).join(" | "))
 }
 
+// The logbook's row for `gannet_match`, once that's given up.
+pub const given_up = "Mar 1, 2027 | Old Gannet | 3 × 3 | 12 | Gave up"
+
 pub fn logged(tab: BrowserTab) -> List<Text> { logbook_rows(tab, ".matches") }
 
 pub fn scores(tab: BrowserTab) -> List<Text> { logbook_rows(tab, ".scores") }
@@ -156,4 +188,11 @@ pub fn review_logged(tab: BrowserTab, place: Int) {
   tab.click("Logbook")
   tab.click(css(".matches tbody tr:nth-child({place}) button"))
   wait(2s)
+}
+
+pub fn clear_logbook(tab: BrowserTab, agrees: Bool = true) {
+  tab.click("Logbook")
+  tab.click("Clear the logbook")
+  answer(tab, agrees)
+  tab.click("Close")
 }

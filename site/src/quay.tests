@@ -1,9 +1,9 @@
 // Where things are on the screen. These tests need Chromium.
-import json
 import test_tabs { BrowserTab, css, wait }
 import ./helpers { random_moves }
 import ./page_helpers {
-  against_gannet, answer, friends, gannet_match, open_game, open_review, record_of,
+  against_gannet, answer, bid_buttons, friends, gannet_match, open_game, open_review, record_of,
+  store_game,
 }
 import ./record { Record, Setup }
 
@@ -63,7 +63,7 @@ test "on any screen, a pile of the longest notices covers nothing that's played 
   set_time_limit(120s)
   tab = open_review()
   for count in 1..=3 {
-    tab.store(:local, "game", json.encode(record_of(friends, [(count, 4)])), is_heard: false)
+    store_game(tab, record_of(friends, [(count, 4)]), is_heard: false)
     tab.click("New game")
     tab.click("Open the market")
     expect_notices_out_of_the_way(tab, count)
@@ -93,12 +93,12 @@ test "on a narrow phone, the bid buttons are in the same place in lot 2 as in lo
   (width, height) = each((360, 740), (320, 640))
   tab = open_game(against_gannet)
   tab.resize(width, height)
-  places = tab.bounding_boxes(css(".paddle button"))
+  places = bid_buttons(tab)
   tab.click("Leave a bid of 0")
   wait(8s)
   tab.scroll_by(css(".page"), 0.0, -1000.0)
   expect tab.is_visible("Lot 2") and tab.is_visible("15 coins")
-  expect tab.bounding_boxes(css(".paddle button")) == places
+  expect bid_buttons(tab) == places
 }
 
 test "opening the book moves no bid button, wherever the page is scrolled to" {
@@ -106,17 +106,17 @@ test "opening the book moves no bid button, wherever the page is scrolled to" {
   tab = open_game(against_gannet)
   if each(true, false) { tab.click("Hints") }
   for (width, height) in screens {
-    tab.store(:local, "game", json.encode(Record { setup: gannet_match }))
+    store_game(tab, Record { setup: gannet_match })
     wait(2s)
     tab.press("d")
     wait(1s)
     tab.resize(width, height)
     tab.scroll_by(css(".corner"), 0.0, 2000.0)
-    places = tab.bounding_boxes(css(".paddle button"))
+    places = bid_buttons(tab)
     tab.click("Open the book")
-    expect tab.bounding_boxes(css(".paddle button")) == places
+    expect bid_buttons(tab) == places
     answer(tab, true)
-    expect tab.count(css(".worth")) == 1 and tab.bounding_boxes(css(".paddle button")) == places
+    expect tab.count(css(".worth")) == 1 and bid_buttons(tab) == places
   }
 }
 
@@ -130,11 +130,11 @@ test "the bid buttons stay in one place, from before the book is ready to the la
   tab.resize(width, 740)
   tab.reload()
   expect tab.is_visible("Working out every position…")
-  places = tab.bounding_boxes(css(".paddle button"))
+  places = bid_buttons(tab)
   wait(1s)
   for move_count, game in played.positions() {
     if game.stage == :won or game.stage is :offered(4..=10 | 13..=23) { continue }
-    tab.store(:local, "game", json.encode(played.rewound(move_count)))
+    store_game(tab, played.rewound(move_count))
     boxes = tab.bounding_boxes(css(".call p, .paddle button"))
     expect boxes[1..] == places and not boxes[0].overlaps(places[0])
   }

@@ -4,20 +4,17 @@ import random
 import test_tabs { BrowserTab, wait }
 import ./logbook { Logbook }
 import ./page_helpers {
-  against_gannet, answer, is_asking, let_it_drop, open_game, price, purses, start_game,
+  against_gannet, answer, is_asking, let_it_drop, open_game, price, purses, shows_save_notice,
+  start_game,
 }
 
 with test_tabs
-
-fn shows_notice(tab: BrowserTab) -> Bool {
-  tab.is_visible("Your changes couldn’t be saved on this device.")
-}
 
 fn fail_to_save_hints() -> BrowserTab {
   tab = open_game(against_gannet)
   tab.set_storage_full(true)
   tab.press("h")
-  expect shows_notice(tab)
+  expect shows_save_notice(tab)
   tab.set_storage_full(false)
   let_it_drop(tab)
   tab
@@ -25,27 +22,28 @@ fn fail_to_save_hints() -> BrowserTab {
 
 test "Hints that couldn't be saved are saved at the next move, and the notice goes" {
   tab = fail_to_save_hints()
-  expect not shows_notice(tab)
+  expect not shows_save_notice(tab)
   tab.reload()
   expect tab.is_checked("Hints")
 }
 
 test "a match that can't be saved is announced, once, though Hints failed before it" {
   tab = fail_to_save_hints()
-  if shows_notice(tab) { tab.click("OK") }
+  if shows_save_notice(tab) { tab.click("OK") }
   start_game(tab, ["Closed"])
   tab.set_storage_full(true)
   let_it_drop(tab)
-  expect shows_notice(tab)
+  expect shows_save_notice(tab)
   tab.click("OK")
   let_it_drop(tab)
-  expect not shows_notice(tab)
+  expect not shows_save_notice(tab)
 }
 
 type Thing = game | logbook | hints
 type Step = drop | toggle_hints | open_game | closed_game | dismiss | fill_or_empty
 
-// What the ticket asks for, kept beside the page.
+// A plain list of what's unsaved, and of when the README says that the notice shows. It shares no
+// code with the page.
 data Model {
   is_full: Bool = false,
   unsaved: Set<Thing> = Set(),
@@ -111,7 +109,7 @@ test "the notice tells of each new failure, in any order, and goes just when all
   tab = open_game(against_gannet)
   for _ in 0..40 {
     perform(tab, Step.all[dice.below(Step.all.size)], edit model)
-    expect shows_notice(tab) == model.shows_notice
+    expect shows_save_notice(tab) == model.shows_notice
   }
 
   // One move with room is enough to save it all.
@@ -119,7 +117,7 @@ test "the notice tells of each new failure, in any order, and goes just when all
   tab.press("d")
   wait(5s)
   shown = (price(tab), purses(tab))
-  expect not shows_notice(tab)
+  expect not shows_save_notice(tab)
   tab.reload()
   expect (price(tab), purses(tab)) == shown and tab.is_checked("Hints") == model.shows_hints
   expect json.decode<Logbook>(tab.stored(:local, "logbook") else "\{}").entries.size

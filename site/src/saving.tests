@@ -1,10 +1,8 @@
 // Whatever is pressed, and in whatever order, nobody loses a game that they didn't ask to end.
-import json
 import test_tabs { BrowserTab, becomes_true, css, open_blank_tab, open_tab, wait }
 import ./board { Width }
 import ./clerk { Clerk }
-import ./page_helpers { against_gannet, open_game, open_review, record_of }
-import ./record { Record }
+import ./page_helpers { against_gannet, open_game, open_review, record_of, saved_game, store_game }
 
 with test_tabs
 
@@ -25,10 +23,6 @@ fn perform(tab: BrowserTab, step: Step) {
   for button in buttons {
     if tab.count(button) > 0 and tab.is_enabled(button) { tab.click(button) }
   }
-}
-
-fn saved_game(tab: BrowserTab) -> Record {
-  json.decode<Record>(tab.stored(:local, "game") else panic("a game is always saved"))
 }
 
 test "a saved game only gives way to another when a new one is asked for" (steps: [Step; 5]) {
@@ -63,7 +57,7 @@ test "a tab leaves each automatic move to the tab that moved last, unless that h
   (move_count, due): (Size, Duration) = each((1, 70ms), (13, 450ms), (22, 1200ms))
   tab = open_game(against_gannet)
   moved = record_of(against_gannet, [(3, 4)]).rewound(move_count)
-  tab.store(:local, "game", json.encode(moved))
+  store_game(tab, moved)
   wait(due + 200ms)
   expect saved_game(tab) == moved
   expect becomes_true(500ms, () => saved_game(tab).moves.size > move_count)

@@ -1,19 +1,16 @@
 // The bid buttons stay where the player left them on the screen. These tests need Chromium.
-import json
 import random
 import test_tabs { BoundingBox, BrowserTab, css, wait }
 import ./page_helpers {
-  against_gannet, friends, headline, open_on_touch_screen, price, purses, record_of, six_lots,
+  against_gannet, bid_buttons, friends, headline, open_on_touch_screen, price, purses, record_of,
+  saved_game, six_lots, store_game,
 }
-import ./record { Record }
 
 with test_tabs
 
-fn buttons(tab: BrowserTab) -> List<BoundingBox> { tab.bounding_boxes(css(".paddle button")) }
-
 // Scrolls until the lowest bid button ends this far down the window, or as near as the page goes.
 fn scroll_buttons_to(tab: BrowserTab, bottom: Int) {
-  lowest = buttons(tab).last() else panic("the game is in play")
+  lowest = bid_buttons(tab).last() else panic("the game is in play")
   tab.scroll_by(css("html"), 0.0, (lowest.y + lowest.height - F64(bottom)).ceil())
   wait(1s)
 }
@@ -29,7 +26,7 @@ test "on a short phone, the buttons come back after a purchase, and a double tap
   (width, height) = each((667, 375), (375, 553))
   tab = open_on_touch_screen(friends, width, height)
   scroll_buttons_to(tab, height)
-  places = buttons(tab)
+  places = bid_buttons(tab)
   tap_at(tab, places[1])
   tap_at(tab, places[2])
   expect headline(tab) == "Blue, pick a stall" and price(tab) == "11"
@@ -40,13 +37,9 @@ test "on a short phone, the buttons come back after a purchase, and a double tap
   tap_at(tab, stall)
   for _ in 0..2 {
     expect headline(tab) == "Red’s call" and price(tab) == "23" and tab.is_visible("Lot 2")
-    expect purses(tab) == ["23 coins", "1 coin"] and buttons(tab) == places
+    expect purses(tab) == ["23 coins", "1 coin"] and bid_buttons(tab) == places
     wait(5s)
   }
-}
-
-fn saved_game(tab: BrowserTab) -> Record {
-  json.decode<Record>(tab.stored(:local, "game") else panic("a game is always saved"))
 }
 
 // Prefers a stall that's now where a button was, since a second tap there could bid.
@@ -76,7 +69,7 @@ test "at every call of a game, on any screen, the buttons are where the player l
   tab = open_on_touch_screen(setup, width, height)
   tab.press("h")
   scroll_buttons_to(tab, each(height, -1000))
-  places = buttons(tab)
+  places = bid_buttons(tab)
   var dice = random.new(width)
   loop {
     game = saved_game(tab).latest()
@@ -86,7 +79,7 @@ test "at every call of a game, on any screen, the buttons are where the player l
     } else if game.stage == :placing {
       double_tap_a_stall(tab, places, height)
     } else {
-      expect buttons(tab) == places
+      expect bid_buttons(tab) == places
       match (dice.below(4), game.turn) {
         (0, :red) if setup.rival is not none =>
           tab.fire_event("Leave a bid of {price(tab)}", "click")
@@ -104,7 +97,7 @@ test "at every call of a game, on any screen, the buttons are where the player l
 test "a second tap that strays onto a bid button doesn't bid, and a later one does" {
   tab = open_on_touch_screen(friends, 667, 375)
   scroll_buttons_to(tab, 230)
-  red_buy = buttons(tab)[0]
+  red_buy = bid_buttons(tab)[0]
   tab.press("d")
   tab.press("k")
   tap_at(tab, tab.bounding_box("B2, free"))
@@ -122,27 +115,27 @@ test "the page stays where the player scrolled it to while picking a stall" {
   tab.press("b")
   tab.scroll_by(css("html"), 0.0, 30.0)
   wait(1s)
-  places = buttons(tab)
+  places = bid_buttons(tab)
   tap_at(tab, tab.bounding_box("B2, free"))
   wait(2s)
-  expect headline(tab) == "Blue’s call" and buttons(tab) == places
+  expect headline(tab) == "Blue’s call" and bid_buttons(tab) == places
 }
 
 test "the buttons also come back when a purchase, a stall or the end of a game is taken back" {
   tab = open_on_touch_screen(friends, 667, 375)
   whole = record_of(friends, six_lots)
-  tab.store(:local, "game", json.encode(whole.rewound(whole.moves.size - 2)))
+  store_game(tab, whole.rewound(whole.moves.size - 2))
   scroll_buttons_to(tab, 375)
-  places = buttons(tab)
+  places = bid_buttons(tab)
   tab.press("k")
-  expect buttons(tab) != places
+  expect bid_buttons(tab) != places
   if each(none, some("A3, free"), some("C1, free")) is some(stall) {
     tap_at(tab, tab.bounding_box(stall))
     tab.press("u")
   }
 
   tab.press("u")
-  expect headline(tab) == "Blue’s call" and price(tab) == "6" and buttons(tab) == places
+  expect headline(tab) == "Blue’s call" and price(tab) == "6" and bid_buttons(tab) == places
 }
 
 test "turning a phone that's scrolled to the end leaves no empty space under the page" {

@@ -1,7 +1,7 @@
-import json
 import test_tabs { BrowserTab, css, open_tab, wait }
 import ./page_helpers {
-  against_gannet, friends, headline, open_game, open_review, price, purses, record_of,
+  against_gannet, friends, headline, open_game, open_review, price, purses, record_of, saved_game,
+  shows_save_notice, store_game,
 }
 
 with test_tabs
@@ -35,7 +35,7 @@ test "a bid lapses when the rival buys first" {
 test "a bid doesn't carry over to a game that another tab starts" {
   tab = open_game(against_gannet)
   tab.click("Leave a bid of 4")
-  tab.store(:local, "game", json.encode(Record { setup: against_gannet, seed: 1 }))
+  store_game(tab, Record { setup: against_gannet, seed: 1 })
   wait(10s)
   expect price(tab) == "12" and purses(tab) == ["12 coins", "12 coins"]
 }
@@ -94,7 +94,7 @@ test "a failed save is announced until that's dismissed, or a save works" {
   tab.set_storage_full(true)
   tab.click("Buy for 12")
   wait(60s)
-  expect tab.is_visible("Your changes couldn’t be saved on this device.")
+  expect shows_save_notice(tab)
   if each(true, false) { tab.click("OK") } else { tab.set_storage_full(false) }
   tab.click("B2, free")
   wait(1s)
@@ -102,15 +102,15 @@ test "a failed save is announced until that's dismissed, or a save works" {
 }
 
 // Another tab saves a game that's one lot in, and this tab hasn't yet heard.
-fn play_elsewhere(tab: BrowserTab) -> Text {
-  newer = json.encode(record_of(Setup { ..friends, red_coins: 4 }, [(4, 4)]))
-  tab.store(:local, "game", newer, is_heard: false)
+fn play_elsewhere(tab: BrowserTab) -> Record {
+  newer = record_of(Setup { ..friends, red_coins: 4 }, [(4, 4)])
+  store_game(tab, newer, is_heard: false)
   newer
 }
 
-fn expect_caught_up(tab: BrowserTab, newer: Str) {
+fn expect_caught_up(tab: BrowserTab, newer: Record) {
   wait(2s)
-  expect tab.stored(:local, "game") == newer
+  expect saved_game(tab) == newer
   expect purses(tab) == ["0 coins", "24 coins"] and price(tab) == "24"
 }
 
@@ -129,10 +129,10 @@ test "the computer's move is dropped too, if another tab has moved first" {
 
 test "a tab that's only watching doesn't save just as the other tab's clock is due to" {
   tab = open_game(friends)
-  placed = json.encode(record_of(friends, [(0, 4)]))
-  tab.store(:local, "game", placed)
+  placed = record_of(friends, [(0, 4)])
+  store_game(tab, placed)
   wait(100ms)
-  expect tab.stored(:local, "game") == placed
+  expect saved_game(tab) == placed
 
   // The other tab never does move, so this one takes over, at the usual pace.
   wait(1500ms)
@@ -185,10 +185,10 @@ test "a replay can't be undone once a new game has begun" {
 // In a test, a worker takes 10 ms.
 test "a book that's no longer wanted doesn't replace the one in use" {
   tab = open_game(friends)
-  tab.store(:local, "game", json.encode(Record {}))
+  store_game(tab, Record {})
   wait(5ms)
   expect tab.is_visible("Working out every position…") and tab.count(css(".need")) == 0
-  tab.store(:local, "game", json.encode(Record { setup: friends }))
+  store_game(tab, Record { setup: friends })
   wait(7ms)
   expect tab.texts(css(".need")) == ["needs 13", "needs 12 to force a win"]
   expect tab.count(css(".alert")) == 0

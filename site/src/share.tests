@@ -1,7 +1,7 @@
 import test_tabs { BrowserTab, css, open_tab, wait }
 import ./page_helpers {
-  answer, drop_to, end_game, friends, gannet_match, headline, is_asking, let_it_drop, logged,
-  lots_reviewed, open_game, pip_match, price, purses, record_of, six_lots, sixteen_lots,
+  answer, drop_to, friends, gannet_match, headline, is_asking, logged, lots_reviewed, open_game,
+  pip_match, price, purses, saved_game, six_lots, sixteen_lots,
 }
 import ./record { Setup }
 
@@ -124,11 +124,11 @@ test "a closed game gives no link until its book is opened, and asking gives not
   tab = open_game(each(gannet_match, Setup { ..friends, is_closed: true }))
   tab.press("d")
   wait(1s)
-  saved = tab.stored(:local, "game")
+  saved = saved_game(tab)
   tab.click("Copy link")
   expect tab.is_visible("A link would give away the closed book. Open the book first.")
   expect tab.copied() is none and not tab.is_visible(copied) and tab.count(css("dialog")) == 0
-  expect tab.stored(:local, "game") == saved and tab.stored(:local, "logbook") is none
+  expect saved_game(tab) == saved and tab.stored(:local, "logbook") is none
 
   tab.click("Open the book")
   if is_asking(tab) { answer(tab, true) }
