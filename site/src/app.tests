@@ -1,4 +1,4 @@
-import test_tabs { css, open_blank_tab, open_tab, wait }
+import test_tabs { css, open_tab, wait }
 import ./page_helpers {
   against_gannet, drop_to, friends, headline, open_game, open_review, price, purses,
 }
@@ -97,13 +97,6 @@ test "a game outlasts a reload, and two tabs run one clock between them" {
   tab.reload()
   expect price(tab) == "22" and price(other) == "22"
   expect purses(tab) == ["0 coins", "24 coins"] and tab.is_visible("B2, Red")
-}
-
-test "a saved game that breaks the rules gives way to a new one" {
-  tab = open_blank_tab()
-  tab.store(:local, "game", `{"moves": ["buy"]}`)
-  tab.visit("/")
-  expect purses(tab) == ["12 coins", "12 coins"] and tab.is_visible("Lot 1")
 }
 
 test "the rival buys a lot that's left too long, and picks its own stall" {

@@ -1,12 +1,14 @@
-// What becomes of a change that the browser refuses to save.
+// What becomes of a change that the browser refuses to save. When the page says so is tested in
+// failed_save_notice.tests.
 import json
 import random
 import test_tabs { BrowserTab, css, open_tab, wait }
 import ./logbook { Entry, Logbook }
 import ./page_helpers {
-  answer, blue_wins_in_four, clear_logbook, friends, gannet_match, give_up_for, given_up, headline,
-  let_it_drop, logged, open_game, open_match_under_way, open_two_wins, price, purses, record_of,
-  scores, start_game, store_game,
+  against_gannet, answer, before_last_stall, blue_wins_in_four, clear_logbook, friends,
+  gannet_match, give_up_for, given_up, headline, let_it_drop, logged, open_game,
+  open_match_under_way, open_two_wins, pip_match, price, purses, record_of, red_wins_in_four,
+  scores, shows_save_notice, start_game, store_game, won_against_pip,
 }
 import ./record { Setup }
 
@@ -28,6 +30,38 @@ const quota = 5 * 1024 * 1024
 fn leave_room_for(tab: BrowserTab, characters: Int) {
   used = tab.stored_keys(:local).sum(key => key.size + (tab.stored(:local, key) else "").size)
   tab.store(:local, "filler", "x".repeat(quota - used - "filler".size - characters))
+}
+
+test "the game goes on when the browser can't save it" {
+  tab = open_game(friends)
+  tab.set_storage_full(true)
+  tab.click("Buy for 12")
+  tab.click("B2, free")
+  expect tab.is_visible("B2, Red")
+  tab.click("New game")
+  tab.click("Open the market")
+  expect tab.is_visible("B2, free")
+}
+
+test "a match that couldn't be saved is counted once, after a reload or when saving works again" {
+  whole = record_of(pip_match, red_wins_in_four)
+  tab = open_game(against_gannet)
+  store_game(tab, before_last_stall(whole))
+  tab.set_storage_full(true)
+  tab.click("A1, free")
+  expect shows_save_notice(tab)
+    and tab.count(css(".toast")) == 1
+    and logged(tab) == [won_against_pip]
+  tab.set_storage_full(false)
+  if each(true, false) {
+    tab.click("Play again")
+  } else {
+    tab.reload()
+    tab.click("A1, free")
+  }
+
+  wait(1s)
+  expect tab.count(css(".toast")) == 0 and logged(open_tab("/")) == [won_against_pip]
 }
 
 test "a tab whose logbook didn't fit adds its match to another tab's, and goes on saving" {

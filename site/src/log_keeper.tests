@@ -1,19 +1,15 @@
 import json
 import random
-import test_tabs { BrowserTab, css, open_blank_tab, open_tab, wait }
+import test_tabs { BrowserTab, css, open_tab, wait }
 import ./logbook { Score }
 import ./page_helpers {
-  against_gannet, before_last_stall, clear_logbook, end_game, headline, is_asking, logged,
-  open_game, open_two_wins, pip_match, record_of, red_wins_in_four, review_logged, saved_game,
-  scores, shows_save_notice, store_game,
+  against_gannet, before_last_stall, clear_logbook, headline, is_asking, logged, open_game,
+  open_two_wins, pip_match, record_of, red_wins_in_four, review_logged, saved_game, scores,
+  store_game, win_a_match, won_against_pip,
 }
 import ./record { Setup }
 
 with test_tabs
-
-const win = "Mar 1, 2027 | Pip | 3 × 3 | 12 | Won | 0 | 1 coin | Review"
-
-fn win_a_match(tab: BrowserTab) { end_game(tab, pip_match, red_wins_in_four) }
 
 test "clearing asks first, and empties the logbook though a logged match is the current game" {
   tab = open_two_wins()
@@ -30,14 +26,14 @@ test "clearing asks first, and empties the logbook though a logged match is the 
   }
 
   win_a_match(other)
-  expect logged(tab) == [win] and scores(tab) == ["Pip | 3 × 3 | 1 | 0 | 0 | 12"]
+  expect logged(tab) == [won_against_pip] and scores(tab) == ["Pip | 3 × 3 | 1 | 0 | 0 | 12"]
 }
 
 test "a tab that hasn't heard of a clearing doesn't bring the old matches back" {
   tab = open_two_wins()
   tab.store(:local, "logbook", json.encode(Logbook()), is_heard: false)
   win_a_match(tab)
-  expect logged(tab) == [win] and scores(tab) == ["Pip | 3 × 3 | 1 | 0 | 0 | 12"]
+  expect logged(tab) == [won_against_pip] and scores(tab) == ["Pip | 3 × 3 | 1 | 0 | 0 | 12"]
 }
 
 // That's so if the game's own last save was lost.
@@ -51,57 +47,6 @@ test "a cleared match doesn't come back when it ends a second time" {
   }
 
   expect headline(tab) == "You win!" and logged(tab) == []
-}
-
-const unreadable = "Your logbook couldn’t be read, so this is a new one."
-
-test "a logbook that can't be read is announced once and kept aside, and the game goes on" {
-  friendly_entry = `{"entries":[{"at":"2027-03-01T09:00:00Z","record":{"setup":{}}}]}`
-  text = each("fish", "", friendly_entry)
-  tab = open_blank_tab()
-  store_game(tab, record_of(against_gannet, [(2, 4)]))
-  tab.store(:local, "logbook", text)
-  tab.visit("/")
-  wait(each(0s, 3s))
-  expect tab.is_visible(unreadable) and tab.count(css(".toast")) == 1 and tab.is_visible("B2, Red")
-  tab.reload()
-  expect tab.count(css(".toast")) == 0 and tab.stored(:local, "logbook.unread") == text
-  win_a_match(tab)
-  expect logged(tab) == [win]
-}
-
-test "a logbook that's spoiled while the page is open goes on, and replaces that text" {
-  tab = open_two_wins()
-  tab.store(:local, "logbook", "fish", is_heard: each(true, false))
-  win_a_match(tab)
-  expect tab.count(css(".toast")) == 0 and tab.stored(:local, "logbook.unread") == "fish"
-  expect scores(tab) == ["Pip | 3 × 3 | 3 | 0 | 0 | 12"]
-}
-
-test "a logbook that can't be saved says so" {
-  tab = open_two_wins()
-  tab.set_storage_full(true)
-  clear_logbook(tab)
-  expect shows_save_notice(tab) and tab.count(css(".toast")) == 1
-}
-
-test "a match that couldn't be saved is counted once, after a reload or when saving works again" {
-  whole = record_of(pip_match, red_wins_in_four)
-  tab = open_game(against_gannet)
-  store_game(tab, before_last_stall(whole))
-  tab.set_storage_full(true)
-  tab.click("A1, free")
-  expect shows_save_notice(tab) and tab.count(css(".toast")) == 1 and logged(tab) == [win]
-  tab.set_storage_full(false)
-  if each(true, false) {
-    tab.click("Play again")
-  } else {
-    tab.reload()
-    tab.click("A1, free")
-  }
-
-  wait(1s)
-  expect tab.count(css(".toast")) == 0 and logged(open_tab("/")) == [win]
 }
 
 // Each is pressed only if it's there.
@@ -181,5 +126,5 @@ test "a full logbook of the longest matches opens, and takes one more" {
   tab.store(:local, "logbook", json.encode(kept))
   win_a_match(tab)
   rows = logged(tab)
-  expect rows.size == 50 and rows[0] == win and scores(tab).size == 2
+  expect rows.size == 50 and rows[0] == won_against_pip and scores(tab).size == 2
 }

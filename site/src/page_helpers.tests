@@ -159,11 +159,13 @@ pub fn expect_to_fit(tab: BrowserTab, panel: Str, cells: Str) {
   }
 }
 
+pub fn win_a_match(tab: BrowserTab) { end_game(tab, pip_match, red_wins_in_four) }
+
 // Two wins against Pip, with 20 coins and then with 12.
 pub fn open_two_wins() -> BrowserTab {
   tab = open_game(against_gannet)
   end_game(tab, Setup { ..pip_match, red_coins: 20 }, red_wins_in_three)
-  end_game(tab, pip_match, red_wins_in_four)
+  win_a_match(tab)
   tab
 }
 
@@ -176,7 +178,8 @@ fn logbook_rows(tab: BrowserTab, table: Str) -> List<Text> {
   cells.chunks(cells.size / count).map(row => row.filter(cell => not cell.is_blank()).join(" | "))
 }
 
-// The logbook's row for `gannet_match`, once that's given up.
+// The logbook's rows for `win_a_match`, and for `gannet_match` once that's given up.
+pub const won_against_pip = "Mar 1, 2027 | Pip | 3 × 3 | 12 | Won | 0 | 1 coin | Review"
 pub const given_up = "Mar 1, 2027 | Old Gannet | 3 × 3 | 12 | Gave up"
 
 pub fn logged(tab: BrowserTab) -> List<Text> { logbook_rows(tab, ".matches") }

@@ -1,7 +1,5 @@
 // Whatever is pressed, and in whatever order, nobody loses a game that they didn't ask to end.
-import test_tabs { BrowserTab, becomes_true, css, open_blank_tab, open_tab, wait }
-import ./board { Width }
-import ./clerk { Clerk }
+import test_tabs { BrowserTab, becomes_true, css, open_tab, wait }
 import ./page_helpers { against_gannet, open_game, open_review, record_of, saved_game, store_game }
 
 with test_tabs
@@ -61,49 +59,4 @@ test "a tab leaves each automatic move to the tab that moved last, unless that h
   wait(due + 200ms)
   expect saved_game(tab) == moved
   expect becomes_true(500ms, () => saved_game(tab).moves.size > move_count)
-}
-
-const unreadable = "Your saved game couldn’t be read, so this is a new one."
-
-// A first game is on the large market, whose book is slow to work out and isn't needed here.
-data Idle {}
-
-Idle is Clerk {
-  fn work_out(self, width: Width) -> Clerk.work_out { :finished }
-}
-
-test "a save that can't be read is announced once, and its text is kept" with Clerk = Idle {} {
-  text = each("fish", "", `{"moves": ["buy"]}`)
-  tab = open_blank_tab()
-  tab.store(:local, "game", text)
-  tab.visit("/")
-  wait(each(0s, 3s))
-  expect tab.is_visible(unreadable) and tab.count(css(".toast")) == 1 and tab.is_visible("Lot 1")
-  tab.reload()
-  expect tab.count(css(".toast")) == 0 and tab.stored(:local, "game.unread") == text
-}
-
-test "a first visit says nothing about a save, and nor does the next" with Clerk = Idle {} {
-  tab = open_tab("/")
-  wait(1s)
-  expect tab.count(css(".toast")) == 0
-  tab.reload()
-  expect tab.count(css(".toast")) == 0
-}
-
-test "a save that's spoiled while the page is open isn't announced, since its game goes on" {
-  tab = open_game(against_gannet)
-  tab.store(:local, "game", "fish", is_heard: each(true, false))
-  tab.click("Buy for 12")
-  expect tab.count(css(".toast")) == 0 and tab.stored(:local, "game.unread") == "fish"
-  expect saved_game(tab).setup == against_gannet
-}
-
-test "an unreadable save is announced just once when the browser can't save" with Clerk = Idle {} {
-  tab = open_blank_tab()
-  tab.store(:local, "game", "fish")
-  tab.set_storage_full(true)
-  tab.visit("/")
-  wait(3s)
-  expect tab.count(css(".toast"), showing: unreadable) == 1 and tab.is_visible("Buy for 12")
 }

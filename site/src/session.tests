@@ -1,7 +1,7 @@
 import test_tabs { BrowserTab, css, open_tab, wait }
 import ./page_helpers {
   against_gannet, friends, headline, open_game, open_review, price, purses, record_of, saved_game,
-  shows_save_notice, store_game,
+  store_game,
 }
 
 with test_tabs
@@ -76,29 +76,6 @@ test "taking back undoes a stall and then its purchase, and nothing before the f
   tab.click("Take back")
   wait(5s)
   expect purses(tab) == ["12 coins", "12 coins"] and tab.is_disabled("Take back")
-}
-
-test "the game goes on when the browser can't save it" {
-  tab = open_game(friends)
-  tab.set_storage_full(true)
-  tab.click("Buy for 12")
-  tab.click("B2, free")
-  expect tab.is_visible("B2, Red")
-  tab.click("New game")
-  tab.click("Open the market")
-  expect tab.is_visible("B2, free")
-}
-
-test "a failed save is announced until that's dismissed, or a save works" {
-  tab = open_game(friends)
-  tab.set_storage_full(true)
-  tab.click("Buy for 12")
-  wait(60s)
-  expect shows_save_notice(tab)
-  if each(true, false) { tab.click("OK") } else { tab.set_storage_full(false) }
-  tab.click("B2, free")
-  wait(1s)
-  expect tab.count(css(".toast")) == 0
 }
 
 // Another tab saves a game that's one lot in, and this tab hasn't yet heard.

@@ -1,14 +1,33 @@
 // The notice that something couldn't be saved.
 import json
 import random
-import test_tabs { BrowserTab, wait }
+import test_tabs { BrowserTab, css, wait }
 import ./logbook { Logbook }
 import ./page_helpers {
-  against_gannet, answer, is_asking, let_it_drop, open_game, price, purses, shows_save_notice,
-  start_game,
+  against_gannet, answer, clear_logbook, friends, is_asking, let_it_drop, open_game, open_two_wins,
+  price, purses, shows_save_notice, start_game,
 }
 
 with test_tabs
+
+test "a failed save is announced until that's dismissed, or a save works" {
+  tab = open_game(friends)
+  tab.set_storage_full(true)
+  tab.click("Buy for 12")
+  wait(60s)
+  expect shows_save_notice(tab)
+  if each(true, false) { tab.click("OK") } else { tab.set_storage_full(false) }
+  tab.click("B2, free")
+  wait(1s)
+  expect tab.count(css(".toast")) == 0
+}
+
+test "a logbook that can't be saved says so" {
+  tab = open_two_wins()
+  tab.set_storage_full(true)
+  clear_logbook(tab)
+  expect shows_save_notice(tab) and tab.count(css(".toast")) == 1
+}
 
 fn fail_to_save_hints() -> BrowserTab {
   tab = open_game(against_gannet)
