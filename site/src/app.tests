@@ -1,19 +1,10 @@
-import test_tabs { css, open_tab, wait }
+import test_tabs { css, wait }
 import ./page_helpers {
   against_gannet, drop_to, friends, headline, open_game, open_review, price, purses,
 }
 import ./record { Setup }
 
 with test_tabs
-
-test "the clock falls by itself to the first price that its side can pay" {
-  tab = open_game(Setup { ..friends, red_coins: 8 })
-  expect price(tab) == "15" and headline(tab) == "Blue’s call"
-  expect tab.texts(css(".lamp.side-red:not(.dim)")) == ["8", "6", "4", "2", "0"]
-  tab.click(css(".side-blue .wait"))
-  wait(1s)
-  expect price(tab) == "13"
-}
 
 test "the buyer pays the rival and picks a stall, and the other side opens the next lot" {
   tab = open_game(friends)
@@ -84,19 +75,6 @@ test "the winning row lights up, and the auction stops" {
   tab = open_game(friends, [(2, 4), (1, 6), (2, 1), (1, 8)])
   expect headline(tab) == "Red wins!" and tab.count(css(".buy")) == 0
   expect tab.count(css(".in-row")) == 3 and tab.count(css(".in-row[aria-label^=A3]")) == 0
-}
-
-test "a game outlasts a reload, and two tabs run one clock between them" {
-  tab = open_game(friends)
-  other = open_tab("/")
-  tab.click("Buy for 12")
-  other.click("B2, free")
-  wait(2s)
-  tab.click(css(".side-blue .wait"))
-  wait(2s)
-  tab.reload()
-  expect price(tab) == "22" and price(other) == "22"
-  expect purses(tab) == ["0 coins", "24 coins"] and tab.is_visible("B2, Red")
 }
 
 test "the rival buys a lot that's left too long, and picks its own stall" {

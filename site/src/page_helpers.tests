@@ -85,6 +85,19 @@ fn pick_last_stall(tab: BrowserTab, whole: Record) {
   wait(2s)
 }
 
+// Another tab saves a game that's one lot in, and this tab hasn't yet heard.
+pub fn play_elsewhere(tab: BrowserTab) -> Record {
+  newer = record_of(Setup { ..friends, red_coins: 4 }, [(4, 4)])
+  store_game(tab, newer, is_heard: false)
+  newer
+}
+
+pub fn expect_caught_up(tab: BrowserTab, newer: Record) {
+  wait(2s)
+  expect saved_game(tab) == newer
+  expect purses(tab) == ["0 coins", "24 coins"] and price(tab) == "24"
+}
+
 // Chooses these in New game, and leaves the rest as they are.
 pub fn start_game(tab: BrowserTab, choices: [Str] = []) {
   tab.click("New game")
