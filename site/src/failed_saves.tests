@@ -8,7 +8,7 @@ import ./page_helpers {
   against_gannet, answer, before_last_stall, blue_wins_in_four, clear_logbook, friends,
   gannet_match, give_up_for, given_up, headline, let_it_drop, logged, open_game,
   open_match_under_way, open_two_wins, pip_match, price, purses, record_of, red_wins_in_four,
-  scores, shows_save_notice, start_game, store_game, won_against_pip,
+  rival_name, scores, shows_save_notice, start_game, store_game, won_against_pip,
 }
 import ./record { Setup }
 
@@ -221,6 +221,55 @@ test "a clearing that couldn't be saved spares a match that another tab has save
   for shown in [tab, other] {
     expect logged(shown) == [given_up] and scores(shown) == ["Old Gannet | 3 × 3 | 0 | 0 | 1"]
   }
+}
+
+test "a tab adds its unsaved matches, in order, soon after another tab's move" {
+  set_time_limit(120s)
+  tab = open_match_under_way()
+  other = open_tab("/")
+  tab.set_storage_full(true)
+  give_up_for(tab, "Pip")
+  let_it_drop(tab)
+  give_up_for(tab, "Morag")
+  expect logged(tab).size == 2 and logged(other) == [] and shows_save_notice(tab)
+  tab.set_storage_full(false)
+  other.click("Let it drop")
+  wait(3s)
+  expect not shows_save_notice(tab)
+  for shown in [tab, other] {
+    expect headline(shown) == "Your call" and price(shown) == "8"
+    expect rival_name(shown) == "Old Gannet"
+    expect logged(shown) == ["Mar 1, 2027 | Pip | 3 × 3 | 12 | Gave up", given_up]
+  }
+}
+
+test "a clearing and a later match that couldn't be saved are both saved at a move with room" {
+  set_time_limit(120s)
+  tab = open_two_wins()
+  tab.set_storage_full(true)
+  clear_logbook(tab)
+  start_game(tab, ["Morag"])
+  let_it_drop(tab)
+  give_up_for(tab, "Pip")
+  tab.set_storage_full(false)
+  let_it_drop(tab)
+  tab.reload()
+  expect logged(tab) == ["Mar 1, 2027 | Morag | 3 × 3 | 12 | Gave up"]
+  expect scores(tab) == ["Morag | 3 × 3 | 0 | 0 | 1"]
+}
+
+test "a match that was cleared before either could be saved isn't counted when it ends again" {
+  last_call = before_last_stall(record_of(pip_match, red_wins_in_four))
+  tab = open_game(against_gannet)
+  store_game(tab, last_call)
+  tab.set_storage_full(true)
+  tab.click("A1, free")
+  clear_logbook(tab)
+  tab.set_storage_full(false)
+  tab.click("Play again")
+  store_game(tab, last_call)
+  tab.click("A1, free")
+  expect headline(tab) == "You win!" and logged(tab) == []
 }
 
 test "a tab that couldn't save Hints follows another tab's, and saves them again" {

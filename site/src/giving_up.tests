@@ -1,8 +1,8 @@
 import test_tabs { BrowserTab, css, open_tab, wait }
 import ./page_helpers {
-  against_gannet, answer, before_last_stall, blue_wins_in_four, friends, gannet_match, given_up,
-  headline, is_asking, let_it_drop, logged, open_game, open_match_under_way, price, record_of,
-  red_wins_in_four, saved_game, start_game, store_game,
+  against_gannet, answer, before_last_stall, blue_wins_in_four, friends, gannet_match, give_up_for,
+  given_up, headline, is_asking, let_it_drop, logged, open_game, open_match_under_way, price,
+  record_of, red_wins_in_four, rival_name, saved_game, start_game, store_game,
 }
 import ./record { Record, Setup }
 
@@ -86,6 +86,19 @@ test "a yes doesn't give up a different match, which another tab has begun meanw
   store_game(tab, newer, is_heard: each(true, false))
   answer(tab, true)
   expect saved_game(tab) == newer and tab.stored(:local, "logbook") is none
+}
+
+test "a yes doesn't open the book of another tab's new match, and the page says why" {
+  set_time_limit(120s)
+  tab = open_match_under_way()
+  other = open_tab("/")
+  tab.click("Open the book")
+  give_up_for(other, "Pip")
+  let_it_drop(other)
+  answer(tab, true)
+  expect tab.is_visible("Another tab has changed the game, so nothing was given up.")
+  expect headline(tab) == "Your call" and price(tab) == "10" and rival_name(tab) == "Pip"
+  expect tab.is_visible("The book is closed.") and logged(tab) == [given_up]
 }
 
 test "a match that ends while the question shows is lost, and not given up" {

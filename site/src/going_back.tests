@@ -1,6 +1,6 @@
 import test_tabs { css, open_tab, wait }
 import ./page_helpers {
-  against_gannet, expect_caught_up, headline, open_game, open_review, play_elsewhere, purses,
+  against_gannet, expect_caught_up, headline, open_game, open_review, play_elsewhere, price, purses,
 }
 
 with test_tabs
@@ -49,4 +49,16 @@ test "a replay can't be undone once a new game has begun" {
   expect tab.is_visible("Undo")
   tab.click("Open the market")
   expect not tab.is_visible("Undo")
+}
+
+test "a replay can be undone for ten seconds" {
+  tab = open_review()
+  tab.click(css("[role=tab]", text: "Lot 3"))
+  tab.click("Replay")
+  tab.hover(css("h1"))
+  wait(9s)
+  expect tab.is_visible("Undo")
+  wait(3s)
+  expect not tab.is_visible("Undo")
+  expect headline(tab) == "Red’s call" and price(tab) == "10" and purses(tab)[0] == "14 coins"
 }

@@ -76,3 +76,23 @@ test "a game that's taken back waits for its player, whatever bid was left in wh
   wait(5s)
   expect saved_game(tab) == taken_back
 }
+
+test "a second bid takes the place of the first" {
+  tab = open_game(against_gannet)
+  tab.click("Leave a bid of 4")
+  tab.click("Leave a bid of 8")
+  expect tab.has_text(css(".left-bid"), "You’ll buy at 8, if it gets there.")
+  wait(5s)
+  expect headline(tab) == "Pick your stall" and price(tab) == "8"
+  expect purses(tab) == ["4 coins", "20 coins"]
+}
+
+test "pressing a bid's price again stops the clock, and so does a reload" {
+  tab = open_game(against_gannet)
+  tab.click("Leave a bid of 4")
+  wait(300ms)
+  if each(true, false) { tab.click(css(".lamp[role=button]", text: "4")) } else { tab.reload() }
+  wait(10s)
+  expect headline(tab) == "Your call" and price(tab) == "10"
+  expect purses(tab) == ["12 coins", "12 coins"]
+}

@@ -143,6 +143,8 @@ pub fn headline(tab: BrowserTab) -> Text { tab.texts(css(".call h2")).join("") }
 
 pub fn purses(tab: BrowserTab) -> List<Text> { tab.texts(css(".held")) }
 
+pub fn rival_name(tab: BrowserTab) -> Text { tab.texts(css(".purse.side-blue strong")).join("") }
+
 pub fn lots_reviewed(tab: BrowserTab) -> Int { tab.count(css("[role=tab]")) }
 
 // Two friends let the price fall.

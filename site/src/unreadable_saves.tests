@@ -88,3 +88,14 @@ test "a logbook that's spoiled while the page is open goes on, and replaces that
   expect tab.count(css(".toast")) == 0 and tab.stored(:local, "logbook.unread") == "fish"
   expect scores(tab) == ["Pip | 3 × 3 | 3 | 0 | 0 | 12"]
 }
+
+test "if neither can be read, the logbook is announced and then the game" with Clerk = Idle {} {
+  tab = open_blank_tab()
+  for key in ["game", "logbook"] { tab.store(:local, key, "fish") }
+  tab.visit("/")
+
+  // Notices pile upward, so the first to come is the last in the page.
+  notices = tab.texts(css(".toast")).reversed()
+  expect notices.size == 2
+  expect notices[0].contains(unreadable_logbook) and notices[1].contains(unreadable_game)
+}
