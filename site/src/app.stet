@@ -6,11 +6,13 @@ import widgets/shortcuts
 import widgets/toasts
 import ./clerk { Clerk }
 import ./commands
+import ./going_back
 import ./help { Help }
 import ./log_keeper
 import ./log_pages { LogPages }
 import ./new_game { NewGame }
 import ./quay { Quay }
+import ./replacing
 import ./scrolling
 import ./session
 import ./settings
@@ -41,7 +43,7 @@ task follow_link {
   // A pasted link arrives as Back does, which would decline a question that was asked at once. On a
   // new page, this also lets an unreadable save be announced before it's replaced.
   await sleep(1ms)
-  if await session.open_link(router.fragment()) {
+  if await replacing.open_link(router.fragment()) == :done {
     (@is_setting_up, @shows_help, @shows_logbook) = (false, false, false)
     share.put_away()
   }
@@ -69,8 +71,8 @@ view Page() {
         <Tool
           icon={icons.undo_2}
           label="Take back"
-          disabled={session.before_last_choice is none}
-          on.click={session.take_back()}
+          disabled={going_back.before_last_choice is none}
+          on.click={going_back.take_back()}
         />
         <Tool icon={icons.link} label="Copy link" on.click={await share.copy_link()}/>
         <Tool icon={icons.book_open} label="Logbook" on.click={@shows_logbook = true}/>
@@ -86,7 +88,7 @@ view Page() {
     if @is_setting_up {
       <NewGame
         current={session.setup}
-        on.start={if await session.start(value) { @is_setting_up = false }}
+        on.start={if await replacing.start(value) != :canceled { @is_setting_up = false }}
         on.close={@is_setting_up = false}
       />
     }

@@ -2,6 +2,7 @@
 import widgets/shortcuts { Command }
 import ./board { Side }
 import ./game { Move }
+import ./going_back
 import ./session
 import ./settings
 
@@ -27,7 +28,7 @@ pub fn run(chosen: Action, is_repeat: Bool) {
   if is_repeat and chosen is not :bid(_, _) { return }
   match chosen {
     :bid(side, move) => session.bid(side, move)
-    :take_back => session.take_back()
+    :take_back => going_back.take_back()
     :toggle_hints => if not session.is_book_closed { settings.toggle_hints() }
   }
 }

@@ -6,8 +6,8 @@ import widgets/dialog
 import ./log_keeper
 import ./logbook { Entry, Logbook, most_listed }
 import ./record { Hall }
+import ./replacing
 import ./rival { Rival }
-import ./session
 
 pub view LogPages(on.close) {
   <dialog.Dialog class="logbook" aria-label="The logbook" on.close={on.close()}>
@@ -115,7 +115,7 @@ view Matches(entries: List<Entry>, on.close) {
           and entry.outcome() != :gave_up {
         <button
           class="small"
-          on.click={if await session.review_logged(entry.record) { await on.close() }}
+          on.click={if await replacing.open_logged(entry.record) != :canceled { await on.close() }}
         >
           "Review"
         </button>

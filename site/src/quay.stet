@@ -5,13 +5,14 @@ import ./board { Stall }
 import ./harbor { Harbor }
 import ./result { Result }
 import ./review { Review }
+import ./reviewing
 import ./scrolling
 import ./session
 import ./settings
 
 pub view Quay() {
-  if session.is_reviewing and session.book is some(book) {
-    <Review key={session.record} book={book} sales={session.sales} on.close={session.end_review()}/>
+  if reviewing.is_open and session.book is some(book) {
+    <Review key={session.record} book={book} sales={reviewing.sales} on.close={reviewing.close()}/>
   } else {
     <Play/>
   }
@@ -28,7 +29,7 @@ view Play() {
   />
   <section class="panel corner" class.settling={scrolling.is_settling} aria-label="The auction">
     <Auction/>
-    if game.stage == :won { <Result on.review={session.begin_review()}/> }
+    if game.stage == :won { <Result on.review={reviewing.open()}/> }
   </section>
 }
 

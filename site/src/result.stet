@@ -1,13 +1,15 @@
 // What's on offer once a game is over.
 import ./board { Side }
 import ./remarks
+import ./replacing
+import ./reviewing
 import ./session
 
 pub view Result(on.review) {
   <div class="stack">
     if session.book is not none {
       for side in Side.all {
-        count = remarks.mistake_count(session.sales, side)
+        count = remarks.mistake_count(reviewing.sales, side)
         <p class="tally side-{side.name}">
           <strong>{session.setup.name(side)}</strong>
           " {tally(count, session.game.winner() == side)}"
@@ -17,7 +19,7 @@ pub view Result(on.review) {
     <button class="primary" autofocus disabled={session.book is none} on.click={on.review()}>
       "Review the game"
     </button>
-    <button on.click={_ = await session.start(session.setup)}>"Play again"</button>
+    <button on.click={_ = await replacing.start(session.setup)}>"Play again"</button>
   </div>
 }
 

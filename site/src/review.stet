@@ -3,6 +3,7 @@ import icons { Icon }
 import widgets/tabs
 import ./book { Book }
 import ./dial { Dial }
+import ./going_back
 import ./harbor { Harbor }
 import ./hints
 import ./ledger { Ledger }
@@ -103,7 +104,7 @@ view MistakeNote(book: Frozen<Book>, mistake: Mistake) {
   <li class="mistake side-{mistake.game.turn.name}">
     <strong>{remarks.title(session.setup, mistake)}</strong>
     if session.setup.is_person(mistake.game.turn) {
-      <button class="small" on.click={session.replay(mistake)}>
+      <button class="small" on.click={going_back.replay(mistake)}>
         <Icon name={icons.rotate_ccw}/>"Replay"
       </button>
     }

@@ -3,6 +3,7 @@
 // back for the next call, unless the player has scrolled since.
 import browser
 import ./game { Stage }
+import ./reviewing
 import ./session
 import ./settings
 
@@ -24,15 +25,15 @@ pub live is_settling = settle.running
 
 // This starts before the change is drawn, so it first sees the page as the player had it.
 task keep_place {
-  restart on session.record, session.is_reviewing, session.left_bid, settings.shows_hints
+  restart on session.record, reviewing.is_open, session.left_bid, settings.shows_hints
 
-  if session.is_reviewing or @drawn_stage is none {
+  if reviewing.is_open or @drawn_stage is none {
     @home = none
   } else if @drawn_stage is some(:offered(_)) or window.scroll_y != @drawn_top {
     @home = window.scroll_y
   }
 
-  @drawn_stage = if session.is_reviewing { none } else { session.game.stage }
+  @drawn_stage = if reviewing.is_open { none } else { session.game.stage }
   await next_draw()
   if @drawn_stage is some(:offered(_)) and @home is some(top) and top != window.scroll_y {
     window.scroll(window.scroll_x, top)

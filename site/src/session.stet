@@ -1,19 +1,17 @@
 // The game that's being played. It's saved at each move, so it outlasts a reload.
 import storage
-import widgets/dialog
 import widgets/toasts
 import ./board { Side, Stall }
 import ./book { Book }
 import ./clerk { Clerk }
 import ./game { Coins, Game, Move }
+import ./going_back
 import ./keeping { kept }
-import ./link { game_in }
 import ./log_keeper
-import ./logbook { is_match_under_way, match_to_enter }
+import ./logbook { match_to_enter }
 import ./lots { lots_of }
-import ./mistakes { Mistake }
-import ./record { Record, Setup }
-import ./remarks { Sale, sales_of }
+import ./questions
+import ./record { Record }
 import ./settings
 
 const forced_drop_time = 70ms
@@ -47,13 +45,6 @@ pub live is_book_closed = @record.is_book_closed()
 
 // The views get no book while it's closed, so they have nothing to give away.
 pub live book: Frozen<Book>? = if @is_book_closed { none } else { @rivals_book }
-
-// The lots of a finished game, as the review sees them.
-pub live sales: List<Sale> = if @game.stage == :won and @book is some(known) {
-  sales_of(known, @record)
-} else {
-  []
-}
 
 task work_out_book {
   restart on @setup.hall
@@ -93,7 +84,7 @@ var is_watching = false
 
 fn hear_other_tab() {
   @is_watching = true
-  replay.stop()
+  going_back.withdraw_undo()
   carry_bid()
   retry_saves_soon()
 }
@@ -115,7 +106,7 @@ fn retry_saves() {
 
 // Saves what follows from the game that this tab has seen. If another tab has moved in the
 // meantime, its game is kept instead, and this returns false.
-fn save(next: Record) -> Bool {
+pub fn save(next: Record) -> Bool {
   seen = @record
   is_saved = @saved.change(it => {
     if it != seen { return false }
@@ -140,115 +131,10 @@ task announce_unreadable_save {
   make(:wait)
 }
 
-const giving_up = "That gives up this match, and the logbook will say so."
-
-// The clock goes on while the question shows, and a yes only holds for the game that it was about.
-fn agrees(question: Str, detail: Str, accept: Str) -> Bool {
-  asked_about = copy @record
-  if not await dialog.confirm(question, detail: detail, accept: accept, is_destructive: true) {
-    return false
-  }
-
-  if @record.is_same_game(asked_about) { return true }
-  toasts.show("Another tab has changed the game, so nothing was given up.")
-  false
-}
-
-fn may_give_up(question: Str) -> Bool {
-  not is_match_under_way(@record) or await agrees(question, giving_up, "Give up")
-}
-
 pub fn open_book() {
-  if await may_give_up("Open the book?") and @is_book_closed { _ = save(@record.opened()) }
-}
-
-// Where Take back would lead, if it may be used.
-pub live before_last_choice: Record? = if @record.last_choice() is some(move_count) {
-  @record.taken_back(move_count)
-} else {
-  none
-}
-
-pub fn take_back() {
-  if @before_last_choice is some(earlier) { _ = save(earlier) }
-}
-
-// A replay throws away the end of the game, so it can be undone for a while, or until a new game
-// begins or another tab moves.
-pub action replay(mistake: Mistake) {
-  restart if running
-
-  finished = copy @record
-  earlier = finished.taken_back(mistake.move_count) else return
-  if not save(earlier) { return }
-
-  // The notice is only clear of the stalls at the top of the page.
-  Window.scroll("html", 0, 0)
-  if await toasts.show_with_button("You’re back in lot {mistake.lot_number()}.", "Undo") {
-    _ = save(finished)
+  if await questions.may_give_up("Open the book?") and @is_book_closed {
+    _ = save(@record.opened())
   }
-}
-
-fn new_id() -> Int { Random.below(1 << 52) }
-
-// Returns false if the person would rather go on with their match.
-pub fn start(chosen: Setup) -> Bool {
-  if not await may_give_up("Start another game?") { return false }
-  replay.stop()
-  fresh = Record { setup: chosen, seed: u16(Random.below(65_536)), id: new_id() }
-  if not save(fresh) {
-    toasts.show("Another tab has played on, so here’s its game in place of a new one.")
-  }
-
-  true
-}
-
-// The review is of one game, so any change to the game closes it.
-var reviewed: Record? = none
-
-pub live is_reviewing = @reviewed == @record
-
-pub fn begin_review() { @reviewed = @record }
-
-pub fn end_review() { @reviewed = none }
-
-// Asks first if this game is unfinished, and a person has made a choice in it.
-fn may_leave(question: Str) -> Bool {
-  if is_match_under_way(@record) { return await may_give_up(question) }
-  @game.stage == :won
-    or @record.last_choice() is none
-    or await agrees(question, "It takes the place of your unfinished game.", "Leave this game")
-}
-
-// Puts a logged match in place of this game. Returns false if the person would rather go on.
-pub fn review_logged(logged: Record) -> Bool {
-  if not await may_leave("Review that match?") { return false }
-  replay.stop()
-  if save(logged) {
-    begin_review()
-  } else {
-    toasts.show("Another tab has played on, so here’s its game in place of the review.")
-  }
-
-  true
-}
-
-// Puts a link's game in place of this one. Returns false if this one stays.
-pub fn open_link(link: Str) -> Bool {
-  linked = game_in(link, new_id()) else {
-    toasts.show("That link couldn’t be opened. It may be cut short or mistyped.", duration: 10s)
-    return false
-  }
-
-  if not await may_leave("Open the link’s game?") { return false }
-  replay.stop()
-  if not save(linked) {
-    toasts.show("Another tab has played on, so here’s its game in place of the link’s.")
-    return false
-  }
-
-  if @game.stage == :won { begin_review() }
-  true
 }
 
 // A person is only asked about a price that they can pay, since the clock skips the rest.
