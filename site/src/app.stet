@@ -4,6 +4,7 @@ import site
 import widgets/dialog
 import widgets/shortcuts
 import widgets/toasts
+import ./auction_clock  // Nothing calls it, but its task starts with the page.
 import ./clerk { Clerk }
 import ./commands
 import ./going_back

@@ -1,15 +1,18 @@
 // The auctioneer's corner: the clock, what's happening, and the buttons to buy or wait.
 import ./board { Side }
+import ./book_keeper
 import ./book_notes { BookNotes }
 import ./dial { Dial }
 import ./game { Coins, Game, total_coins }
 import ./hints
+import ./left_bids
+import ./playing
 import ./record { Setup }
 import ./session
 import ./settings
 
 pub view Auction() {
-  live starred: List<Coins> = if settings.shows_hints and session.book is some(book) {
+  live starred: List<Coins> = if settings.shows_hints and book_keeper.book is some(book) {
     hints.winning_prices(book, session.game)
   } else {
     []
@@ -21,9 +24,9 @@ pub view Auction() {
     opening={lot.opening}
     price={lot.price}
     starred={@starred}
-    biddable={session.biddable}
-    bid={session.left_bid}
-    on.bid={session.toggle_bid(value)}
+    biddable={left_bids.biddable}
+    bid={left_bids.current}
+    on.bid={left_bids.toggle(value)}
     above="Lot {lot.number()}"
     below={if game.stage is :offered(_) { "Going down" } else { "Sold" }}
   />
@@ -87,13 +90,13 @@ fn longest_advice(setup: Setup, side: Side) -> Text {
 // Each side has its own buttons, so that a double click can't answer for the other. They're never
 // really disabled, since they would lose the keyboard's focus at every turn.
 view Paddle(side: Side, price: Coins) {
-  (may_buy, may_wait) = (session.may_bid(side, :buy), session.may_bid(side, :wait))
+  (may_buy, may_wait) = (playing.may_bid(side, :buy), playing.may_bid(side, :wait))
 
   <div class="paddle side-{side.name}" role="group" aria-label="{side.title}’s bid">
-    <button class="buy" aria-disabled={not may_buy} on.click={session.bid(side, :buy)}>
+    <button class="buy" aria-disabled={not may_buy} on.click={playing.bid(side, :buy)}>
       if not may_buy { "Buy" } else if price == 0 { "Take it" } else { "Buy for {price}" }
     </button>
-    <button class="wait" aria-disabled={not may_wait} on.click={session.bid(side, :wait)}>
+    <button class="wait" aria-disabled={not may_wait} on.click={playing.bid(side, :wait)}>
       "Let it drop"
     </button>
   </div>
@@ -101,10 +104,10 @@ view Paddle(side: Side, price: Coins) {
 
 view LeftBid() {
   <p class="left-bid">
-    if session.left_bid is some(price) {
+    if left_bids.current is some(price) {
       "You’ll buy at {price}, if it gets there. "
-      <button class="link" on.click={session.toggle_bid(price)}>"Withdraw"</button>
-    } else if not session.biddable.is_empty() {
+      <button class="link" on.click={left_bids.toggle(price)}>"Withdraw"</button>
+    } else if not left_bids.biddable.is_empty() {
       "Or press a red price on the clock to wait for it and buy."
     }
   </p>

@@ -1,5 +1,6 @@
 // The price book's notes on the game that's being played.
 import ./book { Book }
+import ./book_keeper
 import ./game { Game }
 import ./hints
 import ./session
@@ -20,20 +21,20 @@ pub view BookNotes() {
         "Hints"
       </label>
     </header>
-    if session.book is some(book) {
+    if book_keeper.book is some(book) {
       <p class="worth">
         "This lot is worth about {book.worth(session.game.board).with_noun("coin", "coins")}."
       </p>
       if settings.shows_hints { <p class="hint">{hint(book, session.game)}</p> }
     } else {
       <div class="shut">
-        if not session.is_book_ready and not session.has_solver_failed {
+        if not book_keeper.is_ready and not book_keeper.has_solver_failed {
           <p class="row"><span class="spinner"></span>"Working out every position…"</p>
         } else if session.is_book_closed {
           <p>"The book is closed."</p>
         }
         if session.is_book_closed {
-          <button class="small" on.click={await session.open_book()}>"Open the book"</button>
+          <button class="small" on.click={await book_keeper.open_book()}>"Open the book"</button>
         }
       </div>
     }

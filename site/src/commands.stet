@@ -3,6 +3,7 @@ import widgets/shortcuts { Command }
 import ./board { Side }
 import ./game { Move }
 import ./going_back
+import ./playing
 import ./session
 import ./settings
 
@@ -27,7 +28,7 @@ pub live all = if session.setup.is_person(:blue) { usual + for_friend } else { u
 pub fn run(chosen: Action, is_repeat: Bool) {
   if is_repeat and chosen is not :bid(_, _) { return }
   match chosen {
-    :bid(side, move) => session.bid(side, move)
+    :bid(side, move) => playing.bid(side, move)
     :take_back => going_back.take_back()
     :toggle_hints => if not session.is_book_closed { settings.toggle_hints() }
   }

@@ -1,5 +1,6 @@
 // One position, as the market with the purses under it.
 import ./board { Side, Stall }
+import ./book_keeper
 import ./game { Game }
 import ./hints
 import ./market { Market }
@@ -13,7 +14,8 @@ pub view Harbor(
   chosen: (Side, Stall)? = none,
   on.pick: Stall,
 ) {
-  live stall_hints: Map<Stall, hints.StallHint> = if shows_hints and session.book is some(book) {
+  live stall_hints: Map<Stall, hints.StallHint> = if shows_hints
+      and book_keeper.book is some(book) {
     hints.for_stalls(book, game)
   } else {
     Map()
@@ -27,11 +29,11 @@ pub view Harbor(
       tags={@stall_hints}
       on.pick={on.pick(value)}
     />
-    if session.has_solver_failed {
+    if book_keeper.has_solver_failed {
       <p class="alert danger" role="alert">
         "The price book couldn’t be loaded. Reload the page to try again."
       </p>
     }
-    <Purses setup={session.setup} game={game} red_need={session.book?.need(game, :red)}/>
+    <Purses setup={session.setup} game={game} red_need={book_keeper.book?.need(game, :red)}/>
   </div>
 }

@@ -2,7 +2,9 @@
 import widgets/toasts
 import ./auction { Auction }
 import ./board { Stall }
+import ./book_keeper
 import ./harbor { Harbor }
+import ./playing
 import ./result { Result }
 import ./review { Review }
 import ./reviewing
@@ -11,7 +13,7 @@ import ./session
 import ./settings
 
 pub view Quay() {
-  if reviewing.is_open and session.book is some(book) {
+  if reviewing.is_open and book_keeper.book is some(book) {
     <Review key={session.record} book={book} sales={reviewing.sales} on.close={reviewing.close()}/>
   } else {
     <Play/>
@@ -23,7 +25,7 @@ view Play() {
 
   <Harbor
     game={game}
-    placer={session.placer}
+    placer={playing.placer}
     shows_hints={settings.shows_hints}
     on.pick={pick(value)}
   />
@@ -34,7 +36,7 @@ view Play() {
 }
 
 fn pick(stall: Stall) {
-  if session.game.stage is :offered(_) { explain_auction() } else { session.place(stall) }
+  if session.game.stage is :offered(_) { explain_auction() } else { playing.place(stall) }
 }
 
 action explain_auction() {

@@ -1,5 +1,6 @@
 // What's on offer once a game is over.
 import ./board { Side }
+import ./book_keeper
 import ./remarks
 import ./replacing
 import ./reviewing
@@ -7,7 +8,7 @@ import ./session
 
 pub view Result(on.review) {
   <div class="stack">
-    if session.book is not none {
+    if book_keeper.book is not none {
       for side in Side.all {
         count = remarks.mistake_count(reviewing.sales, side)
         <p class="tally side-{side.name}">
@@ -16,7 +17,7 @@ pub view Result(on.review) {
         </p>
       }
     }
-    <button class="primary" autofocus disabled={session.book is none} on.click={on.review()}>
+    <button class="primary" autofocus disabled={book_keeper.book is none} on.click={on.review()}>
       "Review the game"
     </button>
     <button on.click={_ = await replacing.start(session.setup)}>"Play again"</button>

@@ -1,4 +1,5 @@
 // Whether the review is open, and the lots that it goes through.
+import ./book_keeper
 import ./record { Record }
 import ./remarks { Sale, sales_of }
 import ./session
@@ -13,7 +14,7 @@ pub fn open() { @reviewed = session.record }
 pub fn close() { @reviewed = none }
 
 // This is empty until the game is over and its book is ready.
-pub live sales: List<Sale> = if session.game.stage == :won and session.book is some(book) {
+pub live sales: List<Sale> = if session.game.stage == :won and book_keeper.book is some(book) {
   sales_of(book, session.record)
 } else {
   []

@@ -3,6 +3,7 @@
 // back for the next call, unless the player has scrolled since.
 import browser
 import ./game { Stage }
+import ./left_bids
 import ./reviewing
 import ./session
 import ./settings
@@ -25,7 +26,7 @@ pub live is_settling = settle.running
 
 // This starts before the change is drawn, so it first sees the page as the player had it.
 task keep_place {
-  restart on session.record, reviewing.is_open, session.left_bid, settings.shows_hints
+  restart on session.record, reviewing.is_open, left_bids.current, settings.shows_hints
 
   if reviewing.is_open or @drawn_stage is none {
     @home = none
