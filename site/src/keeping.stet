@@ -1,8 +1,8 @@
 // Values that are saved in the browser and shared by all tabs. A failed save is announced, and can
 // be made good.
-import json { Json }
 import storage
 import widgets/toasts
+import ./draft { Draft }
 
 var unsaved_keys = Set<Text>()
 var is_dismissed = false
@@ -24,36 +24,37 @@ task announce_failed_save {
   @is_dismissed = true
 }
 
-// `writer` is the slot for `key`. Its owner makes it, so that `stet accept` sees the key's name.
-//
-// If another tab saves while this one has unsaved changes, what it saved stands. `redo` is given
-// that, and returns it with any of those changes that are still wanted.
-pub helper kept<T: Json + Copy + Owned + Equal>(
-  writer: storage.slot<T>,
+// `writer` is a slot with this `key` and `default`. Its owner has to make it, since the check that
+// no saved key is lost only sees a key that's a constant where the slot is made.
+pub helper kept<D: Draft>(
+  writer: storage.slot<D.Value>,
   key: Str,
-  default: T,
-  redo: fn(T) -> T,
+  default: D.Value,
   on.outside_change,
 ) {
   // Once a slot's save has failed, it stops following other tabs. So this one only reads.
   live reader = storage.slot(key, default, on.outside_change: hear())
-  var unsaved: T? = none
+
+  // The reader hears the writer's saves just as it does another tab's. This tells them apart.
   var is_writing = false
 
+  // This is none unless the last save failed.
+  var unsaved: D? = none
+
   pub live stored = @reader.value
-  pub live value = @unsaved else @stored
-  pub live has_failed = @unsaved is not none
+  pub live value = if @unsaved is some(draft) { draft.value() } else { @stored }
   pub live is_unreadable = @reader.is_unreadable
+  live has_failed = @unsaved is not none
 
   // Takes in a save that this tab hasn't yet heard of.
   pub fn catch_up() { @reader.read_again() }
 
   // Makes the change to the newest value, and saves it along with any earlier one that failed.
-  pub fn change<R: Owned>(make_change: pure fn(edit T) -> R) -> R {
+  pub fn change<R: Owned>(make_change: pure fn(edit D) -> R) -> R {
     catch_up()
-    var next = copy @value
-    result = make_change(edit next)
-    if @has_failed or next != @stored { write(next) }
+    var draft = copy @unsaved else D.of(@stored)
+    result = make_change(edit draft)
+    if @has_failed or draft.value() != @stored { write(draft) }
     result
   }
 
@@ -63,16 +64,16 @@ pub helper kept<T: Json + Copy + Owned + Equal>(
     }
   }
 
-  fn write(next: T) {
-    writer.set(next)
+  fn write(take draft: D) {
+    writer.set(draft.value())
     @is_writing = true
     catch_up()
     @is_writing = false
-    hold(if writer.has_failed { next } else { none })
+    hold(if writer.has_failed { draft } else { none })
   }
 
   // A new failure brings the notice back, and one that merely goes on doesn't.
-  fn hold(unsaved: T?) {
+  fn hold(take unsaved: D?) {
     if unsaved is none {
       _ = @unsaved_keys.swap_remove(key)
     } else if not @has_failed {
@@ -87,9 +88,9 @@ pub helper kept<T: Json + Copy + Owned + Equal>(
     if @is_writing { return }
 
     // Emptying the browser's storage is no reason to drop what's unsaved.
-    if @has_failed and @reader.found is some(saved) {
-      redone = redo(saved)
-      hold(if redone == saved { none } else { redone })
+    if @unsaved is some(draft) and @reader.found is some(saved) {
+      rebased = draft.rebased(saved)
+      hold(if rebased.value() == saved { none } else { rebased })
     }
 
     on.outside_change()

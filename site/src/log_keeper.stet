@@ -7,26 +7,18 @@ import ./keeping { kept }
 import ./logbook { Backlog, Entry, Logbook }
 import ./record { Record }
 
-// This only counts while a save has failed.
-var backlog = Backlog { base: Logbook() }
+const key = "logbook"
+const default = Logbook()
 
-live slot = storage.slot("logbook", Logbook(), shows_notice: false)
-live saved = kept(@slot, "logbook", Logbook(), redo: newer => @backlog.redone_on(newer))
+live slot = storage.slot(key, default, shows_notice: false)
+live saved = kept<Backlog>(@slot, key, default)
 
 pub live logbook = @saved.value
-
-// Comes before each change, any of which may be the first to fail.
-fn begin_change() {
-  @saved.catch_up()
-  if not @saved.has_failed { @backlog = Backlog { base: @saved.stored } }
-}
 
 // A match gets its slips in the same save if it can, so that no other tab has a reason to write.
 pub fn enter(record: Record) {
   var entry = Entry { at: Clock.now(), record }
   if clerk.latest_book is some(book) { entry.add_slips(book) }
-  begin_change()
-  @backlog.entries.push(entry)
   @saved.change(it => it.enter(entry))
 }
 
@@ -37,7 +29,6 @@ task add_slips {
   run while @awaits_latest_book
 
   book = clerk.latest_book else return
-  begin_change()
   @saved.change(it => it.add_slips(book))
 }
 
@@ -51,15 +42,15 @@ pub fn clear() {
 
   if not is_sure { return }
   @saved.catch_up()
-  @backlog = Backlog { base: @saved.stored, is_cleared: true }
-  @saved.change(it => it.clear())
+  stored = @saved.stored
+  @saved.change(it => it.clear(stored))
 }
 
 // Only saving a change moves the old text to "logbook.unread", where a reload won't announce it.
 task announce_unreadable {
   if not @saved.is_unreadable { return }
   toasts.show("Your logbook couldn’t be read, so this is a new one.", duration: 10s)
-  @saved.change(it => it.replaces_unreadable = true)
+  @saved.change(it => it.replace_unreadable())
 }
 
 // A match that couldn't be saved would otherwise stay only in this tab until the next was entered.

@@ -2,6 +2,7 @@
 import json { Json }
 import ./board { Width }
 import ./book { Book }
+import ./draft { Draft }
 import ./game { Coins }
 import ./record { Hall, Record }
 import ./remarks { cost_of_bids, mistake_count, sales_of }
@@ -68,11 +69,14 @@ fn Score.with_match(self, outcome: Outcome, coins: Coins) -> Score {
 
 // `counted` has the id of every match that was ever entered, and outlasts a clearing. A match can
 // end twice, as when two tabs make its last move at once, or its own save fails before a reload.
+//
+// Nothing reads `replaces_unreadable`. Only a change is saved, so setting it is what gets an empty
+// logbook saved in place of one that can't be read.
 pub type Logbook {
   pub readonly entries: List<Entry> = [],
   scores: Map<(Rival, Hall), Score> = Map(),
   counted: Set<Int> = Set(),
-  pub replaces_unreadable: Bool = false,
+  replaces_unreadable: Bool = false,
 }
   claim @entries.size <= 50
   // No match is ever listed twice.
@@ -168,12 +172,40 @@ fn Logbook.without(self, earlier: Logbook) -> Logbook {
   if rest.counted == @counted { rest } else { self }
 }
 
-// What a tab has done since the saved logbook was `base`, and couldn't save: perhaps a clearing,
-// and then these matches.
-pub data Backlog { base: Logbook, is_cleared: Bool = false, entries: List<Entry> = [] }
+// A tab's `logbook` until that's saved, and what the tab has done to it since the saved one was
+// `base`: perhaps a clearing, and then these matches. Those can be redone on another tab's logbook.
+pub type Backlog {
+  logbook: Logbook,
+  base: Logbook,
+  is_cleared: Bool = false,
+  entries: List<Entry> = [],
+}
+
+pub Backlog is Draft {
+  Value = Logbook
+
+  fn of(saved: Logbook) -> Backlog { Backlog { logbook: saved, base: saved } }
+  fn value(self) -> read Logbook { @logbook }
+  fn rebased(self, saved: Logbook) -> Backlog { Backlog { ..self, logbook: @redone_on(saved) } }
+}
+
+pub fn Backlog.enter(edit self, entry: Entry) {
+  @logbook.enter(entry)
+  @entries.push(entry)
+}
+
+// `saved` is the saved logbook as it is now. If this is redone, it spares only later matches.
+pub fn Backlog.clear(edit self, saved: Logbook) {
+  @logbook.clear()
+  (@base, @is_cleared, @entries) = (saved, true, [])
+}
+
+// Neither of these is redone. Slips can be worked out again, and another tab's save can be read.
+pub fn Backlog.add_slips(edit self, book: Book) { @logbook.add_slips(book) }
+pub fn Backlog.replace_unreadable(edit self) { @logbook.replaces_unreadable = true }
 
 // What another tab has saved in the meantime, with these changes made to it.
-pub fn Backlog.redone_on(self, saved: Logbook) -> Logbook {
+fn Backlog.redone_on(self, saved: Logbook) -> Logbook {
   spec was_cleared_since = saved.cleared_count() > @base.cleared_count()
 
   // No match comes back after another tab's clearing.

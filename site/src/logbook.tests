@@ -109,7 +109,10 @@ test "an unsaved clearing loses none of the matches since, even if some have lef
   var saved = copy base
   later = each(0, 1, 50, 51)
   for id in 1..=later { saved.enter(given_up_entry(id)) }
-  redone = Backlog { base, is_cleared: true, entries: [given_up_entry(-1)] }.redone_on(saved)
+  var backlog = Backlog.of(base)
+  backlog.clear(base)
+  backlog.enter(given_up_entry(-1))
+  redone = backlog.redone_on(saved)
   expect redone.score(:gannet, :small)
     == Score { gave_up: if later == 51 { 53 } else { later + 1 } }
   expect redone.entries[0].record.id == -1 and redone.entries.all(entry => entry.record.id != 0)

@@ -1,6 +1,7 @@
 // The game that's being played. It's saved at each move, and all tabs share it.
 import storage
 import widgets/toasts
+import ./draft { Plain }
 import ./game { Move }
 import ./going_back
 import ./keeping { kept }
@@ -11,10 +12,11 @@ import ./lots { lots_of }
 import ./record { Record }
 import ./retrying
 
-live slot = storage.slot("game", Record {}, shows_notice: false)
+const key = "game"
+const default = Record {}
 
-live saved =
-  kept(@slot, "game", Record {}, redo: newer => newer, on.outside_change: hear_other_tab())
+live slot = storage.slot(key, default, shows_notice: false)
+live saved = kept<Plain<Record>>(@slot, key, default, on.outside_change: hear_other_tab())
 
 pub live record = @saved.value
 pub live setup = @record.setup
@@ -38,8 +40,8 @@ fn hear_other_tab() {
 pub fn save(next: Record) -> Bool {
   seen = @record
   is_saved = @saved.change(it => {
-    if it != seen { return false }
-    it = next
+    if it.edited != seen { return false }
+    it.edited = next
     true
   })
 
