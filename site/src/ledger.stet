@@ -3,10 +3,11 @@ import fields
 import extra/data_table { column }
 import ./book { Book }
 import ./chart { Chart, Reading }
+import ./findings { Sale }
 import ./game { Game }
 import ./needs { hopeless }
 import ./record { Setup }
-import ./remarks { Sale }
+import ./remarks
 
 pub data Line {
   lot: Int,
@@ -36,8 +37,10 @@ fn line_of(book: Book, setup: Setup, sale: Sale) -> Line {
     worth: book.worth(sale.offer.board),
     held: after.held,
     need: if after.need == hopeless { "lost" } else { "{after.need}" },
-    mistakes: sale.mistakes.map(mistake => "{remarks.title(setup, mistake)}.").join(" "),
-    costly_bids: remarks.costly_bids(book, sale).map(bid => remarks.note(setup, bid)).join(" "),
+    mistakes: sale.mistakes.map(mistake => "{remarks.mistake_title(setup, mistake)}.").join(" "),
+    costly_bids: findings.costly_bids(book, sale)
+      .map(bid => remarks.costly_bid_note(setup, bid))
+      .join(" "),
   }
 }
 

@@ -3,9 +3,9 @@ import json { Json }
 import ./board { Width }
 import ./book { Book }
 import ./draft { Draft }
+import ./findings { cost_of_bids, mistake_count, sales_of }
 import ./game { Coins }
 import ./record { Hall, Record }
-import ./remarks { cost_of_bids, mistake_count, sales_of }
 import ./rival { Rival }
 
 pub const most_listed = 50

@@ -2,6 +2,7 @@ import random
 import ./helpers { random_moves }
 import ./page_helpers { against_gannet, blue_wins_in_four, friends, gannet_match, record_of }
 import ./record { Setup }
+import ./remarks { costly_bid_note, mistake_title }
 
 fn after_waits(setup: Setup, count: Size) -> Record {
   Record { setup, moves: List.filled(count, :wait) }
@@ -82,9 +83,9 @@ test "an entry's figures add up what the review's sentences say of you" {
     record = Record { setup, moves: random_moves(3, setup.red_coins, u16(seed)) }
     var logbook = Logbook(), expected = Slips { mistakes: 0, coins: 0 }
     for sale in sales_of(book, record) {
-      expected.mistakes += sale.mistakes.count(it => remarks.title(setup, it).starts_with("You "))
-      for bid in remarks.costly_bids(book, sale) {
-        if remarks.note(setup, bid).words().list() is ["Your", _, _, _, _, "cost", coins, _] {
+      expected.mistakes += sale.mistakes.count(it => mistake_title(setup, it).starts_with("You "))
+      for bid in findings.costly_bids(book, sale) {
+        if costly_bid_note(setup, bid).words().list() is ["Your", _, _, _, _, "cost", coins, _] {
           expected.coins += coins.to_int() else panic("a cost is a number")
         }
       }

@@ -1,83 +1,19 @@
-// What the review says about each lot.
-import ./best_play { is_winning_move }
-import ./board { Side, Stall }
+// The review's sentences, about what findings.stet has found.
+import ./board { Side }
 import ./book { Book }
-import ./game { Coins, Game, Move, total_coins }
-import ./late_waits { LateWait, late_waits_of }
-import ./lots { Lot, lots_of }
-import ./mistakes { Mistake, are_mistakes_of_lot, mistakes_of }
+import ./findings { CostlyBid, Sale, winning_stalls }
+import ./game { Game }
+import ./late_waits { LateWait }
+import ./mistakes { Mistake }
 import ./needs
-import ./record { Record, Setup }
-import ./rival { can_finish }
+import ./record { Setup }
 
-// A lot that has been sold and placed. `offer` is the position in which it was bought.
-pub data Sale { lot: Lot, offer: Game, stall: Stall, mistakes: List<Mistake> }
-
-// Whether this is the game's lot at this index, with the purchase and the stall that were played.
-spec fn Sale.was_played(self, record: Record, index: Int) -> Bool {
-  @lot.number() == index + 1
-    and @lot.last_offer() <= record.moves.size
-    and @lot.is_from(record)
-    and @lot.stall == @stall
-    and @offer == record.position(@lot.last_offer())
-}
-
-// The review has every lot that was placed, in order, each with just its own mistakes.
-pub fn sales_of(book: Book, record: Record) -> List<Sale> {
-  claim result.size == record.lots_done(record.moves.size)
-  claim every index, sale in result {
-    sale.was_played(record, index) and are_mistakes_of_lot(sale.mistakes, record, index + 1)
-  }
-
-  all_mistakes = mistakes_of(book, record)
-  var sales = List<Sale>()
-  for lot in lots_of(record) {
-    stall = lot.stall else break
-    own_mistakes = mistakes.in_lot(all_mistakes, lot.number())
-    proof mistakes.are_filed_rightly(record, all_mistakes, own_mistakes, lot.number())
-    sale = Sale { lot, offer: lot.lowest_offer(), stall, mistakes: own_mistakes }
-    prove sale.was_played(record, lot.number() - 1)
-    sales.push(sale)
-  }
-
-  sales
-}
-
-pub fn Sale.buyer(self) -> Side { @offer.turn }
-pub fn Sale.once_paid(self) -> Game { @offer.after(:buy) }
-pub fn Sale.once_placed(self) -> Game { @once_paid().after(:place(@stall)) }
-pub fn Sale.is_overpaid(self) -> Bool { @mistakes.any(mistake => mistake.move == :buy) }
-
-// What a lot's report remarks on. A purchase that's a mistake is only there as that.
-pub type Finding = mistake(Mistake) | late_wait(LateWait) | fair_purchase
-
-// How many of the game's moves came before the one that a finding is about.
-fn Sale.moves_before(self, finding: Finding) -> Int {
-  match finding {
-    :mistake(mistake) => mistake.move_count
-    :late_wait(wait) => @lot.first_move + total_coins - wait.price
-    :fair_purchase => @lot.first_move + total_coins - @lot.price
-  }
-}
-
-// They're in the order played.
-pub fn findings_of(book: Book, sale: Sale) -> List<Finding> {
-  claim every at in 1..result.size {
-    sale.moves_before(result[at - 1]) <= sale.moves_before(result[at])
-  }
-
-  var findings = sale.mistakes.map(mistake => Finding.mistake(mistake))
-  for wait in late_waits_of(book, sale.lot) { findings.push(:late_wait(wait)) }
-  if not sale.is_overpaid() { findings.push(:fair_purchase) }
-  findings.sorted_by(finding => sale.moves_before(finding))
-}
-
-pub fn summary(setup: Setup, sale: Sale) -> Text {
+pub fn sale_summary(setup: Setup, sale: Sale) -> Text {
   paid = sale.lot.price.with_noun("coin", "coins")
   "{setup.name(sale.buyer())} paid {paid} for {sale.offer.board.name_of(sale.stall)}"
 }
 
-pub fn title(setup: Setup, mistake: Mistake) -> Text {
+pub fn mistake_title(setup: Setup, mistake: Mistake) -> Text {
   name = setup.name(mistake.game.turn)
   match (mistake.game.stage, mistake.move) {
     (:offered(price), :buy) => "{name} overpaid at {price}"
@@ -86,7 +22,7 @@ pub fn title(setup: Setup, mistake: Mistake) -> Text {
   }
 }
 
-pub fn reason(book: Book, mistake: Mistake) -> Text {
+pub fn mistake_reason(book: Book, mistake: Mistake) -> Text {
   game = mistake.game
   match mistake.move {
     :buy => "Buying left {funds(book, game.after(:buy), game.turn)}. Waiting would have kept a forced win."
@@ -98,14 +34,8 @@ pub fn reason(book: Book, mistake: Mistake) -> Text {
   }
 }
 
-fn winning_stalls(book: Book, game: Game) -> List<Stall> {
-  claim every stall: Stall { result.has(stall) == is_winning_move(game, :place(stall)) }
-
-  game.board.free_stalls().filter(stall => book.wins_with(game, :place(stall)))
-}
-
 // Why a purchase that isn't among the mistakes doesn't count as one.
-pub fn defense(book: Book, sale: Sale) -> Text {
+pub fn purchase_defense(book: Book, sale: Sale) -> Text {
   left = funds(book, sale.once_paid(), sale.buyer())
   if sale.lot.price == 0 { return "At zero, the placement had to be taken." }
   if sale.once_placed().stage == :won { return "It finished the row, which is worth any price." }
@@ -113,35 +43,7 @@ pub fn defense(book: Book, sale: Sale) -> Text {
   "Buying left {left}, but waiting couldn’t have forced a win either."
 }
 
-// Whether waiting here would let the rival buy at the very next price, and finish a row.
-spec fn is_fatal_to_wait(offer: Game) -> Bool {
-  if not offer.allows(:wait) or not offer.after(:wait).allows(:buy) { return false }
-  paid = offer.after(:wait).after(:buy)
-  any stall: Stall {
-    paid.allows(:place(stall)) and paid.after(:place(stall)).winner() == offer.turn.rival()
-  }
-}
-
-// How many more spare coins the buyer would have had by waiting. That alone never makes a purchase
-// a mistake, since the same side may win either way.
-pub fn coins_wasted(book: Book, sale: Sale) -> Int {
-  claim result >= 0
-
-  // A purchase wastes nothing if it was free, finished the row, or was the only way to win.
-  claim if sale.lot.price == 0 or sale.once_placed().board.winner() is not none { result == 0 }
-  claim if is_winning_move(sale.offer, :buy) and not is_winning_move(sale.offer, :wait) {
-    result == 0
-  }
-
-  // Nobody is told that they'd have saved coins by letting the rival win on the spot.
-  claim if is_fatal_to_wait(sale.offer) { result == 0 }
-
-  if sale.lot.price == 0 or sale.once_placed().stage == :won { return 0 }
-  if can_finish(sale.offer.after(:wait)) { return 0 }
-  max(book.spare_after(sale.offer, :wait) - book.spare_after(sale.offer, :buy), 0)
-}
-
-pub fn explanation(setup: Setup, wait: LateWait) -> Text {
+pub fn late_wait_explanation(setup: Setup, wait: LateWait) -> Text {
   (name, whose) = (setup.name(wait.side()), setup.whose(wait.side()))
   cost = wait.cost().with_noun("coin", "coins")
   risen = if wait.need_after == needs.hopeless {
@@ -153,33 +55,9 @@ pub fn explanation(setup: Setup, wait: LateWait) -> Text {
   "{name} let it drop at {wait.price}, which cost {cost}. {whose} need rose from {wait.need_before} to {risen}."
 }
 
-// A late wait, or a purchase at a high price.
-pub data CostlyBid { side: Side, move: Move, price: Coins, cost: Int }
-
-// The lot's bids that cost coins without being mistakes, in the order played.
-pub fn costly_bids(book: Book, sale: Sale) -> List<CostlyBid> {
-  var bids = late_waits_of(book, sale.lot)
-    .map(wait => CostlyBid { side: wait.side(), move: :wait, price: wait.price, cost: wait.cost() })
-
-  wasted = coins_wasted(book, sale)
-  if wasted > 0 and not sale.is_overpaid() {
-    bids.push(CostlyBid { side: sale.buyer(), move: :buy, price: sale.lot.price, cost: wasted })
-  }
-
-  bids
-}
-
-pub fn note(setup: Setup, bid: CostlyBid) -> Text {
+pub fn costly_bid_note(setup: Setup, bid: CostlyBid) -> Text {
   kind = if bid.move == :buy { "high price of" } else { "late wait at" }
   "{setup.whose(bid.side)} {kind} {bid.price} cost {bid.cost.with_noun("coin", "coins")}."
-}
-
-pub fn mistake_count(sales: [Sale], side: Side) -> Int {
-  sales.sum(sale => sale.mistakes.count(mistake => mistake.game.turn == side))
-}
-
-pub fn cost_of_bids(book: Book, sales: [Sale], side: Side) -> Int {
-  sales.sum(sale => costly_bids(book, sale).filter(bid => bid.side == side).sum(bid => bid.cost))
 }
 
 fn funds(book: Book, game: Game, side: Side) -> Text {

@@ -1,7 +1,7 @@
 // What's on offer once a game is over.
 import ./board { Side }
 import ./book_keeper
-import ./remarks
+import ./findings
 import ./replacing
 import ./reviewing
 import ./session
@@ -10,7 +10,7 @@ pub view Result(on.review) {
   <div class="stack">
     if book_keeper.book is not none {
       for side in Side.all {
-        count = remarks.mistake_count(reviewing.sales, side)
+        count = findings.mistake_count(reviewing.sales, side)
         <p class="tally side-{side.name}">
           <strong>{session.setup.name(side)}</strong>
           " {tally(count, session.game.winner() == side)}"

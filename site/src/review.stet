@@ -3,12 +3,13 @@ import icons { Icon }
 import widgets/tabs
 import ./book { Book }
 import ./dial { Dial }
+import ./findings { Sale, findings_of }
 import ./going_back
 import ./harbor { Harbor }
 import ./hints
 import ./ledger { Ledger }
 import ./mistakes { Mistake }
-import ./remarks { Sale }
+import ./remarks
 import ./session
 
 pub view Review(book: Frozen<Book>, sales: List<Sale>, on.close) {
@@ -68,14 +69,14 @@ view SaleReport(book: Frozen<Book>, sale: Sale) {
     <p class="key">
       "Buying at a starred price would force a win. Each free stall shows the coins that its buyer would then need."
     </p>
-    <h2>{remarks.summary(session.setup, sale)}</h2>
+    <h2>{remarks.sale_summary(session.setup, sale)}</h2>
     <ul>
-      for index, finding in remarks.findings_of(book, sale) key index {
+      for index, finding in findings_of(book, sale) key index {
         match finding {
           :mistake(mistake) => <MistakeNote book={book} mistake={mistake}/>
           :late_wait(wait) => <li class="late-wait">
             <strong>"A late wait, but not a mistake"</strong>
-            <p>{remarks.explanation(session.setup, wait)}</p>
+            <p>{remarks.late_wait_explanation(session.setup, wait)}</p>
           </li>
           :fair_purchase => <FairPurchase book={book} sale={sale}/>
         }
@@ -85,14 +86,14 @@ view SaleReport(book: Frozen<Book>, sale: Sale) {
 }
 
 view FairPurchase(book: Frozen<Book>, sale: Sale) {
-  wasted = remarks.coins_wasted(book, sale)
+  wasted = findings.coins_wasted(book, sale)
 
   <li>
     <strong>
       if wasted > 0 { "A high price, but not a mistake" } else { "The purchase wasn’t a mistake" }
     </strong>
     <p>
-      {remarks.defense(book, sale)}
+      {remarks.purchase_defense(book, sale)}
       if wasted > 0 {
         " Against the need, waiting would have saved {wasted.with_noun("coin", "coins")}."
       }
@@ -102,12 +103,12 @@ view FairPurchase(book: Frozen<Book>, sale: Sale) {
 
 view MistakeNote(book: Frozen<Book>, mistake: Mistake) {
   <li class="mistake side-{mistake.game.turn.name}">
-    <strong>{remarks.title(session.setup, mistake)}</strong>
+    <strong>{remarks.mistake_title(session.setup, mistake)}</strong>
     if session.setup.is_person(mistake.game.turn) {
       <button class="small" on.click={going_back.replay(mistake)}>
         <Icon name={icons.rotate_ccw}/>"Replay"
       </button>
     }
-    <p>{remarks.reason(book, mistake)}</p>
+    <p>{remarks.mistake_reason(book, mistake)}</p>
   </li>
 }

@@ -1,7 +1,7 @@
 // Whether the review is open, and the lots that it goes through.
 import ./book_keeper
+import ./findings { Sale, sales_of }
 import ./record { Record }
-import ./remarks { Sale, sales_of }
 import ./session
 
 // The review is of one game, so any change to the game closes it.
