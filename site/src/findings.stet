@@ -2,7 +2,7 @@
 import ./best_play { is_winning_move }
 import ./board { Side, Stall }
 import ./book { Book }
-import ./game { Coins, Game, Move, total_coins }
+import ./game { Coins, Game, total_coins }
 import ./late_waits { LateWait, late_waits_of }
 import ./lots { Lot, lots_of }
 import ./mistakes { Mistake, are_mistakes_of_lot, mistakes_of }
@@ -45,17 +45,21 @@ pub fn sales_of(book: Book, record: Record) -> List<Sale> {
 pub fn Sale.buyer(self) -> Side { @offer.turn }
 pub fn Sale.once_paid(self) -> Game { @offer.after(:buy) }
 pub fn Sale.once_placed(self) -> Game { @once_paid().after(:place(@stall)) }
-pub fn Sale.is_overpaid(self) -> Bool { @mistakes.any(mistake => mistake.move == :buy) }
+fn Sale.is_overpaid(self) -> Bool { @mistakes.any(mistake => mistake.move == :buy) }
 
-// What a lot's report remarks on. A purchase that's a mistake is only there as that.
-pub type Finding = mistake(Mistake) | late_wait(LateWait) | fair_purchase
+// A purchase that wasn't a mistake, though waiting would have saved `cost` coins.
+pub data HighPrice { buyer: Side, price: Coins, cost: Int }
+
+// A lot's report has all of these. The late waits and high prices are the costly bids, which the
+// ledger lists and the logbook adds up. Each purchase is a mistake, a high price or fair.
+pub type Finding = mistake(Mistake) | late_wait(LateWait) | high_price(HighPrice) | fair_purchase
 
 // How many of the game's moves came before the one that a finding is about.
 fn Sale.moves_before(self, finding: Finding) -> Int {
   match finding {
     :mistake(mistake) => mistake.move_count
     :late_wait(wait) => @lot.first_move + total_coins - wait.price
-    :fair_purchase => @lot.first_move + total_coins - @lot.price
+    :high_price(_) | :fair_purchase => @lot.first_move + total_coins - @lot.price
   }
 }
 
@@ -67,7 +71,11 @@ pub fn findings_of(book: Book, sale: Sale) -> List<Finding> {
 
   var findings = sale.mistakes.map(mistake => Finding.mistake(mistake))
   for wait in late_waits_of(book, sale.lot) { findings.push(:late_wait(wait)) }
-  if not sale.is_overpaid() { findings.push(:fair_purchase) }
+  if not sale.is_overpaid() {
+    high = HighPrice { buyer: sale.buyer(), price: sale.lot.price, cost: coins_wasted(book, sale) }
+    findings.push(if high.cost > 0 { :high_price(high) } else { :fair_purchase })
+  }
+
   findings.sorted_by(finding => sale.moves_before(finding))
 }
 
@@ -105,26 +113,14 @@ pub fn coins_wasted(book: Book, sale: Sale) -> Int {
   max(book.spare_after(sale.offer, :wait) - book.spare_after(sale.offer, :buy), 0)
 }
 
-// A late wait, or a purchase at a high price.
-pub data CostlyBid { side: Side, move: Move, price: Coins, cost: Int }
-
-// The lot's bids that cost coins without being mistakes, in the order played.
-pub fn costly_bids(book: Book, sale: Sale) -> List<CostlyBid> {
-  var bids = late_waits_of(book, sale.lot)
-    .map(wait => CostlyBid { side: wait.side(), move: :wait, price: wait.price, cost: wait.cost() })
-
-  wasted = coins_wasted(book, sale)
-  if wasted > 0 and not sale.is_overpaid() {
-    bids.push(CostlyBid { side: sale.buyer(), move: :buy, price: sale.lot.price, cost: wasted })
-  }
-
-  bids
-}
-
 pub fn mistake_count(sales: [Sale], side: Side) -> Int {
   sales.sum(sale => sale.mistakes.count(mistake => mistake.game.turn == side))
 }
 
 pub fn cost_of_bids(book: Book, sales: [Sale], side: Side) -> Int {
-  sales.sum(sale => costly_bids(book, sale).filter(bid => bid.side == side).sum(bid => bid.cost))
+  sales.flat_map(sale => findings_of(book, sale)).sum(finding => match finding {
+    :late_wait(wait) if wait.side() == side => wait.cost()
+    :high_price(high) if high.buyer == side => high.cost
+    else => 0
+  })
 }

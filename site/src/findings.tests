@@ -46,7 +46,7 @@ test "a lot's findings are in the order played, and none is left out" {
     record = Record { setup, moves: random_moves(3, setup.red_coins, u16(seed)) }
     for sale in sales_of(book, record) {
       var expected = List<Finding>()
-      for (_, offer) in sale.lot.opening.offers() + [(0, sale.once_paid())] {
+      for (price, offer) in sale.lot.opening.offers() + [(0, sale.once_paid())] {
         for wait in late_waits_of(book, sale.lot) {
           if wait.offer == offer { expected.push(:late_wait(wait)) }
         }
@@ -54,7 +54,9 @@ test "a lot's findings are in the order played, and none is left out" {
         if sale.mistakes.first_where(mistake => mistake.game == offer) is some(mistake) {
           expected.push(:mistake(mistake))
         } else if offer == sale.offer {
-          expected.push(:fair_purchase)
+          cost = coins_wasted(book, sale)
+          high = HighPrice { buyer: offer.turn, price, cost }
+          expected.push(if cost == 0 { :fair_purchase } else { :high_price(high) })
         }
       }
 

@@ -3,7 +3,7 @@ import fields
 import extra/data_table { column }
 import ./book { Book }
 import ./chart { Chart, Reading }
-import ./findings { Sale }
+import ./findings { Sale, findings_of }
 import ./game { Game }
 import ./needs { hopeless }
 import ./record { Setup }
@@ -38,8 +38,8 @@ fn line_of(book: Book, setup: Setup, sale: Sale) -> Line {
     held: after.held,
     need: if after.need == hopeless { "lost" } else { "{after.need}" },
     mistakes: sale.mistakes.map(mistake => "{remarks.mistake_title(setup, mistake)}.").join(" "),
-    costly_bids: findings.costly_bids(book, sale)
-      .map(bid => remarks.costly_bid_note(setup, bid))
+    costly_bids: findings_of(book, sale)
+      .filter_map(finding => remarks.costly_bid_note(setup, finding))
       .join(" "),
   }
 }

@@ -84,8 +84,8 @@ test "an entry's figures add up what the review's sentences say of you" {
     var logbook = Logbook(), expected = Slips { mistakes: 0, coins: 0 }
     for sale in sales_of(book, record) {
       expected.mistakes += sale.mistakes.count(it => mistake_title(setup, it).starts_with("You "))
-      for bid in findings.costly_bids(book, sale) {
-        if costly_bid_note(setup, bid).words().list() is ["Your", _, _, _, _, "cost", coins, _] {
+      for note in findings.findings_of(book, sale).filter_map(it => costly_bid_note(setup, it)) {
+        if note.words().list() is ["Your", _, _, _, _, "cost", coins, _] {
           expected.coins += coins.to_int() else panic("a cost is a number")
         }
       }

@@ -1,7 +1,7 @@
 // The review's sentences, about what findings.stet has found.
 import ./board { Side }
 import ./book { Book }
-import ./findings { CostlyBid, Sale, winning_stalls }
+import ./findings { Finding, HighPrice, Sale, winning_stalls }
 import ./game { Game }
 import ./late_waits { LateWait }
 import ./mistakes { Mistake }
@@ -55,9 +55,20 @@ pub fn late_wait_explanation(setup: Setup, wait: LateWait) -> Text {
   "{name} let it drop at {wait.price}, which cost {cost}. {whose} need rose from {wait.need_before} to {risen}."
 }
 
-pub fn costly_bid_note(setup: Setup, bid: CostlyBid) -> Text {
-  kind = if bid.move == :buy { "high price of" } else { "late wait at" }
-  "{setup.whose(bid.side)} {kind} {bid.price} cost {bid.cost.with_noun("coin", "coins")}."
+pub fn high_price_explanation(book: Book, sale: Sale, high: HighPrice) -> Text {
+  cost = high.cost.with_noun("coin", "coins")
+  "{purchase_defense(book, sale)} Against the need, waiting would have saved {cost}."
+}
+
+// The ledger's sentence about a finding, if that's a costly bid.
+pub fn costly_bid_note(setup: Setup, finding: Finding) -> Text? {
+  (side, bid, cost) = match finding {
+    :late_wait(wait) => (wait.side(), "late wait at {wait.price}", wait.cost())
+    :high_price(high) => (high.buyer, "high price of {high.price}", high.cost)
+    :mistake(_) | :fair_purchase => return none
+  }
+
+  "{setup.whose(side)} {bid} cost {cost.with_noun("coin", "coins")}."
 }
 
 fn funds(book: Book, game: Game, side: Side) -> Text {

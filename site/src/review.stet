@@ -78,27 +78,18 @@ view SaleReport(book: Frozen<Book>, sale: Sale) {
             <strong>"A late wait, but not a mistake"</strong>
             <p>{remarks.late_wait_explanation(session.setup, wait)}</p>
           </li>
-          :fair_purchase => <FairPurchase book={book} sale={sale}/>
+          :high_price(high) => <li>
+            <strong>"A high price, but not a mistake"</strong>
+            <p>{remarks.high_price_explanation(book, sale, high)}</p>
+          </li>
+          :fair_purchase => <li>
+            <strong>"The purchase wasn’t a mistake"</strong>
+            <p>{remarks.purchase_defense(book, sale)}</p>
+          </li>
         }
       }
     </ul>
   </div>
-}
-
-view FairPurchase(book: Frozen<Book>, sale: Sale) {
-  wasted = findings.coins_wasted(book, sale)
-
-  <li>
-    <strong>
-      if wasted > 0 { "A high price, but not a mistake" } else { "The purchase wasn’t a mistake" }
-    </strong>
-    <p>
-      {remarks.purchase_defense(book, sale)}
-      if wasted > 0 {
-        " Against the need, waiting would have saved {wasted.with_noun("coin", "coins")}."
-      }
-    </p>
-  </li>
 }
 
 view MistakeNote(book: Frozen<Book>, mistake: Mistake) {
