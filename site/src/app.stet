@@ -14,7 +14,7 @@ import ./log_pages { LogPages }
 import ./new_game { NewGame }
 import ./quay { Quay }
 import ./replacing
-import ./scrolling
+import ./scrolling { SteadyPage }
 import ./session
 import ./settings
 import ./share { Copier, CopyByHand }
@@ -54,9 +54,8 @@ task follow_link {
 }
 
 view Page() {
-  <div
+  <SteadyPage
     class="page light"
-    style.min-height={if scrolling.held_top is some(top) { "calc({top}px + 100dvh)" } else { none }}
     on.keydown={
       if @listener.press(event, commands.all) is some(chosen) { commands.run(chosen, event.repeat) }
     }
@@ -94,7 +93,7 @@ view Page() {
       />
     }
     <dialog.ConfirmDialog/>
-  </div>
+  </SteadyPage>
 }
 
 view Tool(icon: icons.Drawing, label: Str, ...button) {

@@ -5,8 +5,8 @@
 /* Unseen copies of the longest words keep their room, in any font, so that the buttons neither hide
    them nor move under a finger. */
 .call::before, .call::after { grid-area: 2 / 1; margin-bottom: -0.25rem; visibility: hidden }
-.call::before { content: attr(data-red) }
-.call::after { content: attr(data-blue) }
+.call::before { content: attr(data-longest-red-advice) }
+.call::after { content: attr(data-longest-blue-advice) }
 
 .paddle { display: grid; grid-template-columns: 1fr 1fr; gap: 0.6rem }
 

@@ -1,9 +1,10 @@
 // The auctioneer's corner: the clock, what's happening, and the buttons to buy or wait.
+import ./auctioneer { advice, headline, longest_advice }
 import ./board { Side }
 import ./book_keeper
 import ./book_notes { BookNotes }
 import ./dial { Dial }
-import ./game { Coins, Game, total_coins }
+import ./game { Coins, Game }
 import ./hints
 import ./left_bids
 import ./playing
@@ -30,15 +31,7 @@ pub view Auction() {
     above="Lot {lot.number()}"
     below={if game.stage is :offered(_) { "Going down" } else { "Sold" }}
   />
-  <div
-    class="call side-{game.turn.name}"
-    role="status"
-    data-red={longest_advice(setup, :red)}
-    data-blue={longest_advice(setup, :blue)}
-  >
-    <h2>{headline(setup, game)}</h2>
-    <p>{advice(setup, game, lot.price)}</p>
-  </div>
+  <Call setup={setup} game={game} price={lot.price}/>
   if game.stage != :won {
     for side in Side.all {
       if setup.is_person(side) { <Paddle side={side} price={lot.price}/> }
@@ -48,43 +41,19 @@ pub view Auction() {
   }
 }
 
-fn headline(setup: Setup, game: Game) -> Text {
-  (name, is_you) = (setup.name(game.turn), setup.is_you(game.turn))
-  match game.stage {
-    :offered(_) if game.forced_move() == :wait => "Going down…"
-    :offered(_) => if is_you { "Your call" } else { "{name}’s call" }
-    :placing if not setup.is_person(game.turn) => "{name} buys!"
-    :placing => if is_you { "Pick your stall" } else { "{name}, pick a stall" }
-    :won => if is_you { "You win!" } else { "{name} wins!" }
-  }
-}
-
-fn advice(setup: Setup, game: Game, price: Coins) -> Text {
-  (name, rival) = (setup.name(game.turn), setup.whom(game.turn.rival()))
-  match game.stage {
-    :offered(_) if game.forced_move() == :wait => "Nobody can pay more than they hold."
-    :offered(0) => "The price is down to nothing. {name} must take the placement."
-    :offered(_) => {
-      waiting = match game.after(:wait).forced_move() {
-        none => "give {rival} the choice at {price - 1}"
-        some(:buy) => "let {rival} have it for nothing"
-        some(_) => "drop it to {price - 1}, which {rival} can’t pay"
-      }
-
-      "{name} can pay {rival} {price} for a stall, or {waiting}."
-    }
-    :placing =>
-      "{name} paid {rival} {price.with_noun("coin", "coins")}, and can take any free stall."
-    :won => "The {game.turn.name} stalls run unbroken from the boats to the street."
-  }
-}
-
-// The most that's ever said to a side is when it holds every coin, so its rival can't pay.
-fn longest_advice(setup: Setup, side: Side) -> Text {
-  match side {
-    :red => advice(setup, Game(setup.hall.width, total_coins), total_coins)
-    :blue => advice(setup, Game(setup.hall.width, 0).after(:wait), total_coins - 1)
-  }
+// The words are just above the bid buttons, and mustn't move those or run under them. So they
+// always get the room of each side's longest advice, which the style sheet lays out unseen behind
+// them.
+view Call(setup: Setup, game: Game, price: Coins) {
+  <div
+    class="call side-{game.turn.name}"
+    role="status"
+    data-longest-red-advice={longest_advice(setup, :red)}
+    data-longest-blue-advice={longest_advice(setup, :blue)}
+  >
+    <h2>{headline(setup, game)}</h2>
+    <p>{advice(setup, game, price)}</p>
+  </div>
 }
 
 // Each side has its own buttons, so that a double click can't answer for the other. They're never

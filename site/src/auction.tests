@@ -1,5 +1,6 @@
 // The auctioneer's words, and the room that they have. These tests need Chromium.
 import test_tabs { BrowserTab, css }
+import ./auctioneer
 import ./lots { lots_of }
 import ./page_helpers {
   against_gannet, bid_buttons, friends, let_it_drop, open_game, open_on_touch_screen, price,
@@ -35,8 +36,8 @@ fn wordiest_positions(rival: Rival?) -> List<Record> {
     whole = record_of(setup, [(0, 0), (0, 4)])
     for move_count, game in whole.positions() {
       record = whole.rewound(move_count)
-      words = advice(setup, game, lots_of(record).last()?.price else 0)
-      kind = (game.turn, "{headline(setup, game)} {words.contains("can pay")}")
+      words = auctioneer.advice(setup, game, lots_of(record).last()?.price else 0)
+      kind = (game.turn, "{auctioneer.headline(setup, game)} {words.contains("can pay")}")
       if words.size > (longest.get(kind)?.0 else 0) { longest[kind] = (words.size, record) }
     }
   }

@@ -138,6 +138,15 @@ test "the buttons also come back when a purchase, a stall or the end of a game i
   expect headline(tab) == "Blue’s call" and price(tab) == "6" and bid_buttons(tab) == places
 }
 
+test "a page that's scrolled to its end doesn't slip when Hints or a left bid shortens its notes" {
+  tab = open_on_touch_screen(against_gannet, 320, 568)
+  tab.press("h")
+  scroll_buttons_to(tab, -1000)
+  (places, height) = (bid_buttons(tab), tab.bounding_box(css(".corner")).height)
+  if each(true, false) { tab.press("h") } else { tab.fire_event("Leave a bid of 4", "click") }
+  expect tab.bounding_box(css(".corner")).height < height and bid_buttons(tab) == places
+}
+
 test "turning a phone that's scrolled to the end leaves no empty space under the page" {
   tab = open_on_touch_screen(friends, 390, 844)
   scroll_buttons_to(tab, -1000)
