@@ -9,6 +9,12 @@ pub const against_gannet = Setup { hall: :small, rival: :gannet }
 pub const gannet_match = Setup { ..against_gannet, is_closed: true }
 pub const pip_match = Setup { ..gannet_match, rival: :pip }
 
+// Phones both ways up, a tablet, the widths on either side of the change of layout, and laptops.
+pub const screens: List<(Int, Int)> = [
+  (320, 568), (340, 640), (350, 640), (360, 740), (375, 667), (412, 730), (667, 375), (768, 1024),
+  (832, 800), (833, 390), (1024, 560), (1280, 720), (1920, 1080),
+]
+
 // Whole games, as each lot's price and stall. "B2 at 2" sold at 2, and its buyer took B2.
 
 // B2 at 0, B1 at 1 and B3 at 0. Red buys them all.

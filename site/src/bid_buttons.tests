@@ -1,12 +1,121 @@
-// The bid buttons stay where the player left them on the screen. These tests need Chromium.
+// The bid buttons keep their place on the page, hide none of the auctioneer's words, and stay where
+// the player left them on the screen. These tests need Chromium.
 import random
 import test_tabs { BoundingBox, BrowserTab, css, wait }
+import ./auctioneer
+import ./board { Side }
+import ./helpers { random_moves }
+import ./lots { lots_of }
 import ./page_helpers {
-  against_gannet, bid_buttons, friends, headline, open_on_touch_screen, price, purses, record_of,
-  saved_game, six_lots, store_game,
+  against_gannet, answer, bid_buttons, friends, gannet_match, headline, let_it_drop, open_game,
+  open_on_touch_screen, price, purses, record_of, saved_game, screens, six_lots, store_game,
 }
+import ./record { Record, Setup }
+import ./rival { Rival }
 
 with test_tabs
+
+test "on a narrow phone, the bid buttons are in the same place in lot 2 as in lot 1" {
+  (width, height) = each((360, 740), (320, 640))
+  tab = open_game(against_gannet)
+  tab.resize(width, height)
+  places = bid_buttons(tab)
+  tab.click("Leave a bid of 0")
+  wait(8s)
+  tab.scroll_by(css(".page"), 0.0, -1000.0)
+  expect tab.is_visible("Lot 2") and tab.is_visible("15 coins")
+  expect bid_buttons(tab) == places
+}
+
+test "opening the book moves no bid button, wherever the page is scrolled to" {
+  set_time_limit(120s)
+  tab = open_game(against_gannet)
+  if each(true, false) { tab.click("Hints") }
+  for (width, height) in screens {
+    store_game(tab, Record { setup: gannet_match })
+    wait(2s)
+    tab.press("d")
+    wait(1s)
+    tab.resize(width, height)
+    tab.scroll_by(css(".corner"), 0.0, 2000.0)
+    places = bid_buttons(tab)
+    tab.click("Open the book")
+    expect bid_buttons(tab) == places
+    answer(tab, true)
+    expect tab.count(css(".worth")) == 1 and bid_buttons(tab) == places
+  }
+}
+
+// The words above the buttons change with the stage, the purses, and what waiting would leave.
+test "the bid buttons stay in one place, from before the book is ready to the last stall" {
+  set_time_limit(120s)
+  width = each(320, 340, 360, 375, 412, 600, 833, 1280)
+  setup = Setup { ..each(friends, against_gannet), red_coins: 4 + width % 17 }
+  played = Record { setup, moves: random_moves(3, setup.red_coins, u16(width)) }
+  tab = open_game(setup)
+  tab.resize(width, 740)
+  tab.reload()
+  expect tab.is_visible("Working out every position…")
+  places = bid_buttons(tab)
+  wait(1s)
+  for move_count, game in played.positions() {
+    if game.stage == :won or game.stage is :offered(4..=10 | 13..=23) { continue }
+    store_game(tab, played.rewound(move_count))
+    boxes = tab.bounding_boxes(css(".call p, .paddle button"))
+    expect boxes[1..] == places and not boxes[0].overlaps(places[0])
+  }
+}
+
+// Nothing is drawn over the words, since they end above the buttons and within the panel.
+fn expect_words_readable(tab: BrowserTab) {
+  boxes = tab.bounding_boxes(css(".call p, .paddle"))
+  expect boxes[0].y + boxes[0].height <= boxes[1].y
+  expect not tab.overflows_horizontally(css(".call, .call *"))
+}
+
+test "on the narrowest phones, the words say that Old Gannet can't pay, clear of the buttons" {
+  tab = open_on_touch_screen(Setup { ..against_gannet, red_coins: 20 }, each(320, 328), 640)
+  expect tab.texts(css(".call p"))
+    == ["You can pay Old Gannet 20 for a stall, or drop it to 19, which Old Gannet can’t pay."]
+  expect_words_readable(tab)
+  places = bid_buttons(tab)
+  let_it_drop(tab)
+  expect price(tab) == "18" and bid_buttons(tab) == places
+}
+
+// The longest of each thing that's said to each side, whichever of them is rich.
+fn wordiest_positions(rival: Rival?) -> List<Record> {
+  var longest = Map<(Side, Text), (Size, Record)>()
+  for red_coins in [4, 20] {
+    setup = Setup { hall: :small, rival, red_coins }
+    whole = record_of(setup, [(0, 0), (0, 4)])
+    for move_count, game in whole.positions() {
+      record = whole.rewound(move_count)
+      words = auctioneer.advice(setup, game, lots_of(record).last()?.price else 0)
+      kind = (game.turn, "{auctioneer.headline(setup, game)} {words.contains("can pay")}")
+      if words.size > (longest.get(kind)?.0 else 0) { longest[kind] = (words.size, record) }
+    }
+  }
+
+  longest.values().map(it => it.1)
+}
+
+test "for every rival, by touch or mouse, all the words can be read, and move no button" {
+  set_time_limit(180s)
+  positions = wordiest_positions(each(none, some(Rival.pip), some(Rival.morag), some(Rival.gannet)))
+  tab = if each(true, false) { open_on_touch_screen(friends, 320, 640) } else { open_game(friends) }
+  for width in [320, 328, 336, 344, 360, 375, 412, 833] {
+    tab.resize(width, 640)
+    var tops = Set<Text>()
+    for record in positions {
+      store_game(tab, record)
+      expect_words_readable(tab)
+      tops.add("{tab.bounding_box(css(".paddle.side-red")).y - tab.bounding_box(css(".page")).y}")
+    }
+
+    expect tops.size == 1
+  }
+}
 
 // Scrolls until the lowest bid button ends this far down the window, or as near as the page goes.
 fn scroll_buttons_to(tab: BrowserTab, bottom: Int) {

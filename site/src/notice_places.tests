@@ -1,19 +1,10 @@
-// Where things are on the screen. These tests need Chromium.
+// Notices cover nothing that's played with. These tests need Chromium.
 import test_tabs { BrowserTab, css, wait }
-import ./helpers { random_moves }
 import ./page_helpers {
-  against_gannet, answer, bid_buttons, friends, gannet_match, open_game, open_review, record_of,
-  store_game,
+  friends, gannet_match, open_game, open_review, record_of, screens, store_game,
 }
-import ./record { Record, Setup }
 
 with test_tabs
-
-// Phones both ways up, a tablet, the widths on either side of the change of layout, and laptops.
-const screens: List<(Int, Int)> = [
-  (320, 568), (340, 640), (350, 640), (360, 740), (375, 667), (412, 730), (667, 375), (768, 1024),
-  (832, 800), (833, 390), (1024, 560), (1280, 720), (1920, 1080),
-]
 
 // These are the page's own, and those that Stet shows by itself.
 const any_notice = ".toast, #notices"
@@ -87,55 +78,4 @@ test "on any screen, the notices about links cover nothing that's played with" {
   expect_notices_out_of_the_way(tab, 1)
   tab.click("Copy link")
   expect_notices_out_of_the_way(tab, 2)
-}
-
-test "on a narrow phone, the bid buttons are in the same place in lot 2 as in lot 1" {
-  (width, height) = each((360, 740), (320, 640))
-  tab = open_game(against_gannet)
-  tab.resize(width, height)
-  places = bid_buttons(tab)
-  tab.click("Leave a bid of 0")
-  wait(8s)
-  tab.scroll_by(css(".page"), 0.0, -1000.0)
-  expect tab.is_visible("Lot 2") and tab.is_visible("15 coins")
-  expect bid_buttons(tab) == places
-}
-
-test "opening the book moves no bid button, wherever the page is scrolled to" {
-  set_time_limit(120s)
-  tab = open_game(against_gannet)
-  if each(true, false) { tab.click("Hints") }
-  for (width, height) in screens {
-    store_game(tab, Record { setup: gannet_match })
-    wait(2s)
-    tab.press("d")
-    wait(1s)
-    tab.resize(width, height)
-    tab.scroll_by(css(".corner"), 0.0, 2000.0)
-    places = bid_buttons(tab)
-    tab.click("Open the book")
-    expect bid_buttons(tab) == places
-    answer(tab, true)
-    expect tab.count(css(".worth")) == 1 and bid_buttons(tab) == places
-  }
-}
-
-// The words above the buttons change with the stage, the purses, and what waiting would leave.
-test "the bid buttons stay in one place, from before the book is ready to the last stall" {
-  set_time_limit(120s)
-  width = each(320, 340, 360, 375, 412, 600, 833, 1280)
-  setup = Setup { ..each(friends, against_gannet), red_coins: 4 + width % 17 }
-  played = Record { setup, moves: random_moves(3, setup.red_coins, u16(width)) }
-  tab = open_game(setup)
-  tab.resize(width, 740)
-  tab.reload()
-  expect tab.is_visible("Working out every position…")
-  places = bid_buttons(tab)
-  wait(1s)
-  for move_count, game in played.positions() {
-    if game.stage == :won or game.stage is :offered(4..=10 | 13..=23) { continue }
-    store_game(tab, played.rewound(move_count))
-    boxes = tab.bounding_boxes(css(".call p, .paddle button"))
-    expect boxes[1..] == places and not boxes[0].overlaps(places[0])
-  }
 }
