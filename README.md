@@ -1,17 +1,27 @@
 # Going Down at the Quay
 
-A board game in a web page. Two fishmongers race to link their boats to their street with an unbroken row of stalls, as in Hex. But they don't take turns to place: each stall is sold at a falling-price auction, and the buyer pays the rival.
+This is a board game in a web page, for one person against the computer or for two friends at one screen. Two fishmongers, Red and Blue, race to link their boats to their street with an unbroken row of stalls, as in Hex. But they don't take turns to place. Each stall is sold as a *lot* at a falling-price auction, and the buyer pays the rival. So the game is about judging what a move is worth, and afterward the page shows you where you misjudged it.
 
-    stet run --watch    # serves it at http://127.0.0.1:8080
-    stet test --scripts # some of the tests need Chromium, and one needs Python
-    stet prove
-    stet release        # writes the site to site/dist
+## Start the page
+With Stet installed, run this in the project's folder, and then open http://127.0.0.1:8080.
 
-At each of your prices, press **Buy** or **Let it drop**, and after buying, pick a stall. Against the computer you can also press a price on the clock, to wait for it and buy. **New game** offers three computer rivals or a friend, a 3 × 3 or 4 × 4 market, a head start in coins, and the price book open or closed.
+    stet run --watch
 
-The page solves the whole game as it opens. That *price book* gives each position's *need*, which is the fewest coins with which a side can force a win. While the book is open, the purses show it as you play, and **Hints** marks the winning prices and stalls. Afterward, the review shows where you overpaid, waited too long or took the wrong stall, and lets you replay from there. The 4 × 4 book has room for 43 million boards, at a byte each, and took about a second and a half to work out in Chromium. It hasn't been timed on a phone.
+Here's how a game between friends can begin.
+
+1. Press **New game**, choose **A friend** and **3 × 3**, and press **Open the market**. The price falls from 24 to 12, since each side holds 12 coins. The page says "Red’s call", and "Red can pay Blue 12 for a stall, or give Blue the choice at 11."
+2. Press the red **Let it drop**. The price is 11, and the page says "Blue’s call".
+3. Press **Buy for 11**. The page says "Blue, pick a stall". Red now holds 23 coins, and Blue holds 1.
+4. Press the middle stall, **B2**. It turns blue, and lot 2 opens. The price falls to 23, and the page says "Red’s call".
 
 Stet's pages are experimental, and this one has only been tried in Chromium.
+
+## How to play
+At each of your prices, press **Buy** or **Let it drop**, and after buying, pick a stall. Against the computer you can also *leave a bid*: press a price on the clock, and the page waits for it and buys. **New game** offers three computer rivals or a friend, a 3 × 3 or 4 × 4 market, a head start in coins, and the price book open or closed. **How to play** has the rules and the keys.
+
+The page solves the whole game as it opens. That *price book* gives each position's *need*, which is the fewest coins with which a side can force a win. While the book is open, the purses show it as you play, and **Hints** marks the winning prices and stalls. Afterward, the review shows where you overpaid, waited too long or took the wrong stall, and lets you replay from there. It has a report on each lot, and a *ledger* of them all.
+
+To test your own judgment, play the computer with the book closed. The **Logbook** keeps the score of those matches, and **Copy link** lets you show a game to someone else.
 
 ## Rules that must always hold
 - Until a closed game ends or its book is opened, the page gives away nothing that the book knows about it, and no move can be taken back.
@@ -102,7 +112,9 @@ SPEC.md has the owner's brief, and these rules add to it.
 - Notices appear in the sky over the market, where they cover no stall or bid button while the page is scrolled to its top, as it is after a replay. A phone has room for two, and a third comes into view when one of those goes.
 
 ## What's proved
-The rules, in game.stet, board.stet and record.stet:
+What's proved holds for every game that can be played, and `stet prove` checks it.
+
+The rules of the game are proved in game.stet, board.stet and record.stet.
 - The two purses always add up to 24, and nobody loses a coin except by their own purchase.
 - A side can buy just when it holds the price. It pays that to the rival, and gets the placement.
 - Waiting offers the lot to the rival for one coin less. At zero, buying is the only move.
@@ -113,27 +125,27 @@ The rules, in game.stet, board.stet and record.stet:
 - Take back leads to the last move in which a person had a choice.
 - A book that began closed stays so until it's opened or the game ends, and no move closes it again. Going back is refused just while it's closed, and always leads to an open game.
 
-The logbook, in logbook.stet:
+The logbook's counting is proved in logbook.stet.
 - A match is due to be entered at the move that ends it, and at no earlier move. One that's under way is also due when its book is opened or another game takes its place. Nothing else is ever due: not practice, an open game, a game between friends or one that was already over.
 - Entering a match puts it first, keeps the newest 50, and adds one to the right count for its own rival and market, by who has the row. A win lowers the fewest coins if it began with fewer, and no other score changes.
 - Entering a match that was ever counted changes nothing, even after a clearing, which empties the list and the score. No match is listed twice, and adding the figures later changes no match and no score.
 - When a tab's unsaved matches are added to another tab's logbook, it then counts the matches of both and no others, or stays just as it was saved if more matches have been cleared from it since. Unless the tab has an unsaved clearing too, the score's total rises by one for each match that's new to it, and matches that were all saved first change nothing.
 
-Links, in link.stet:
+The writing and reading of links is proved in link.stet.
 - A game has a link just when its book isn't closed. With its #, that adds at most 100 characters to an address.
 - Reading a game's link gives the same market, starting coins, rival and moves. No link that's cut short gives any game.
 - Any game that a link gives has an open book and only legal moves, since each is checked as the link is read.
 
-The analysis, against a short definition of best play under those same rules, in best_play.stet:
+The analysis is proved against best_play.stet, which is a short definition of best play under those same rules.
 - The need that the book gives is exactly the fewest coins with which that side can force a win (book.stet).
 - The solver ends, and leaves out no board that a game can reach. So the book has a need for every position of its market, and the computer has a legal move in every unfinished one. Old Gannet never gives up a forced win (solver.stet, rival.stet).
 - A purchase is judged a mistake only if waiting would have forced a win and buying can't, and the other way round for a wait. No forced bid is a mistake, and nor is any move in a game that's already lost. A forced win changes hands at each mistake, and nowhere else (mistakes.stet).
-- The review is given every lot that was placed, in order, with its real buyer, price and stall. Each has all the mistakes that were made in that lot, once and in order, and no others (lots.stet, remarks.stet).
-- A purchase is never a high price if it was free, finished the row or was the only way to win, or if waiting would have let the rival buy at the very next price and finish a row.
+- The review is given every lot that was placed, in order, with its real buyer, price and stall. Each has all the mistakes that were made in that lot, once and in order, and no others (lots.stet, findings.stet).
+- A purchase is never a high price if it was free, finished the row or was the only way to win, or if waiting would have let the rival buy at the very next price and finish a row (findings.stet).
 - A late wait that's noted was at a price that its lot fell past. The rules didn't force it, it wasn't a mistake, and its cost is exactly the rise in that side's need, by the book. A lot notes at most one for each side, in the order played, and leaves one out only for a costlier one by the same side, or an equal one that came first (late_waits.stet).
 - The prices and stalls that the hints and the review find to be winning are just those that force a win. The advice on a bid says which of buying and waiting does, and says that there's no forced win just when that's so (hints.stet).
 
-Where the proofs stop:
+The proofs have these limits.
 - They're about the rules, and not the page that uses them. None says what's drawn, what a button does, or that the page asks about the right position.
 - None covers saving, or keeping tabs in step. So it's proved that a logbook counts no match twice, but not that every match reaches the saved one, or that a tab keeps track of those that haven't.
 - The solver, the book and the rivals are proved always to give an answer, unless memory or the stack runs out. The claims about saved games, the logbook, links, the review and the hints hold whenever those give an answer, and that they do is only tested.
@@ -145,38 +157,67 @@ Where the proofs stop:
 - A save is checked against what another tab may have saved. The compiler makes sure that nothing writes to storage but the one function that checks, and those that keep the settings and the logbook. The check itself is only tested.
 
 ## What's only tested
-- A lot's worth, the figure on each hinted stall, which other purchases are high prices and what they cost, and which stalls light up as the winning row.
-- That a lot's report has all of its findings, in the order played. The proof that they're sorted trusts the code's own count of when each was played.
-- The review's sentences, and the purses and needs that they quote. The expected figures come from a separate search, and include a 4 × 4 game of twelve lots.
-- All that the page draws and saves, including the chart, the ledger, left bids, taking back, and a tab that acts just before it hears of another tab's move.
-- That the page shows nothing of a closed book, and that its buttons and keys take nothing back. Its views are given no book until the game ends or the book is opened.
-- That the page asks before giving up or clearing, and enters each match that's due. One test has two tabs press buttons at random, and checks the count after each press.
-- That the page copies a game's link, opens it, asks first and clears the address, and that a link with one character wrong is refused. The tests fake the browser's refusal to copy.
-- A logged match's mistakes and costly bids, and a logbook that can't be read or saved.
-- That a tab saves again after a failure, and which matches its unsaved clearing spares. One test has two tabs give up matches and clear the logbook at random while storage fills and empties, and compares them after each move that had room.
-- That each new failure to save is announced. One test compares the notice with a plain list of what's unsaved, after each of many random presses.
-- That the ledger and the logbook need no sideways scrolling, at a sample of widths from 320 px up.
-- That the bid buttons stay put, even as the book is opened, and that notices cover neither them nor the stalls. quay.tests measures that in Chromium, at a sample of sizes from 320 px wide up.
-- That the auctioneer's words can all be read, for every rival, with touch or a mouse. auction.tests measures that at a sample of widths from 320 px up, in one set of fonts.
-- That the buttons come back after a purchase, and that a double tap on a stall doesn't bid. scrolling.tests plays whole games on four short touch screens, which Chromium emulates.
-- The two opening needs that New game quotes, which are written out in record.stet.
-- How well Pip and Morag play.
-- A solver that fails. test/solver_faults.py runs the built site in Chromium with the solver's files missing or garbled, and with too little memory.
+The rest is tried on examples and on random play, which can miss a case.
 
-The book is also compared with a plain search of the game, the finding of a row with a plain walk, the late waits with a pass through the saved moves, and the logbook with a plain list of every match.
+These parts of the analysis are only tested.
+- Tests check a lot's worth, the figure on each hinted stall, which other purchases are high prices and what they cost, and which stalls light up as the winning row.
+- They check that a lot's report has all of its findings, in the order played. The proof that those are sorted trusts the code's own count of when each was played.
+- They check the review's sentences, and the purses and needs that those quote. The expected figures come from a separate search, and include a 4 × 4 game of twelve lots.
+- They check a logged match's mistakes and costly bids, how well Pip and Morag play, and the two opening needs that New game quotes, which are written out in record.stet.
 
-## The code
-It's all in site/src.
+All that the page draws and saves is only tested.
+- Tests press the page's buttons and read back what it shows, including the chart, the ledger, left bids, taking back, the example above, and a tab that acts just before it hears of another tab's move.
+- They check that the page shows nothing of a closed book, and that its buttons and keys take nothing back. Its views are given no book until the game ends or the book is opened.
+- They check that the page asks before giving up or clearing, and enters each match that's due. One test has two tabs press buttons at random, and checks the count after each press.
+- They check that the page copies a game's link, opens it, asks first and clears the address, and that a link with one character wrong is refused. The browser's refusal to copy is faked.
+- They try a game and a logbook that can't be read or saved, and check that a tab saves again after a failure, and which matches its unsaved clearing spares. One test has two tabs give up matches and clear the logbook at random while storage fills and empties, and compares them after each move that had room.
+- They check that each new failure to save is announced. One test compares the notice with a plain list of what's unsaved, after each of many random presses.
+- A script runs the built site in Chromium with the solver's files missing or garbled, and with too little memory.
+
+The layout is only measured in Chromium, at a sample of sizes from 320 px wide up.
+- Tests check that the ledger and the logbook need no sideways scrolling.
+- They check that the bid buttons stay put, even as the book is opened, and that notices cover neither them nor the stalls.
+- They check that the auctioneer's words can all be read, for every rival, with touch or a mouse, in one set of fonts.
+- They play whole games on four short touch screens, which Chromium emulates, to check that the buttons come back after a purchase and that a double tap on a stall doesn't bid.
+
+Tests also compare the book with a plain search of the game, the finding of a row with a plain walk, the late waits with a pass through the saved moves, and the logbook with a plain list of every match. Those plain versions, like the spec functions that the claims use, are kept apart from the code that they check, so that one slip can't change both.
+
+## Working on the code
+    stet test --scripts  # runs the tests, some of which need Chromium, and one Python
+    stet prove           # proves the claims
+    stet release         # writes the site to site/dist
+
+The code is all in site/src.
 
 | Files | What they have |
 |-|-|
 | rows, board, game, record, lots | The rules, and a game as its list of moves |
-| best_play, needs, numbering, solver, book | The price book and its proof. The solver runs as Wasm, in a worker |
-| rival, hints, mistakes, late_waits, remarks | What's read from the book |
+| best_play, needs, numbering, solver, book | The price book and its proof |
+| those ending in _lemmas | The steps of the longer proofs |
+| rival, hints, mistakes, late_waits, findings | What's read from the book |
+| auctioneer, remarks | The sentences of the auction and of the review |
 | logbook | Which matches are entered, their list and the score |
 | link | A game as the end of an address |
-| session, log_keeper, keeping, clerk, settings, commands, scrolling | The page's state and how it's saved, its worker, its keys and its place on the screen |
-| those ending in _lemmas | The steps of the longer proofs |
+| session | The current game, which is saved and follows other tabs |
+| playing, left_bids, auction_clock, going_back, commands | The moves that a person or the clock makes, Take back, Replay and the keys |
+| replacing, questions, reviewing | Changing to another game, asking first, and opening the review |
+| book_keeper, clerk | Fetching the book, and keeping it closed |
+| log_keeper, settings | The saved logbook, and the saved Hints |
+| keeping, draft, retrying | How those and the game are saved, and what happens when that fails |
+| scrolling | The page's place on the screen |
 | app, quay and the rest | The views, most with a style sheet of the same name |
+
+A module's tests are in the .tests file of the same name. A subject that runs through several modules has a file of its own.
+
+| Tests | What they have |
+|-|-|
+| failed_saves, failed_save_notice | What becomes of a change that can't be saved, and when the page says so |
+| unreadable_saves | A saved game or logbook that can't be read |
+| bid_buttons, notice_places | Where the bid buttons and the notices are on the screen |
+| closed_book, giving_up, logged_review, opening_links | Those parts of the rules, as a player meets them |
+| helpers, page_helpers | The sample games, and the steps that tests share |
+| test/solver_faults.py | A solver that fails |
+
+The solver runs as Wasm, in a worker. The 4 × 4 book has room for 43 million boards, at a byte each, and took about a second and a half to work out in Chromium. It hasn't been timed on a phone.
 
 The dialogs, tabs, toasts, shortcuts, icons and tables are Stet's own. extra/undo is left out, since the saved list of moves is already the history, and taking back only shortens it. The chart is drawn by hand, as this copy of Stet has no part for charts.

@@ -1,10 +1,26 @@
-import test_tabs { css, wait }
+import test_tabs { css, open_tab, wait }
 import ./page_helpers {
-  against_gannet, drop_to, friends, headline, open_game, open_review, price, purses,
+  against_gannet, drop_to, friends, headline, open_game, open_review, price, purses, start_game,
 }
 import ./record { Setup }
 
 with test_tabs
+
+test "the README's example runs as it's shown" {
+  set_time_limit(180s)
+  tab = open_tab("/")
+  start_game(tab, ["A friend", "3 × 3"])
+  expect headline(tab) == "Red’s call" and price(tab) == "12"
+  expect tab.is_visible("Red can pay Blue 12 for a stall, or give Blue the choice at 11.")
+  tab.click(css(".side-red .wait"))
+  expect headline(tab) == "Blue’s call" and price(tab) == "11"
+  tab.click("Buy for 11")
+  expect headline(tab) == "Blue, pick a stall" and purses(tab) == ["23 coins", "1 coin"]
+  tab.click("B2, free")
+  wait(2s)
+  expect tab.is_visible("B2, Blue") and tab.is_visible("Lot 2")
+  expect headline(tab) == "Red’s call" and price(tab) == "23"
+}
 
 test "the buyer pays the rival and picks a stall, and the other side opens the next lot" {
   tab = open_game(friends)
