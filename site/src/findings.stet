@@ -69,6 +69,13 @@ pub fn findings_of(book: Book, sale: Sale) -> List<Finding> {
     sale.moves_before(result[at - 1]) <= sale.moves_before(result[at])
   }
 
+  // Only a purchase that wasted coins, and wasn't a mistake, is called a high price.
+  claim every finding in result {
+    if finding is :high_price(high) {
+      high.cost == coins_wasted(book, sale) and high.cost > 0 and not sale.is_overpaid()
+    }
+  }
+
   var findings = sale.mistakes.map(mistake => Finding.mistake(mistake))
   for wait in late_waits_of(book, sale.lot) { findings.push(:late_wait(wait)) }
   if not sale.is_overpaid() {
