@@ -54,22 +54,28 @@ pub helper kept<D: Draft>(
     catch_up()
     var draft = copy @unsaved else D.of(@stored)
     result = make_change(edit draft)
-    if @has_failed or draft.value() != @stored { write(draft) }
+    if @has_failed or draft.value() != @stored {
+      hold(if write(draft.value()) { none } else { draft })
+    }
+
     result
   }
 
   pub fn retry() {
-    if @has_failed {
-      change(_ => {})
-    }
+    if not @has_failed { return }
+
+    // Catching up may leave nothing to save.
+    catch_up()
+    if @has_failed and write(@value) { hold(none) }
   }
 
-  fn write(take draft: D) {
-    writer.set(draft.value())
+  // Returns false if the browser refuses.
+  fn write(value: D.Value) -> Bool {
+    writer.set(value)
     @is_writing = true
     catch_up()
     @is_writing = false
-    hold(if writer.has_failed { draft } else { none })
+    not writer.has_failed
   }
 
   // A new failure brings the notice back, and one that merely goes on doesn't.

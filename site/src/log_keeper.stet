@@ -41,6 +41,8 @@ pub fn clear() {
   )
 
   if not is_sure { return }
+
+  // A clearing has to know what was saved when it was made, in case it's redone later.
   @saved.catch_up()
   stored = @saved.stored
   @saved.change(it => it.clear(stored))
